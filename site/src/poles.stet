@@ -1,0 +1,63 @@
+// The poles as they stand. Each is a chain of short, stiff links, and bends at the joints between
+// them. The joints of all the poles are numbered in one list, a pole at a time.
+import ./vector { Vector }
+
+// `pole` is the number of the pole that the joint is part of.
+pub data Joint { pole: Int, drawn: Vector } where drawn.is_in_range()
+
+pub type Poles { pub readonly joints: List<Joint>, pub readonly places: List<Vector> }
+  claim @places.size == @joints.size
+  // Poles keep their length: every link is as long as it was drawn, to a millionth of a centimeter.
+  claim every i in 1..@joints.size { keeps_length(@joints, @places, i) }
+
+spec fn keeps_length(joints: [Joint], places: [Vector], i: Int) -> Bool {
+  drawn = joints[i - 1].drawn.distance_to(joints[i].drawn)
+  joints[i - 1].pole != joints[i].pole
+    or (places[i - 1].distance_to(places[i]) - drawn).abs() <= 1e-6
+}
+
+pub fn Poles.new(joints: [Joint]) -> Poles {
+  claim identical(result.places, joints.map(joint => joint.drawn))
+
+  Poles { joints, places: joints.map(joint => joint.drawn) }
+}
+
+// Lays each pole out from its first joint, and points each link at its target. The targets only
+// steer, so no mistake in the physics can stretch a pole.
+pub fn Poles.bend_toward(edit self, targets: [Vector]) {
+  require targets.size == @joints.size
+  claim identical(@joints, old @joints)
+
+  var places = List<Vector>()
+  for i, joint in @joints {
+    if i > 0 and @joints[i - 1].pole == joint.pole {
+      length = @joints[i - 1].drawn.distance_to(joint.drawn)
+      places.push(places[i - 1].step_toward(targets[i], length))
+    } else {
+      places.push(targets[i])
+    }
+  }
+
+  @places = places
+}
+
+// How far a joint is from where it was drawn.
+pub fn Poles.stray(self, joint: Int) -> F64 { @places[joint].distance_to(@joints[joint].drawn) }
+
+// The joint that has strayed farthest, or the first of them if there's a tie.
+pub fn Poles.farthest(self) -> Int? {
+  claim (result is none) == @joints.is_empty()
+  claim if result is some(found) { @is_farthest(found) }
+
+  if @joints.is_empty() { return none }
+  var farthest = 0
+  for joint in 0..@joints.size {
+    if @stray(joint) > @stray(farthest) { farthest = joint }
+  }
+
+  farthest
+}
+
+pub spec fn Poles.is_farthest(self, joint: Int) -> Bool {
+  0 <= joint < @joints.size and not any other in 0..@joints.size { @stray(other) > @stray(joint) }
+}
