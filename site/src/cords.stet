@@ -1,0 +1,48 @@
+// The camper's supply of cords. Each is either tied to the tent or in the bag.
+import ./cord { Anchor, Cord }
+
+pub const supply = 24
+
+// A cord that's being hauled in loses its spare length at this rate, per second.
+const haul_rate = 9.0
+
+pub type Cords { pub readonly tied: List<Cord>, pub readonly in_bag: Int, next_id: Int = 1 }
+  // Cords in use and cords in the bag always add up to the starting supply.
+  claim @tied.size + @in_bag == supply
+  // Nobody takes a cord from an empty bag.
+  claim @in_bag >= 0
+
+pub fn Cords.new() -> Cords {
+  claim result.tied.is_empty()
+
+  Cords { tied: [], in_bag: supply }
+}
+
+pub fn Cords.tie(edit self, joint: Int, anchor: Anchor, length: F64, final_length: F64) {
+  proved require @in_bag > 0
+  claim @in_bag == old @in_bag - 1
+  claim @tied[@tied.size - 1].joint == joint
+
+  @tied.push(Cord { id: @next_id, joint, anchor, length, final_length })
+  @in_bag -= 1
+  @next_id += 1
+}
+
+// Puts a cord back in the bag, and returns it. Nothing happens if it isn't tied on.
+pub fn Cords.snip(edit self, id: Int) -> Cord? {
+  claim (result is none) == not (old @tied).any(cord => cord.id == id)
+  claim if result is some(cord) { cord.id == id and @in_bag == old @in_bag + 1 }
+  claim if result is none { identical(self, old self) }
+
+  position = try @tied.find_where(cord => cord.id == id)
+  @in_bag += 1
+  @tied.remove(position)
+}
+
+pub fn Cords.haul_in(edit self, seconds: F64) {
+  claim @in_bag == old @in_bag
+
+  for edit cord in @tied {
+    cord.length -= (cord.length - cord.final_length) * haul_rate * seconds
+  }
+}
