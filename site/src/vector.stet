@@ -8,6 +8,11 @@ pub fn Vector.length(self) -> F64 { (@x * @x + @y * @y).sqrt() }
 
 pub fn Vector.distance_to(self, other: Vector) -> F64 { (other - self).length() }
 
+// The place that's a `share` of the way to `other`.
+pub fn Vector.blend(self, other: Vector, share: F64) -> Vector { self + (other - self) * share }
+
+pub fn Vector.rounded(self) -> Vector { Vector(@x.round(), @y.round()) }
+
 // Rounding errors can only be bounded for numbers that are bounded themselves. This allows a
 // kilometer each way, which is a hundred times the width of the picture.
 pub fn Vector.is_in_range(self) -> Bool { @x.abs() <= 1e5 and @y.abs() <= 1e5 }
