@@ -1,3 +1,4 @@
+import ./sketch { Sketch }
 import ./vector { Vector }
 
 pub fn points(pairs: [(Int, Int)]) -> List<Vector> { pairs.map(((x, y)) => Vector(F64(x), F64(y))) }
@@ -8,4 +9,10 @@ pub type Scribble = List<(u8, u8)> where it.size <= 6
 // Generated numbers lean toward zero, so they're multiplied to spread them over the picture.
 pub fn scribbled(scribble: Scribble) -> List<Vector> {
   points(scribble.map(((x, y)) => ((400 + Int(x) * 70) % 1000, (520 + Int(y) * 530) % 600)))
+}
+
+pub fn sketch_of(strokes: [List<(Int, Int)>]) -> Sketch {
+  var sketch = Sketch()
+  for stroke in strokes { sketch = sketch.with_stroke(points(stroke)) }
+  sketch
 }

@@ -1,9 +1,12 @@
 // The poles as they stand. Each is a chain of short, stiff links, and bends at the joints between
 // them. The joints of all the poles are numbered in one list, a pole at a time.
+import ./campsite
 import ./vector { Vector }
 
 // `pole` is the number of the pole that the joint is part of.
 pub data Joint { pole: Int, drawn: Vector } where drawn.is_in_range()
+
+pub fn Joint.is_pegged(self) -> Bool { @drawn.y == campsite.ground }
 
 pub type Poles { pub readonly joints: List<Joint>, pub readonly places: List<Vector> }
   claim @places.size == @joints.size

@@ -8,6 +8,11 @@ pub fn Vector.length(self) -> F64 { (@x * @x + @y * @y).sqrt() }
 
 pub fn Vector.distance_to(self, other: Vector) -> F64 { (other - self).length() }
 
+pub fn Vector.dot(self, other: Vector) -> F64 { @x * other.x + @y * other.y }
+
+// This is positive if `other` is a clockwise turn from this one, as seen on the screen.
+pub fn Vector.cross(self, other: Vector) -> F64 { @x * other.y - @y * other.x }
+
 // The place that's a `share` of the way to `other`.
 pub fn Vector.blend(self, other: Vector, share: F64) -> Vector { self + (other - self) * share }
 

@@ -1,0 +1,104 @@
+// Finds where the poles of a drawing are clipped together.
+import ./poles { Joint }
+import ./segment { Segment }
+import ./vector { Vector }
+
+// A stroke that stops this near a pole was meant to reach it.
+const reach = 18.0
+
+// Places on one pole that are within this many links of each other count as the same place.
+const same_place = 1.5
+
+// A place on a pole, which is a share of the way from one joint to the next.
+pub data Spot { joint: Int, share: F64 = 0.0 }
+
+pub fn Spot.place(self, places: [Vector]) -> Vector {
+  if @share == 0.0 { places[@joint] } else { places[@joint].blend(places[@joint + 1], @share) }
+}
+
+fn Spot.links_from(self, other: Spot) -> F64 {
+  (F64(@joint - other.joint) + @share - other.share).abs()
+}
+
+// A clip lets two poles swivel, but keeps them as close as they were drawn.
+pub data Clip { first: Spot, second: Spot, gap: F64 = 0.0 }
+
+fn Clip.joins(self, a: Spot, b: Spot, within: F64) -> Bool {
+  max(@first.links_from(a), @second.links_from(b)) <= within
+    or max(@first.links_from(b), @second.links_from(a)) <= within
+}
+
+// A link is numbered by the joint that it starts at.
+pub data Link { joint: Int, pole: Int, segment: Segment }
+
+pub fn links_of(joints: [Joint]) -> List<Link> {
+  var links = List<Link>()
+  for i in 1..joints.size {
+    (from, to) = (joints[i - 1], joints[i])
+    if from.pole != to.pole { continue }
+    segment = Segment { from: from.drawn, to: to.drawn }
+    links.push(Link { joint: i - 1, pole: from.pole, segment })
+  }
+
+  links
+}
+
+pub fn clips_of(joints: [Joint]) -> List<Clip> {
+  links = links_of(joints)
+  var clips = crossings(links)
+  for end in loose_ends(joints) {
+    for clip in near_misses(end, joints[end], links).sorted_by(clip => clip.gap) {
+      is_held = clips.any(other => {
+        poles_of(other, joints) == poles_of(clip, joints)
+          and other.joins(clip.first, clip.second, same_place)
+      })
+
+      if not is_held { clips.push(clip) }
+    }
+  }
+
+  clips
+}
+
+fn poles_of(clip: Clip, joints: [Joint]) -> List<Int> {
+  [joints[clip.first.joint].pole, joints[clip.second.joint].pole].sorted()
+}
+
+fn crossings(links: [Link]) -> List<Clip> {
+  var clips = List<Clip>()
+  for i, a in links {
+    for b in links[i + 1..] {
+      if b.joint == a.joint + 1 { continue }
+      (share_a, share_b) = a.segment.crossing(b.segment) else continue
+      first = Spot { joint: a.joint, share: share_a }
+      second = Spot { joint: b.joint, share: share_b }
+
+      // A crossing that's exactly at a joint is found on both of that joint's links.
+      if not clips.any(clip => clip.joins(first, second, 1e-6)) {
+        clips.push(Clip { first, second })
+      }
+    }
+  }
+
+  clips
+}
+
+fn loose_ends(joints: [Joint]) -> List<Int> {
+  var ends = List<Int>()
+  for i, joint in joints {
+    is_inner = 0 < i < joints.size - 1 and joints[i - 1].pole == joints[i + 1].pole
+    if not is_inner and not joint.is_pegged() { ends.push(i) }
+  }
+
+  ends
+}
+
+fn near_misses(end: Int, joint: Joint, links: [Link]) -> List<Clip> {
+  links.filter_map(link => {
+    first = Spot { joint: end }
+    second = Spot { joint: link.joint, share: link.segment.share_nearest(joint.drawn) }
+    gap = link.segment.distance_to(joint.drawn)
+    is_own_tip = link.pole == joint.pole and first.links_from(second) < 3.0
+    if gap <= reach and not is_own_tip { some(Clip { first, second, gap }) } else { none }
+  })
+}

@@ -1,0 +1,40 @@
+// The drawing: what the camper wants, before the poles have their say.
+import ./clips { Clip, clips_of }
+import ./poles { Joint }
+import ./stroke { Line, line_along, link_lengths }
+import ./vector { Vector }
+
+// These keep the simulation quick enough to watch.
+pub const max_joints = 300
+const max_clips = 80
+
+pub table Refusal | message: Str {
+  too_short       | "That's too short for a pole. Draw a longer line, above the ground."
+  out_of_pole     | "There isn't enough pole left for that line."
+  too_tangled     | "That crosses too often. There aren't enough clips for it."
+}
+
+pub type Sketch {
+  pub readonly lines: List<Line> = [],
+  pub readonly joints: List<Joint> = [],
+  pub readonly clips: List<Clip> = [],
+}
+  claim @joints.size <= max_joints and @clips.size <= max_clips
+
+pub fn Sketch.new() -> Sketch { Sketch {} }
+
+pub fn Sketch.with_stroke(self, stroke: [Vector]) -> Sketch fails Refusal {
+  @with_line(line_along(stroke) else fail Refusal.too_short)
+}
+
+pub fn Sketch.with_line(self, line: Line) -> Sketch fails Refusal {
+  if @joints.size + line.size > max_joints { fail Refusal.out_of_pole }
+  joints = @joints + line.map(drawn => Joint { pole: @lines.size, drawn })
+  clips = clips_of(joints)
+  if clips.size > max_clips { fail Refusal.too_tangled }
+  Sketch { lines: @lines + [line], joints, clips }
+}
+
+pub fn Sketch.places(self) -> List<Vector> { @joints.map(joint => joint.drawn) }
+
+pub fn Sketch.pole_length(self) -> F64 { @lines.sum(line => link_lengths(line).sum()) }
