@@ -13,6 +13,6 @@ pub fn scribbled(scribble: Scribble) -> List<Vector> {
 
 pub fn sketch_of(strokes: [List<(Int, Int)>]) -> Sketch {
   var sketch = Sketch()
-  for stroke in strokes { sketch = sketch.with_stroke(points(stroke)) }
+  for stroke in strokes { sketch.add_stroke(points(stroke)) }
   sketch
 }

@@ -20,8 +20,18 @@ const gravity = 600.0
 const pole_friction = 40.0
 const ground_friction = 25.0
 
-// `link` is the length of the link to the next bead, or zero at the end of a pole.
-type Bead { drawn: Vector, link: F64, mass: F64, is_pegged: Bool, is_beside_peg: Bool }
+// The rate at which a link takes up its stretch, per second. If this were more than the drag, it
+// would feed the poles' vibrations.
+const take_up_rate = 1.5
+
+type Bead {
+  drawn: Vector,
+  link: F64,            // The length of the link to the next bead, or zero at the end of a pole.
+  taken_up: F64 = 0.0,  // How much that link's spring has been shortened to bear its load.
+  mass: F64,
+  is_pegged: Bool,
+  is_beside_peg: Bool,
+}
 
 // What acts on the poles from outside. `drag` is the rate at which they lose speed, per second.
 pub data Surroundings { drag: F64 }
@@ -82,29 +92,42 @@ pub fn Motion.advance(edit self, cords: [Cord], around: Surroundings) {
     for cord in cords { @add_cord_force(cord) }
     @move_beads(around)
   }
+
+  @take_up_stretch()
+}
+
+// A spring gives a little under load, but the pole that's shown doesn't. Along a whole pole the
+// difference would add up, and pull its foot off its peg.
+fn Motion.take_up_stretch(edit self) {
+  for i in 0..@beads.size {
+    if @beads[i].link == 0.0 { continue }
+    stretch = @places[i].distance_to(@places[i + 1]) - @beads[i].link
+    @beads[i].taken_up += stretch * take_up_rate * tick
+  }
 }
 
 fn Motion.add_pole_forces(edit self) {
-  var behind = Vector {}
+  var behind = Vector {}, length_behind = 0.0
   for i, bead in @beads {
     if bead.link == 0.0 { continue }
     gap = @places[i + 1] - @places[i]
     length = max(gap.length(), 0.001)
     ahead = gap / length
-    tension = ahead * (link_stiffness * (length - bead.link))
+    tension = ahead * (link_stiffness * (length - bead.link + bead.taken_up))
     @forces[i] += tension
     @forces[i + 1] -= tension
 
     if i > 0 and @beads[i - 1].link > 0.0 {
       torque = bend_stiffness * bend_between(behind, ahead)
-      on_previous = behind.turned_left() * (torque / @beads[i - 1].link)
-      on_next = ahead.turned_left() * (torque / bead.link)
+      on_previous = behind.turned_left() * (torque / length_behind)
+      on_next = ahead.turned_left() * (torque / length)
       @forces[i - 1] += on_previous
       @forces[i] -= on_previous + on_next
       @forces[i + 1] += on_next
     }
 
     behind = ahead
+    length_behind = length
   }
 }
 

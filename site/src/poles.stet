@@ -44,8 +44,12 @@ pub fn Poles.bend_toward(edit self, targets: [Vector]) {
   @places = places
 }
 
+pub fn Poles.drawn_places(self) -> List<Vector> { @joints.map(joint => joint.drawn) }
+
 // How far a joint is from where it was drawn.
 pub fn Poles.stray(self, joint: Int) -> F64 { @places[joint].distance_to(@joints[joint].drawn) }
+
+pub fn Poles.worst_stray(self) -> F64 { @farthest().map(joint => @stray(joint)) else 0.0 }
 
 // The joint that has strayed farthest, or the first of them if there's a tie.
 pub fn Poles.farthest(self) -> Int? {

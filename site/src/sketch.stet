@@ -23,16 +23,20 @@ pub type Sketch {
 
 pub fn Sketch.new() -> Sketch { Sketch {} }
 
-pub fn Sketch.with_stroke(self, stroke: [Vector]) -> Sketch fails Refusal {
-  @with_line(line_along(stroke) else fail Refusal.too_short)
+pub fn Sketch.add_stroke(edit self, stroke: [Vector]) fails Refusal {
+  @add_line(line_along(stroke) else fail Refusal.too_short)
 }
 
-pub fn Sketch.with_line(self, line: Line) -> Sketch fails Refusal {
+pub fn Sketch.add_line(edit self, line: Line) fails Refusal {
+  claim if fails { identical(self, old self) }
+
   if @joints.size + line.size > max_joints { fail Refusal.out_of_pole }
   joints = @joints + line.map(drawn => Joint { pole: @lines.size, drawn })
   clips = clips_of(joints)
   if clips.size > max_clips { fail Refusal.too_tangled }
-  Sketch { lines: @lines + [line], joints, clips }
+  @lines.push(line)
+  @joints = joints
+  @clips = clips
 }
 
 pub fn Sketch.places(self) -> List<Vector> { @joints.map(joint => joint.drawn) }

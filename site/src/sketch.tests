@@ -37,12 +37,13 @@ test "a pole is clipped to itself where it loops" {
 }
 
 test "a stroke is refused if it's tiny, endless or hopelessly tangled" {
-  expect Sketch().with_stroke(points([(100, 300), (110, 300)])) fails Refusal.too_short
+  var empty = Sketch()
+  expect empty.add_stroke(points([(100, 300), (110, 300)])) fails Refusal.too_short
 
   endless = List.filled_by(10, i => (100 + i % 2 * 700, 100 + i * 30))
-  expect Sketch().with_stroke(points(endless)) fails Refusal.out_of_pole
+  expect empty.add_stroke(points(endless)) fails Refusal.out_of_pole
 
   warp = List.filled_by(11, i => (200 + i % 2 * 240, 230 + i * 18))
-  expect sketch_of([warp])
-    .with_stroke(points(warp.map(((x, y)) => (y, x)))) fails Refusal.too_tangled
+  var woven = sketch_of([warp])
+  expect woven.add_stroke(points(warp.map(((x, y)) => (y, x)))) fails Refusal.too_tangled
 }

@@ -1,0 +1,111 @@
+import ./clips { links_of }
+import ./helpers { Scribble, scribbled, sketch_of }
+import ./samples { Sample }
+import ./vector { Vector }
+
+fn settle(edit tent: Tent) {
+  for _ in 0..120 * 60 {
+    if tent.is_at_rest() { return }
+    tent.advance()
+  }
+
+  panic("the tent was still moving after a minute")
+}
+
+fn pitched(sketch: Sketch) -> Tent {
+  var tent = Tent(sketch)
+  settle(edit tent)
+  tent
+}
+
+fn hook() -> Sketch {
+  sketch_of([[(400, 520), (400, 400), (440, 320), (520, 290), (580, 310)]])
+}
+
+test "a straight mast needs no cords" {
+  tent = pitched(sketch_of([[(400, 520), (400, 320)]]))
+  expect tent.stage == :pitched and tent.cords.in_bag == 24
+}
+
+test "a hook's first cord goes from its tip to a stake" {
+  tent = pitched(hook())
+  expect tent.poles.joints[tent.cords.tied[0].joint].drawn == Vector(580.0, 310.0)
+  expect tent.cords.tied[0].anchor is :stake(_)
+  expect tent.poles.worst_stray() <= 10.0
+}
+
+test "a pole that's drawn in midair is hung from the trees" {
+  tent = pitched(sketch_of([[(400, 200), (560, 200)]]))
+  expect tent.cords.tied.size >= 2 and tent.cords.tied.all(cord => cord.anchor is :tree(_))
+  expect tent.poles.worst_stray() <= 10.0
+}
+
+test "each sample is held in shape, with cords to spare" {
+  tent = pitched(Sample.all[each(0..6)].sketch())
+  expect tent.poles.worst_stray() <= 10.0
+  expect 0 < tent.cords.in_bag < 24
+}
+
+test "a tent that needs more cords than there are is pitched with what there is" {
+  tent = pitched(sketch_of([List.filled_by(14, i => (100 + i * 55, 400 - i % 2 * 200))]))
+  expect tent.stage == :pitched and tent.cords.in_bag == 0
+  expect tent.poles.worst_stray() > 10.0
+}
+
+test "snipped cords stay off until the tent is rigged again" {
+  var tent = pitched(hook())
+  while tent.tightest_cord() is some(cord) { expect tent.snip(cord.id) == cord }
+  settle(edit tent)
+  expect tent.cords.in_bag == 24 and tent.poles.worst_stray() > 150.0
+
+  tent.rig_again()
+  settle(edit tent)
+  expect tent.cords.in_bag < 24 and tent.poles.worst_stray() <= 10.0
+}
+
+type Doodle = List<Scribble> where it.size <= 4
+
+fn doodled(doodle: Doodle) -> Sketch {
+  var sketch = Sketch()
+  for scribble in doodle {
+    sketch.add_stroke(scribbled(scribble)) catch _ { continue }
+  }
+
+  sketch
+}
+
+// The poles are drawn 6 cm thick, so a gap of less than that doesn't show.
+fn expect_in_one_piece(tent: Tent, sketch: Sketch) {
+  places = tent.poles.places
+  for clip in sketch.clips {
+    expect clip.first.place(places).distance_to(clip.second.place(places)) < clip.gap + 6.0
+  }
+
+  for i, joint in sketch.joints {
+    expect places[i].y < 523.0
+    if joint.is_pegged() { expect tent.poles.stray(i) < 3.0 }
+  }
+}
+
+fn pitch_and_snip(sketch: Sketch) {
+  var tent = pitched(sketch)
+  expect tent.poles.worst_stray() <= 10.0 or tent.cords.in_bag == 0
+  expect_in_one_piece(tent, sketch)
+  while tent.tightest_cord() is some(cord) { _ = tent.snip(cord.id) }
+  settle(edit tent)
+  expect_in_one_piece(tent, sketch)
+}
+
+test "any doodle comes to rest in one piece, with its cords and without them" (doodle: Doodle) {
+  set_time_limit(5m)
+  pitch_and_snip(doodled(doodle))
+}
+
+// This once thrashed forever, because the forces at its hairpin didn't quite balance.
+test "a pole that's folded back on itself comes to rest" {
+  pitch_and_snip(sketch_of([[(400, 450), (540, 450), (470, 450), (470, 170)]]))
+}
+
+test "a long pole under a heavy load stays on its peg" {
+  pitch_and_snip(sketch_of([[(470, 100), (310, 450), (400, 170), (540, 520)]]))
+}
