@@ -42,3 +42,10 @@ pub fn Sketch.add_line(edit self, line: Line) fails Refusal {
 pub fn Sketch.places(self) -> List<Vector> { @joints.map(joint => joint.drawn) }
 
 pub fn Sketch.pole_length(self) -> F64 { @lines.sum(line => link_lengths(line).sum()) }
+
+// Divides a list that has a place for each joint into a list for each pole.
+pub fn Sketch.split_by_pole(self, places: [Vector]) -> List<List<Vector>> {
+  var poles = List.filled(@lines.size, List<Vector>())
+  for i, joint in @joints { poles[joint.pole].push(places[i]) }
+  poles
+}

@@ -1,4 +1,3 @@
-import ./clips { links_of }
 import ./helpers { Scribble, scribbled, sketch_of }
 import ./samples { Sample }
 import ./vector { Vector }

@@ -1,0 +1,14 @@
+// The campsite, with everything in it.
+import ./camp
+import ./campsite { height, width }
+import ./frame_view { CordLine, Frame, Outline }
+import ./scenery { Scenery }
+
+pub view Picture() {
+  <svg id="campsite" viewBox="0 0 {width} {height}" role="group" aria-label="The campsite">
+    <Scenery/>
+    <Outline sketch={camp.sketch}/>
+    <g class="frame"><Frame sketch={camp.sketch} places={camp.tent.poles.places}/></g>
+    for cord in camp.tent.cords.tied { <CordLine cord={cord} places={camp.tent.poles.places}/> }
+  </svg>
+}
