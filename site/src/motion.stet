@@ -12,7 +12,7 @@ const steps_per_tick = 60
 const step = tick / F64(steps_per_tick)
 
 const link_stiffness = 2e7
-const clip_stiffness = 4e6
+const clip_stiffness = 2e7
 const bend_stiffness = 1.5e8
 const peg_stiffness = 3e5
 
@@ -167,8 +167,8 @@ fn Motion.move_beads(edit self, around: Surroundings) {
     if bead.is_beside_peg { @forces[i] += (bead.drawn - @places[i]) * peg_stiffness }
 
     if not bead.is_pegged {
-      force = @forces[i] + Vector(0.0, gravity) - @velocities[i] * around.drag
-      @velocities[i] += force * (step / bead.mass)
+      force = @forces[i] + Vector(0.0, gravity)
+      @velocities[i] += (force / bead.mass - @velocities[i] * around.drag) * step
       @places[i] += @velocities[i] * step
       keep_in_clearing(edit @places[i], edit @velocities[i])
     }

@@ -108,3 +108,11 @@ test "a pole that's folded back on itself comes to rest" {
 test "a long pole under a heavy load stays on its peg" {
   pitch_and_snip(sketch_of([[(470, 100), (310, 450), (400, 170), (540, 520)]]))
 }
+
+test "a clip holds a hairpin shut" {
+  pitch_and_snip(sketch_of([[(770, 370), (170, 140), (890, 390)]]))
+}
+
+test "a pole that's drawn twice over, and so is heavy with clips, comes to rest" {
+  pitch_and_snip(sketch_of([[(400, 460), (40, 500)], [(400, 460), (40, 500)]]))
+}
