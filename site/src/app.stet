@@ -1,7 +1,10 @@
+import site
 import ./camp
 import ./paths { curve_through }
 import ./picture { Picture }
 import ./samples { Sample }
+
+const config = site.Config { base: "./", wasm: ["site/src/motion"] }
 
 view Page() {
   <main>

@@ -24,7 +24,7 @@ const ground_friction = 25.0
 // would feed the poles' vibrations.
 const take_up_rate = 1.5
 
-type Bead {
+pub data Bead {
   drawn: Vector,
   link: F64,            // The length of the link to the next bead, or zero at the end of a pole.
   taken_up: F64 = 0.0,  // How much that link's spring has been shortened to bear its load.
@@ -36,8 +36,8 @@ type Bead {
 // What acts on the poles from outside. `drag` is the rate at which they lose speed, per second.
 pub data Surroundings { drag: F64 }
 
-pub type Motion {
-  pub readonly places: List<Vector>,
+pub data Motion {
+  places: List<Vector>,
   velocities: List<Vector>,
   forces: List<Vector>,
   beads: List<Bead>,
@@ -84,8 +84,13 @@ pub fn Motion.top_speed(self) -> F64 {
   @velocities.map(velocity => velocity.length()).max() else 0.0
 }
 
-// Moves everything on by one tick.
-pub fn Motion.advance(edit self, cords: [Cord], around: Surroundings) {
+// Returns the motion one tick later. The page runs this as Wasm, since it's most of the work.
+export fn advanced(take motion: Motion, cords: [Cord], around: Surroundings) -> Motion {
+  motion.advance(cords, around)
+  motion
+}
+
+fn Motion.advance(edit self, cords: [Cord], around: Surroundings) {
   for _ in 0..steps_per_tick {
     @add_pole_forces()
     for i in 0..@clips.size { @add_clip_force(@clips[i]) }

@@ -3,7 +3,7 @@
 import ./anchors { best_anchor }
 import ./cord { Cord }
 import ./cords { Cords }
-import ./motion { Motion, Surroundings, tick }
+import ./motion { Motion, Surroundings, advanced, tick }
 import ./poles { Poles }
 import ./sketch { Sketch }
 
@@ -53,7 +53,7 @@ pub fn Tent.advance(edit self) {
 
   drag = if @stage == :rigging and @ticks_to_wait > 0 { steadied_drag } else { free_drag }
   @cords.haul_in(tick)
-  @motion.advance(@cords.tied, Surroundings { drag })
+  @motion = advanced(@motion, @cords.tied, Surroundings { drag })
   @poles.bend_toward(@motion.places)
   @ticks_still = if @motion.top_speed() < resting_speed { @ticks_still + 1 } else { 0 }
   if @stage == :rigging { @go_on_rigging() }
