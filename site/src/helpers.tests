@@ -16,3 +16,14 @@ pub fn sketch_of(strokes: [List<(Int, Int)>]) -> Sketch {
   for stroke in strokes { sketch.add_stroke(points(stroke)) }
   sketch
 }
+
+pub type Doodle = List<Scribble> where it.size <= 4
+
+pub fn doodled(doodle: Doodle) -> Sketch {
+  var sketch = Sketch()
+  for scribble in doodle {
+    sketch.add_stroke(scribbled(scribble)) catch _ { continue }
+  }
+
+  sketch
+}

@@ -41,6 +41,11 @@ pub fn Sketch.add_line(edit self, line: Line) fails Refusal {
 
 pub fn Sketch.places(self) -> List<Vector> { @joints.map(joint => joint.drawn) }
 
+// The numbers of the joints that are pegged.
+pub fn Sketch.pegs(self) -> List<Int> {
+  List.filled_by(@joints.size, i => i).filter(i => @joints[i].is_pegged())
+}
+
 pub fn Sketch.pole_length(self) -> F64 { @lines.sum(line => link_lengths(line).sum()) }
 
 // Divides a list that has a place for each joint into a list for each pole.

@@ -1,4 +1,4 @@
-import ./helpers { Scribble, scribbled, sketch_of }
+import ./helpers { Doodle, doodled, sketch_of }
 import ./samples { Sample }
 import ./vector { Vector }
 
@@ -60,17 +60,6 @@ test "snipped cords stay off until the tent is rigged again" {
   tent.rig_again()
   settle(edit tent)
   expect tent.cords.in_bag < 24 and tent.poles.worst_stray() <= 10.0
-}
-
-type Doodle = List<Scribble> where it.size <= 4
-
-fn doodled(doodle: Doodle) -> Sketch {
-  var sketch = Sketch()
-  for scribble in doodle {
-    sketch.add_stroke(scribbled(scribble)) catch _ { continue }
-  }
-
-  sketch
 }
 
 // The poles are drawn 6 cm thick, so a gap of less than that doesn't show.

@@ -13,6 +13,8 @@ pub fn Vector.dot(self, other: Vector) -> F64 { @x * other.x + @y * other.y }
 // This is positive if `other` is a clockwise turn from this one, as seen on the screen.
 pub fn Vector.cross(self, other: Vector) -> F64 { @x * other.y - @y * other.x }
 
+pub fn Vector.angle(self) -> F64 { @y.atan2(@x) }
+
 pub fn Vector.turned_left(self) -> Vector { Vector(@y, -@x) }
 
 // The place that's a `share` of the way to `other`.

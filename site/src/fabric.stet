@@ -1,0 +1,66 @@
+// Cuts a panel of fabric for each space that the poles and the ground enclose.
+import ./mesh { Corner, Node, mesh_of }
+import ./sketch { Sketch }
+import ./vector { Vector }
+
+// A space of fewer square centimeters than this is hidden by the poles round it.
+const smallest_area = 100.0
+
+// The corners go clockwise from the one that was drawn highest. The area is as it was drawn.
+pub data Panel { corners: List<Corner>, area: F64 }
+
+pub fn Panel.outline(self, places: [Vector]) -> List<Vector> {
+  @corners.map(corner => corner.place(places))
+}
+
+// The largest comes first, so that a panel inside another is drawn over it, like a window.
+pub fn panels_of(sketch: Sketch) -> List<Panel> {
+  var nodes = mesh_of(sketch)
+  for i in 0..nodes.size { trim_loose_end(edit nodes, i) }
+
+  var panels = List<Panel>(), walked = Set<(Int, Int)>()
+  for from, node in nodes {
+    for to in node.neighbors {
+      if walked.has((from, to)) { continue }
+      panel = panel_within(walk_round(nodes, (from, to), edit walked))
+      if panel.area >= smallest_area { panels.push(panel) }
+    }
+  }
+
+  panels.sorted_by(panel => -panel.area)
+}
+
+fn trim_loose_end(edit nodes: List<Node>, start: Int) {
+  var tip = start
+  while nodes[tip].neighbors.size == 1 {
+    next = nodes[tip].neighbors.remove(0)
+    nodes[next].neighbors.retain(other => other != tip)
+    tip = next
+  }
+}
+
+// Takes the sharpest right turn at each corner, until it's back at the edge where it began.
+fn walk_round(nodes: [Node], start: (Int, Int), edit walked: Set<(Int, Int)>) -> List<Node> {
+  var ring = List<Node>(), edge = start
+  while not walked.has(edge) {
+    walked.add(edge)
+    (from, to) = edge
+    ring.push(nodes[from])
+    exits = nodes[to].neighbors
+    way_back = exits.find(from) else panic("an edge goes only one way")
+    edge = (to, exits[(way_back - 1).floor_mod(exits.size)])
+  }
+
+  ring
+}
+
+// A walk round the outside of the drawing goes counterclockwise, so its area is negative.
+fn panel_within(ring: [Node]) -> Panel {
+  var area = 0.0, top = 0
+  for i, node in ring {
+    area += node.drawn.cross(ring[(i + 1) % ring.size].drawn) / 2.0
+    if node.drawn.y < ring[top].drawn.y { top = i }
+  }
+
+  Panel { corners: List.filled_by(ring.size, i => ring[(top + i) % ring.size].corner), area }
+}
