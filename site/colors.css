@@ -1,6 +1,7 @@
 /* The picture's colors by day. */
 main {
   --paper: #fbf4e4;
+  --doorway: #43284a;
   --ink: #26324a;
   --pole: #26324a;
   --cord: #d9330f;

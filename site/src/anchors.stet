@@ -17,7 +17,7 @@ pub fn best_anchor(poles: Poles, joint: Int) -> Anchor {
   best = anchors.max_by(anchor => {
     length = drawn[joint].distance_to(anchor.place(drawn))
     gain = poles.places[joint].distance_to(anchor.place(poles.places)) - length
-    if length < shortest_cord { 0.0 } else { gain * appeal(anchor) / (1.0 + length / 700.0) }
+    if length < shortest_cord { 0.0 } else { gain * appeal(anchor) / (1.0 + length / 400.0) }
   })
 
   best else panic("there's always the ground")
@@ -26,8 +26,8 @@ pub fn best_anchor(poles: Poles, joint: Int) -> Anchor {
 // A camper would rather drive a stake than climb a tree.
 table appeal(anchor: Anchor) -> F64 {
   :stake(_) => 1.0
-  :joint(_) => 0.8
-  :tree(_)  => 0.55
+  :joint(_) => 0.65
+  :tree(_)  => 0.45
 }
 
 fn fixed_anchors() -> List<Anchor> {

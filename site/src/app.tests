@@ -1,5 +1,5 @@
 import test_tabs { css, open_tab, wait }
-import ./page_helpers { shown_joints }
+import ./page_helpers { points_in, shown_joints }
 import ./stroke { link_lengths }
 
 with test_tabs
@@ -22,4 +22,17 @@ test "the heart shows its poles, pegs and clips, and gains cords one at a time" 
   expect tab.count(css(".cord")) == 1
   wait(400ms)
   expect tab.count(css(".cord")) == 2
+}
+
+test "fabric goes on once the cords are tied" {
+  tab = open_tab("/")
+  tab.click("Heart")
+  wait(1s)
+  expect tab.count(css(".cloth")) == 0
+  wait(10s)
+
+  // There's a panel on each side of the arrow, and a small one under the point.
+  expect tab.count(css(".cloth")) == 3
+  floor = points_in(tab, ".color-2 .cloth", "points").filter(point => point.y > 519.0)
+  expect floor.map(point => point.x.round()) == [520.0, 440.0]
 }

@@ -1,4 +1,5 @@
 // The page's state: the sketch, and the tent that's pitched from it.
+import ./fabric { panels_of }
 import ./motion { tick }
 import ./samples { Sample }
 import ./sketch { Sketch }
@@ -9,6 +10,8 @@ const longest_frame = 0.05
 
 pub var sketch = Sample.whale.sketch()
 pub var tent = Tent(@sketch)
+
+pub live panels = panels_of(@sketch)
 
 pub fn pitch(take new_sketch: Sketch) {
   @sketch = new_sketch

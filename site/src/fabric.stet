@@ -1,4 +1,5 @@
 // Cuts a panel of fabric for each space that the poles and the ground enclose.
+import ./campsite { height_of }
 import ./mesh { Corner, Node, mesh_of }
 import ./sketch { Sketch }
 import ./vector { Vector }
@@ -63,4 +64,24 @@ fn panel_within(ring: [Node]) -> Panel {
   }
 
   Panel { corners: List.filled_by(ring.size, i => ring[(top + i) % ring.size].corner), area }
+}
+
+pub data Door { panel: Int, sill: Vector, height: F64 }
+
+// The door goes in the largest panel that has room for one on the ground.
+pub fn door_in(panels: [Panel], drawn: [Vector]) -> Door? {
+  for i, panel in panels {
+    outline = panel.outline(drawn)
+    walls = outline.filter(corner => height_of(corner) > 0.5)
+    for j in 1..outline.size {
+      if walls.has(outline[j - 1]) or walls.has(outline[j]) { continue }
+      sill = outline[j - 1].blend(outline[j], 0.5)
+      room = walls.map(corner => corner.distance_to(sill)).min() else continue
+      if room >= 50.0 {
+        return Door { panel: i, sill, height: min(room * 0.95, 125.0) }
+      }
+    }
+  }
+
+  none
 }

@@ -55,6 +55,16 @@ test "fabric follows the poles" {
   expect panels_of(sketch)[0].outline(moved)[0] == Vector(360.0, 300.0)
 }
 
+test "the door is in the middle of the floor and clear of the walls, unless there's no floor" {
+  sketch = sketch_of(crossed_poles)
+  expect door_in(panels_of(sketch), sketch.places()) is some(door)
+    and door.sill == Vector(350.0, 520.0)
+    and 100.0 < door.height < 120.0
+
+  aloft = sketch_of([[(100, 300), (300, 300), (300, 200), (200, 200), (200, 400)]])
+  expect door_in(panels_of(aloft), aloft.places()) is none
+}
+
 // Counts the edges that a ray from the point crosses, which owes nothing to the walk above.
 fn covers(outline: [Vector], point: Vector) -> Bool {
   var is_inside = false

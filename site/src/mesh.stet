@@ -37,7 +37,8 @@ pub fn mesh_of(sketch: Sketch) -> List<Node> {
   }
 
   for i in 0..nodes.size {
-    nodes[i].neighbors = nodes[i].neighbors.sorted_by(other => (nodes[other].drawn - nodes[i].drawn).angle())
+    nodes[i].neighbors =
+      nodes[i].neighbors.sorted_by(other => (nodes[other].drawn - nodes[i].drawn).angle())
   }
 
   nodes
@@ -74,7 +75,10 @@ fn cuts(segment: Segment, others: [Segment]) -> List<F64> {
 }
 
 fn find_or_add(edit nodes: List<Node>, corner: Corner, drawn: Vector) -> Int {
-  if nodes.find_where(node => node.drawn.distance_to(drawn) < same_place) is some(found) { return found }
+  if nodes.find_where(node => node.drawn.distance_to(drawn) < same_place) is some(found) {
+    return found
+  }
+
   nodes.push(Node { corner, drawn })
   nodes.size - 1
 }

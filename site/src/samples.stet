@@ -40,7 +40,7 @@ fn Sample.strokes(self) -> List<List<Vector>> {
     ]
     :whale => [
       curve([(190, 0), (130, 250), (450, 270), (600, 90), (700, 130), (790, 320)]),
-      curve([(620, 0), (780, 60), (750, 200), (660, 310)]),
+      curve([(660, 0), (770, 80), (745, 200), (660, 310)]),
       curve([(640, 310), (725, 270), (815, 320)]),
       curve([(160, 110), (380, 110), (470, 0)]),
       curve([(300, 230), (310, 350), (240, 360)]),

@@ -28,6 +28,8 @@ pub type Tent {
   pub readonly poles: Poles,
   pub readonly cords: Cords = Cords(),
   pub readonly stage: Stage = :rigging,
+  // The fabric goes on when the first rigging ends, and then stays on.
+  pub readonly has_fabric: Bool = false,
   motion: Motion,
   ticks_to_wait: Int = wait_for_first_cord,
   ticks_still: Int = 0,
@@ -69,6 +71,7 @@ fn Tent.go_on_rigging(edit self) {
     @ticks_to_wait = wait_between_cords
   } else if @ticks_still >= wait_for_rest {
     @stage = :pitched
+    @has_fabric = true
   }
 }
 
@@ -85,6 +88,7 @@ fn tie_cord(edit cords: Cords, poles: Poles, joint: Int) {
 pub fn Tent.snip(edit self, id: Int) -> Cord? {
   cord = try @cords.snip(id)
   @stage = :snipped
+  @has_fabric = true
   @ticks_still = 0
   cord
 }
