@@ -136,9 +136,10 @@ fn Motion.add_pole_forces(edit self) {
   }
 }
 
-// This is close to the angle between two directions, and much cheaper to work out.
+// This is close to the angle between two directions, and much cheaper to work out. It fades to
+// nothing at a complete fold, where it would otherwise flip its sign at every step and buzz.
 fn bend_between(behind: Vector, ahead: Vector) -> F64 {
-  bend = behind.distance_to(ahead)
+  bend = min((ahead - behind).length(), 3.0 * (ahead + behind).length())
   if behind.cross(ahead) < 0.0 { -bend } else { bend }
 }
 

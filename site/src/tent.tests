@@ -105,3 +105,7 @@ test "a clip holds a hairpin shut" {
 test "a pole that's drawn twice over, and so is heavy with clips, comes to rest" {
   pitch_and_snip(sketch_of([[(400, 460), (40, 500)], [(400, 460), (40, 500)]]))
 }
+
+test "a pole that retraces itself exactly comes to rest" {
+  pitch_and_snip(sketch_of([[(540, 520), (400, 450)], [(470, 380), (540, 520), (470, 380)]]))
+}
