@@ -26,6 +26,11 @@ main > header p { margin: 0; color: var(--muted-foreground); }
 h1 { margin: 0; font-size: 1.7rem; font-weight: 800; }
 h1 em { display: inline-block; color: var(--cord); font-style: normal; rotate: -4deg; }
 
+.play { display: grid; gap: 0.6rem; }
+.toolbar { display: flex; flex-wrap: wrap; justify-content: space-between; gap: 0.4rem; }
+.group { display: flex; gap: 0.25rem; }
+.terse span { display: none; }
+
 .stage { position: relative; overflow: hidden; border-radius: 16px; }
 #campsite { display: block; width: 100%; touch-action: none; user-select: none; }
 

@@ -1,19 +1,26 @@
 import site
+import widgets/toasts
 import ./camp
+import ./commands
 import ./paths { curve_through }
 import ./picture { Picture }
 import ./samples { Sample }
+import ./toolbar { Toolbar }
 
 const config = site.Config { base: "./", wasm: ["site/src/motion"] }
 
 view Page() {
-  <main>
+  <main on.keydown={commands.press_key(event)}>
     <header>
       <h1>"Sketch a " <em>"Springy"</em> " Tent"</h1>
       <p>"Every line you draw is a pole that wants to be straight. Cords talk it out of that."</p>
     </header>
-    <div class="stage"><Picture/></div>
+    <div class="play">
+      <Toolbar/>
+      <div class="stage"><Picture/></div>
+    </div>
     <aside><Samples/></aside>
+    <toasts.ToastList/>
   </main>
 }
 

@@ -1,22 +1,44 @@
 // The page's state: the sketch, and the tent that's pitched from it.
+import extra/undo
 import ./fabric { panels_of }
 import ./motion { tick }
 import ./samples { Sample }
 import ./sketch { Sketch }
 import ./tent { Tent }
+import ./vector { Vector }
 
 // A hidden tab gets no frames, and a slow device can't catch up, so a longer gap counts as this.
 const longest_frame = 0.05
 
 pub var sketch = Sample.whale.sketch()
 pub var tent = Tent(@sketch)
+pub var history = undo.History<Sketch>.new(max_steps: 100)
 
+pub live drawn = @sketch.places()
 pub live panels = panels_of(@sketch)
 
-pub fn pitch(take new_sketch: Sketch) {
-  @sketch = new_sketch
-  @tent = Tent(@sketch)
+pub fn draw(stroke: [Vector]) {
+  var larger = copy @sketch
+  larger.add_stroke(stroke)
+  pitch(larger)
 }
+
+pub fn pitch(take new_sketch: Sketch) {
+  if new_sketch != @sketch { @history.record(@sketch) }
+  @sketch = new_sketch
+  start_pitching()
+}
+
+pub fn go_back() {
+  if @history.undo(edit @sketch) { start_pitching() }
+}
+
+pub fn go_forward() {
+  if @history.redo(edit @sketch) { start_pitching() }
+}
+
+// Any change to the poles puts every cord back in the bag, since the old ones may not be needed.
+fn start_pitching() { @tent = Tent(@sketch) }
 
 task simulate {
   run while not @tent.is_at_rest()

@@ -15,10 +15,9 @@ pub view Frame(sketch: Sketch, places: [Vector]) {
     <path class="pole" d={path}/>
     <path class="ferrules" d={path}/>
   }
-  for i, joint in sketch.joints key i {
-    if joint.is_pegged() {
-      <path class="peg" transform="translate({pair(joint.drawn)})" d="M-7-5H7V2H4L0 24-4 2H-7Z"/>
-    }
+  for joint in sketch.pegs() {
+    place = sketch.joints[joint].drawn
+    <path class="peg" transform="translate({pair(place)})" d="M-7-5H7V2H4L0 24-4 2H-7Z"/>
   }
   for i, clip in sketch.clips key i {
     ends = pairs([clip.first.place(places), clip.second.place(places)])

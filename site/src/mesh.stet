@@ -36,9 +36,9 @@ pub fn mesh_of(sketch: Sketch) -> List<Node> {
     }
   }
 
+  places = nodes.map(node => node.drawn)
   for i in 0..nodes.size {
-    nodes[i].neighbors =
-      nodes[i].neighbors.sorted_by(other => (nodes[other].drawn - nodes[i].drawn).angle())
+    nodes[i].neighbors.sort_by(other => (places[other] - places[i]).angle())
   }
 
   nodes

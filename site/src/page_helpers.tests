@@ -1,6 +1,28 @@
-// Reads the picture back, in its own centimeters.
-import test_tabs { BrowserTab, css }
+// Draws on the picture and reads it back, in its own centimeters.
+import test_tabs { BrowserTab, css, open_tab }
 import ./vector { Vector }
+
+pub const clearing = css("#campsite")
+
+pub fn empty_tab() -> BrowserTab {
+  tab = open_tab("/")
+  tab.set_frame_rate(20)
+  tab.click("New tent")
+  tab
+}
+
+// Presses at the first place and moves through the rest, without letting go.
+pub fn hold(tab: BrowserTab, track: [(Int, Int)]) {
+  for i, (x, y) in track {
+    tab.point_at(clearing, F64(x), F64(y))
+    if i == 0 { tab.pointer_down() }
+  }
+}
+
+pub fn drag(tab: BrowserTab, track: [(Int, Int)]) {
+  hold(tab, track)
+  tab.pointer_up()
+}
 
 // Every "x,y" in an attribute of the one element that matches.
 pub fn points_in(tab: BrowserTab, selector: Str, attribute: Str) -> List<Vector> {

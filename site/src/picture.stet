@@ -1,18 +1,42 @@
 // The campsite, with everything in it.
 import ./camp
-import ./campsite { height, width }
+import ./campsite { confine, height, width }
 import ./fabric_view { Fabric }
 import ./frame_view { CordLine, Frame, Outline }
+import ./paths { pairs }
+import ./pointer
 import ./scenery { Scenery }
+import ./vector { Vector }
 
 pub view Picture() {
-  <svg id="campsite" viewBox="0 0 {width} {height}" role="group" aria-label="The campsite">
+  <svg
+    id="campsite"
+    viewBox="0 0 {width} {height}"
+    role="group"
+    aria-label="The campsite"
+    on.pointerdown={pointer.press(event)}
+    on.pointermove={pointer.move(event)}
+    on.pointerup={pointer.release(event)}
+    on.pointercancel={pointer.cancel()}
+  >
     <Scenery/>
-    if camp.tent.has_fabric {
-      <Fabric panels={camp.panels} drawn={camp.sketch.places()} places={camp.tent.poles.places}/>
-    }
-    <Outline sketch={camp.sketch}/>
-    <g class="frame"><Frame sketch={camp.sketch} places={camp.tent.poles.places}/></g>
-    for cord in camp.tent.cords.tied { <CordLine cord={cord} places={camp.tent.poles.places}/> }
+    if pointer.stroke is some(stroke) { <Draft stroke={stroke}/> } else { <StandingTent/> }
   </svg>
+}
+
+// Crossings are found in the drawing, so the poles go back there while a line is being added.
+view Draft(stroke: [Vector]) {
+  <g class="frame draft"><Frame sketch={camp.sketch} places={camp.drawn}/></g>
+  <polyline class="pencil" points={pairs(stroke.map(confine))}/>
+}
+
+view StandingTent() {
+  live places = camp.tent.poles.places
+
+  if camp.tent.has_fabric {
+    <Fabric panels={camp.panels} drawn={camp.drawn} places={@places}/>
+  }
+  <Outline sketch={camp.sketch}/>
+  <g class="frame"><Frame sketch={camp.sketch} places={@places}/></g>
+  for cord in camp.tent.cords.tied { <CordLine cord={cord} places={@places}/> }
 }

@@ -1,0 +1,77 @@
+import test_tabs { css, open_tab, wait }
+import ./page_helpers { clearing, drag, empty_tab, hold, points_in, shown_joints }
+
+with test_tabs
+
+test "a stroke becomes a pole where it was drawn, on a screen of any size" {
+  tab = empty_tab()
+  tab.resize(each(390, 1400), 900)
+  drag(tab, [(300, 520), (300, 320)])
+  joints = shown_joints(tab)
+  expect joints.size == 11
+  expect joints[0].distance_to(Vector(300.0, 520.0)) < 3.0
+  expect joints[10].distance_to(Vector(300.0, 320.0)) < 3.0
+}
+
+test "two strokes that cross are pegged, clipped and covered" {
+  tab = empty_tab()
+  drag(tab, [(200, 520), (500, 120)])
+  drag(tab, [(500, 520), (200, 120)])
+  expect tab.count(css(".peg")) == 2
+  expect points_in(tab, ".clip", "points")[0].distance_to(Vector(350.0, 320.0)) < 2.0
+  wait(8s)
+  expect tab.count(css(".cloth")) == 1 and tab.count(css(".door")) == 1
+}
+
+test "a tiny stroke is refused with a reason, and a click draws nothing" {
+  tab = empty_tab()
+  drag(tab, [(300, 300)])
+  expect tab.count(css(".toast")) == 0
+  drag(tab, [(300, 300), (325, 300)])
+  expect tab.has_text(css(".toast"), "too short") and tab.count(css(".pole")) == 0
+}
+
+test "Escape drops a stroke that's half drawn" {
+  tab = empty_tab()
+  hold(tab, [(300, 520), (300, 320)])
+  expect tab.count(css(".pencil")) == 1
+  tab.press("escape")
+  tab.point_at(clearing, 400.0, 300.0)
+  tab.pointer_up()
+  expect tab.count(css(".pencil")) == 0 and tab.count(css(".pole")) == 0
+}
+
+test "a second finger doesn't disturb the first one's stroke" {
+  tab = empty_tab()
+  tab.finger_down(clearing, 300.0, 520.0)
+  tab.finger_down(clearing, 600.0, 400.0, finger: 2)
+  tab.finger_move(clearing, 700.0, 200.0, finger: 2)
+  tab.finger_up(finger: 2)
+  tab.finger_move(clearing, 300.0, 320.0)
+  tab.finger_up()
+  expect tab.count(css(".pole")) == 1
+  expect shown_joints(tab).all(joint => joint.x.is_near(300.0, 2.0))
+}
+
+test "while a line is drawn, the poles show where it will cross them" {
+  tab = open_tab("/")
+  tab.click("Heart")
+  drawn = shown_joints(tab)
+  wait(300ms)
+  expect shown_joints(tab) != drawn
+  hold(tab, [(100, 520), (100, 320)])
+  expect shown_joints(tab) == drawn
+}
+
+test "Undo brings back a cleared tent and takes off poles, and Redo puts them on again" {
+  tab = empty_tab()
+  drag(tab, [(300, 520), (300, 320)])
+  drag(tab, [(400, 520), (400, 320)])
+  tab.click("New tent")
+  tab.click("Undo")
+  expect tab.count(css(".pole")) == 2
+  tab.press("ctrl+z")
+  expect tab.count(css(".pole")) == 1
+  tab.click("Redo")
+  expect tab.count(css(".pole")) == 2
+}
