@@ -1,9 +1,11 @@
 import site
 import widgets/toasts
+import ./bag_view { Bag }
 import ./camp
 import ./commands
 import ./paths { curve_through }
 import ./picture { Picture }
+import ./report { Figures, Status }
 import ./samples { Sample }
 import ./toolbar { Toolbar }
 
@@ -18,8 +20,13 @@ view Page() {
     <div class="play">
       <Toolbar/>
       <div class="stage"><Picture/></div>
+      <Status/>
     </div>
-    <aside><Samples/></aside>
+    <aside>
+      <Bag/>
+      <Figures/>
+      <Samples/>
+    </aside>
     <toasts.ToastList/>
   </main>
 }

@@ -1,5 +1,5 @@
 import test_tabs { css, open_tab, wait }
-import ./page_helpers { points_in, shown_joints }
+import ./page_helpers { cords_add_up, points_in, shown_joints }
 import ./stroke { link_lengths }
 
 with test_tabs
@@ -35,4 +35,10 @@ test "fabric goes on once the cords are tied" {
   expect tab.count(css(".cloth")) == 3
   floor = points_in(tab, ".color-2 .cloth", "points").filter(point => point.y > 519.0)
   expect floor.map(point => point.x.round()) == [520.0, 440.0]
+}
+
+test "the cords on the tent and in the bag add up in every frame" {
+  tab = open_tab("/")
+  always(() => cords_add_up(tab), () => wait(2s))
+  expect tab.count(css(".cord")) == 5
 }

@@ -37,3 +37,9 @@ pub fn points_in(tab: BrowserTab, selector: Str, attribute: Str) -> List<Vector>
 pub fn shown_joints(tab: BrowserTab) -> List<Vector> {
   points_in(tab, ".frame > .pole:first-child", "d").chunks(3).map(chunk => chunk[0])
 }
+
+// Whether the cords in the picture, the coils in the bag and the words under it all agree.
+pub fn cords_add_up(tab: BrowserTab) -> Bool {
+  (tied, coiled) = (tab.count(css(".cord")), tab.count(css(".coil")))
+  tied + coiled == 24 and tab.texts(css(".tally")) == ["{tied} in use + {coiled} in the bag"]
+}
