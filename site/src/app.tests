@@ -42,3 +42,16 @@ test "the cords on the tent and in the bag add up in every frame" {
   always(() => cords_add_up(tab), () => wait(2s))
   expect tab.count(css(".cord")) == 5
 }
+
+test "a cord's button snips just that cord, and stops the rigging partway" {
+  tab = open_tab("/")
+  wait(1400ms)
+  tab.focus("Snip cord 2")
+  expect tab.count(css(".aimed-at")) == 1
+  tab.press("enter")
+  wait(1s)
+  expect [1, 2, 3, 4].map(id => tab.is_visible("Snip cord {id}")) == [true, false, true, false]
+  expect cords_add_up(tab)
+  tab.press("x")
+  expect tab.texts(css(".tally")) == ["1 in use + 23 in the bag"]
+}

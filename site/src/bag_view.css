@@ -9,9 +9,20 @@
   outline-offset: -6px;
 }
 
-svg { display: block; width: 100%; height: auto; stroke-width: 1.6; stroke-linecap: round; }
-.coil { fill: none; stroke: #ffab8c; }
-.tied { fill: #d9330f; stroke: #d9330f; background: #fff6e0; border-radius: 7px; }
+.coil { width: 100%; height: auto; fill: none; stroke: #ffab8c; stroke-width: 1.6; stroke-linecap: round; }
+
+.tied {
+  display: grid;
+  place-content: center;
+  min-height: 0;
+  padding: 0;
+  aspect-ratio: 1;
+  border-radius: 7px;
+  background: #fff6e0;
+  color: #c42d0c;
+}
+
+.tied:hover, .tied:focus-visible { background: #d9330f; color: #fff; }
 
 .tally { margin: 0.4rem 0 0; text-align: center; font-variant-numeric: tabular-nums; }
 .tally b { color: var(--primary-text); }

@@ -1,12 +1,14 @@
 // Shows every cord of the supply, whether it's on the tent or coiled in the bag.
+import icons { Icon }
 import ./camp
 import ./cords { supply }
+import ./pointer
 
 pub view Bag() {
   <section>
     <h2>"Your {supply} cords"</h2>
     <div class="bag" tabindex="-1">
-      for cord in camp.tent.cords.tied { <TiedCord/> }
+      for cord in camp.tent.cords.tied { <TiedCord id={cord.id}/> }
       for _ in 0..camp.tent.cords.in_bag { <Coil/> }
     </div>
     <p class="tally">
@@ -16,12 +18,19 @@ pub view Bag() {
   </section>
 }
 
-view TiedCord() {
-  <svg class="tied" viewBox="0 0 24 24" aria-hidden="true">
-    <path d="M6 18 18 6"/>
-    <circle cx="6" cy="18" r="1.6"/>
-    <circle cx="18" cy="6" r="1.6"/>
-  </svg>
+// This button is how to snip a cord from the keyboard, or one that's hard to pick out of a tangle.
+view TiedCord(id: Int) {
+  <button
+    class="plain tied"
+    aria-label="Snip cord {id}"
+    on.click={camp.snip(id)}
+    on.pointerenter={pointer.aim_at(id)}
+    on.pointerleave={pointer.aim_at(none)}
+    on.focus={pointer.aim_at(id)}
+    on.blur={pointer.aim_at(none)}
+  >
+    <Icon name={icons.scissors}/>
+  </button>
 }
 
 view Coil() {

@@ -40,6 +40,14 @@ pub fn go_forward() {
 // Any change to the poles puts every cord back in the bag, since the old ones may not be needed.
 fn start_pitching() { @tent = Tent(@sketch) }
 
+pub fn snip(id: Int) { _ = @tent.snip(id) }
+
+pub fn snip_tightest() {
+  if @tent.tightest_cord() is some(cord) { snip(cord.id) }
+}
+
+pub fn rig_again() { @tent.rig_again() }
+
 task simulate {
   run while not @tent.is_at_rest()
 

@@ -4,14 +4,21 @@ import ./camp
 import ./pointer
 import ./sketch { Sketch }
 
-pub table Command | label: Str | keys: Str {
-  undo            | "Undo"     | "mod+z"
-  redo            | "Redo"     | "mod+shift+z"
-  new_tent        | "New tent" | "n"
+pub table Command | label: Str      | keys: Str {
+  pencil          | "Draw"          | "d"
+  scissors        | "Snip"          | "s"
+  snip_tightest   | "Snip tightest" | "x"
+  rig_again       | "Rig again"     | "r"
+  undo            | "Undo"          | "mod+z"
+  redo            | "Redo"          | "mod+shift+z"
+  new_tent        | "New tent"      | "n"
 }
 
 pub fn is_possible(command: Command) -> Bool {
   match command {
+    :pencil | :scissors => true
+    :snip_tightest => not camp.tent.cords.tied.is_empty()
+    :rig_again => camp.tent.stage == :snipped
     :undo => camp.history.can_undo()
     :redo => camp.history.can_redo()
     :new_tent => not camp.sketch.lines.is_empty()
@@ -21,9 +28,16 @@ pub fn is_possible(command: Command) -> Bool {
 pub fn perform(command: Command) {
   pointer.cancel()
   match command {
+    :pencil => pointer.choose(:pencil)
+    :scissors => pointer.choose(:scissors)
+    :snip_tightest => camp.snip_tightest()
+    :rig_again => camp.rig_again()
     :undo => camp.go_back()
     :redo => camp.go_forward()
-    :new_tent => camp.pitch(Sketch())
+    :new_tent => {
+      camp.pitch(Sketch())
+      pointer.choose(:pencil)
+    }
   }
 }
 

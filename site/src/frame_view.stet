@@ -1,6 +1,7 @@
 // Draws the tent's hardware: its poles, clips, pegs and cords.
 import ./cord { Cord }
-import ./paths { curve_through, hanging, pair, pairs }
+import ./course { course_of }
+import ./paths { curve_through, pair, pairs }
 import ./sketch { Sketch }
 import ./vector { Vector }
 
@@ -26,17 +27,17 @@ pub view Frame(sketch: Sketch, places: [Vector]) {
   }
 }
 
-pub view CordLine(cord: Cord, places: [Vector]) {
+pub view CordLine(cord: Cord, places: [Vector], is_aimed_at: Bool) {
   live from = places[cord.joint]
   live to = cord.anchor.place(places)
-  live path = hanging(@from, @to, cord.length)
+  live course = pairs(course_of(cord, places))
 
-  <g class="cord">
+  <g class="cord" class.aimed-at={is_aimed_at}>
     if cord.anchor is :stake(_) {
       <path class="stake" transform="translate({pair(@to)})" d="M0 16V-5q0-5 6-3"/>
     }
-    <path class="cord-edge" d={@path}/>
-    <path class="cord-line" d={@path}/>
+    <polyline class="cord-edge" points={@course}/>
+    <polyline class="cord-line" points={@course}/>
     <circle class="ripple" cx={@from.x} cy={@from.y} r="26"/>
     <circle class="knot" cx={@from.x} cy={@from.y} r="3.5"/>
     <circle class="knot" cx={@to.x} cy={@to.y} r="3.5"/>

@@ -1,8 +1,9 @@
-svg { cursor: crosshair; }
+.pencil { cursor: crosshair; }
+.scissors, .aiming { cursor: url(./scissors.svg) 14 14, pointer; }
 
 .draft { opacity: 0.65; }
 
-.pencil {
+.wet-ink {
   fill: none;
   stroke: var(--pole);
   stroke-width: 5;

@@ -14,9 +14,11 @@ pub view Picture() {
     viewBox="0 0 {width} {height}"
     role="group"
     aria-label="The campsite"
+    class={if pointer.target is not none { "aiming" } else { pointer.tool.name }}
     on.pointerdown={pointer.press(event)}
     on.pointermove={pointer.move(event)}
     on.pointerup={pointer.release(event)}
+    on.pointerleave={pointer.aim_at(none)}
     on.pointercancel={pointer.cancel()}
   >
     <Scenery/>
@@ -27,7 +29,7 @@ pub view Picture() {
 // Crossings are found in the drawing, so the poles go back there while a line is being added.
 view Draft(stroke: [Vector]) {
   <g class="frame draft"><Frame sketch={camp.sketch} places={camp.drawn}/></g>
-  <polyline class="pencil" points={pairs(stroke.map(confine))}/>
+  <polyline class="wet-ink" points={pairs(stroke.map(confine))}/>
 }
 
 view StandingTent() {
@@ -38,5 +40,7 @@ view StandingTent() {
   }
   <Outline sketch={camp.sketch}/>
   <g class="frame"><Frame sketch={camp.sketch} places={@places}/></g>
-  for cord in camp.tent.cords.tied { <CordLine cord={cord} places={@places}/> }
+  for cord in camp.tent.cords.tied {
+    <CordLine cord={cord} places={@places} is_aimed_at={pointer.target == cord.id}/>
+  }
 }

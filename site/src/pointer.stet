@@ -2,44 +2,81 @@
 import widgets/toasts
 import ./camp
 import ./campsite
+import ./course { cord_near, cords_across }
+import ./segment { Segment }
 import ./vector { Vector }
 
-// A press that stays within this many screen pixels is a click.
+// These are in screen pixels. A press that stays within the slop is a click.
 const click_slop = 7.0
+const mouse_reach = 10.0
+const finger_reach = 20.0
+
+pub type Tool = pencil | scissors
 
 data Gesture { pointer: Int, track: List<Vector>, is_drag: Bool = false }
 
+pub var tool = Tool.pencil
 var gesture: Gesture? = none
 
+// The cord that a click would snip.
+pub var target: Int? = none
+
 // The line that's being drawn, if there is one.
-pub live stroke: List<Vector>? = if @gesture is some(held) and held.is_drag {
+pub live stroke: List<Vector>? = if @tool == :pencil and @gesture is some(held) and held.is_drag {
   some(held.track)
 } else {
   none
 }
 
+pub fn choose(chosen: Tool) { @tool = chosen }
+
+// A press keeps its own target, even though it takes the focus from another cord's button.
+pub fn aim_at(cord: Int?) {
+  if @gesture is none { @target = cord }
+}
+
 pub fn press(event: PointerEvent) {
   if event.button != 0 or @gesture is not none { return }
   @gesture = Gesture { pointer: event.id, track: [place_of(event)] }
+  @target = cord_under(event)
 }
 
 pub fn move(event: PointerEvent) {
-  place = place_of(event)
-  if edit @gesture is some(held) and held.pointer == event.id {
-    if place.distance_to(held.track[0]) > click_slop * scale_of(event) { held.is_drag = true }
-    held.track.push(place)
+  if @gesture is none { @target = cord_under(event) }
+  if @gesture?.pointer == event.id { follow(event) }
+}
+
+fn follow(event: PointerEvent) {
+  var held = @gesture.take() else return
+  moved = Segment { from: held.track[held.track.size - 1], to: place_of(event) }
+  held.track.push(moved.to)
+  if moved.to.distance_to(held.track[0]) > click_slop * scale_of(event) {
+    held.is_drag = true
+    @target = none
   }
+
+  if held.is_drag and @tool == :scissors {
+    for id in cords_across(moved, camp.tent.cords.tied, camp.tent.poles.places) { camp.snip(id) }
+  }
+
+  @gesture = held
 }
 
 pub fn release(event: PointerEvent) {
   if @gesture?.pointer != event.id { return }
-  finished = @gesture.take() else return
-  if finished.is_drag {
-    camp.draw(finished.track) catch refusal { toasts.show(refusal.message) }
+  if @stroke is some(stroke) {
+    camp.draw(stroke) catch refusal { toasts.show(refusal.message) }
+  } else if @target is some(cord) {
+    camp.snip(cord)
   }
+
+  cancel()
 }
 
-pub fn cancel() { @gesture = none }
+pub fn cancel() {
+  @gesture = none
+  @target = none
+}
 
 // A button that's let go in another window is never reported.
 task cancel_on_leaving {
@@ -47,6 +84,14 @@ task cancel_on_leaving {
     await Window.wait_for(["blur"])
     cancel()
   }
+}
+
+fn cord_under(event: PointerEvent) -> Int? {
+  cord_near(place_of(event), reach_of(event), camp.tent.cords.tied, camp.tent.poles.places)
+}
+
+fn reach_of(event: PointerEvent) -> F64 {
+  scale_of(event) * (if event.touch { finger_reach } else { mouse_reach })
 }
 
 // The size of a screen pixel, in the picture's centimeters.

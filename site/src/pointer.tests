@@ -34,11 +34,11 @@ test "a tiny stroke is refused with a reason, and a click draws nothing" {
 test "Escape drops a stroke that's half drawn" {
   tab = empty_tab()
   hold(tab, [(300, 520), (300, 320)])
-  expect tab.count(css(".pencil")) == 1
+  expect tab.count(css(".wet-ink")) == 1
   tab.press("escape")
   tab.point_at(clearing, 400.0, 300.0)
   tab.pointer_up()
-  expect tab.count(css(".pencil")) == 0 and tab.count(css(".pole")) == 0
+  expect tab.count(css(".wet-ink")) == 0 and tab.count(css(".pole")) == 0
 }
 
 test "a second finger doesn't disturb the first one's stroke" {

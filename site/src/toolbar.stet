@@ -1,8 +1,21 @@
 import icons { Icon }
 import ./commands { Command }
+import ./pointer
 
 pub view Toolbar() {
   <div class="toolbar">
+    <div class="segmented" role="group" aria-label="Tool">
+      <CommandButton command={:pencil} aria-pressed={pointer.tool == :pencil}>
+        <Icon name={icons.pencil}/>
+      </CommandButton>
+      <CommandButton command={:scissors} aria-pressed={pointer.tool == :scissors}>
+        <Icon name={icons.scissors}/>
+      </CommandButton>
+    </div>
+    <div class="group">
+      <CommandButton command={:snip_tightest} class="ghost"><Icon name={icons.zap}/></CommandButton>
+      <CommandButton command={:rig_again} class="ghost"><Icon name={icons.cable}/></CommandButton>
+    </div>
     <div class="group">
       <CommandButton command={:undo} class="ghost terse"><Icon name={icons.undo_2}/></CommandButton>
       <CommandButton command={:redo} class="ghost terse"><Icon name={icons.redo_2}/></CommandButton>

@@ -1,0 +1,69 @@
+import test_tabs { BrowserTab, css, wait }
+import ./page_helpers { clearing, cords_add_up, drag, empty_tab, points_in, shown_joints }
+
+with test_tabs
+
+// A fishing rod, whose tip is at (450, 280). One cord is enough to hold it.
+fn rod_tab() -> BrowserTab {
+  tab = empty_tab()
+  drag(tab, [(400, 520), (403, 460), (413, 400), (429, 340), (450, 280)])
+  wait(3s)
+  expect tab.count(css(".cord")) == 1 and tab.has_text(css(".news"), "Pitched!")
+  tab
+}
+
+fn tip_stray(tab: BrowserTab) -> F64 {
+  (shown_joints(tab).last() else panic("there's no pole")).distance_to(Vector(450.0, 280.0))
+}
+
+fn middle_of_cord(tab: BrowserTab) -> (Int, Int) {
+  ends = points_in(tab, ".cord-line", "points")
+  middle = ends[0].blend(ends[1], 0.5)
+  (middle.x.to_int_clamped(), middle.y.to_int_clamped())
+}
+
+test "a click snips a cord, the pole springs away, and rigging again brings it back" {
+  tab = rod_tab()
+  expect points_in(tab, ".cord-line", "points").first() == shown_joints(tab).last()
+  expect tip_stray(tab) < 10.0 and tab.is_disabled("Rig again")
+
+  drag(tab, [middle_of_cord(tab)])
+  expect tab.count(css(".cord")) == 0 and cords_add_up(tab)
+  expect tab.has_text(css(".news"), "arguing") and tab.is_disabled("Snip tightest")
+  wait(8s)
+  expect tab.has_text(css(".news"), "agreed") and tab.count(css(".cord")) == 0
+
+  // The rod is 246 cm long and its peg leans by 1 in 20, so its tip is now at (412, 274).
+  expect tab.texts(css("dd")) == ["2.5 m", "2.5 m", "38 cm"]
+
+  tab.click("Rig again")
+  wait(3s)
+  expect tip_stray(tab) < 10.0 and cords_add_up(tab)
+}
+
+test "a cord lights up while the pointer is near it" {
+  tab = rod_tab()
+  (x, y) = middle_of_cord(tab)
+  tab.point_at(clearing, F64(x + 4), F64(y))
+  expect tab.count(css(".aimed-at")) == 1
+  drag(tab, [(100, 100)])
+  expect tab.count(css(".aimed-at")) == 0 and tab.count(css(".cord")) == 1
+}
+
+test "the scissors cut a cord that they're swept across, and never draw" {
+  tab = rod_tab()
+  (x, y) = middle_of_cord(tab)
+  tab.click("Snip")
+  drag(tab, [(100, 100), (200, 400)])
+  expect tab.count(css(".cord")) == 1
+  drag(tab, [(x + 60, y - 60), (x - 60, y + 60), (x + 60, y - 60)])
+  expect tab.count(css(".cord")) == 0 and tab.count(css(".pole")) == 1 and cords_add_up(tab)
+}
+
+test "New tent hands back the pencil" {
+  tab = rod_tab()
+  tab.click("Snip")
+  tab.click("New tent")
+  drag(tab, [(300, 520), (300, 320)])
+  expect tab.count(css(".pole")) == 1
+}
