@@ -7,7 +7,7 @@ import ./paths { curve_through }
 import ./picture { Picture }
 import ./report { Figures, Status }
 import ./samples { Sample }
-import ./toolbar { Toolbar }
+import ./toolbar { Options, Toolbar }
 
 const config = site.Config { base: "./", wasm: ["site/src/motion"] }
 
@@ -23,6 +23,7 @@ view Page() {
       <Status/>
     </div>
     <aside>
+      <Options/>
       <Bag/>
       <Figures/>
       <Samples/>

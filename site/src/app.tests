@@ -55,3 +55,13 @@ test "a cord's button snips just that cord, and stops the rigging partway" {
   tab.press("x")
   expect tab.texts(css(".tally")) == ["1 in use + 23 in the bag"]
 }
+
+test "the whale's tightest cord goes with a twang that startles the camper, and then fades" {
+  tab = open_tab("/")
+  wait(8s)
+  expect tab.count(css(".is-proud")) == 1
+  tab.click("Snip tightest")
+  expect tab.texts(css(".burst text")) == ["TWANNNG!"] and tab.count(css(".is-startled")) == 1
+  wait(3s)
+  expect tab.count(css(".burst")) == 0 and tab.count(css(".is-startled")) == 0
+}

@@ -4,7 +4,9 @@ import ./fabric { panels_of }
 import ./motion { tick }
 import ./samples { Sample }
 import ./sketch { Sketch }
+import ./sound
 import ./tent { Tent }
+import ./twang { Twang }
 import ./vector { Vector }
 
 // A hidden tab gets no frames, and a slow device can't catch up, so a longer gap counts as this.
@@ -13,6 +15,10 @@ const longest_frame = 0.05
 pub var sketch = Sample.whale.sketch()
 pub var tent = Tent(@sketch)
 pub var history = undo.History<Sketch>.new(max_steps: 100)
+
+// The snips that are still ringing.
+pub var twangs: List<Twang> = []
+var snips = 0
 
 pub live drawn = @sketch.places()
 pub live panels = panels_of(@sketch)
@@ -40,7 +46,21 @@ pub fn go_forward() {
 // Any change to the poles puts every cord back in the bag, since the old ones may not be needed.
 fn start_pitching() { @tent = Tent(@sketch) }
 
-pub fn snip(id: Int) { _ = @tent.snip(id) }
+pub fn snip(id: Int) {
+  cord = @tent.snip(id) else return
+  (from, to) = (@tent.poles.places[cord.joint], cord.anchor.place(@tent.poles.places))
+  @snips += 1
+  ring(Twang { id: @snips, from, to, stretch: @tent.stretch_of(cord) })
+}
+
+action ring(twang: Twang) {
+  overlap if running
+
+  @twangs.push(twang)
+  sound.play(twang)
+  await sleep(2s)
+  @twangs.retain(other => other.id != twang.id)
+}
 
 pub fn snip_tightest() {
   if @tent.tightest_cord() is some(cord) { snip(cord.id) }

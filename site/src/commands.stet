@@ -3,6 +3,7 @@ import widgets/shortcuts
 import ./camp
 import ./pointer
 import ./sketch { Sketch }
+import ./sound
 
 pub table Command | label: Str      | keys: Str {
   pencil          | "Draw"          | "d"
@@ -12,11 +13,12 @@ pub table Command | label: Str      | keys: Str {
   undo            | "Undo"          | "mod+z"
   redo            | "Redo"          | "mod+shift+z"
   new_tent        | "New tent"      | "n"
+  sound           | "Sound"         | "m"
 }
 
 pub fn is_possible(command: Command) -> Bool {
   match command {
-    :pencil | :scissors => true
+    :pencil | :scissors | :sound => true
     :snip_tightest => not camp.tent.cords.tied.is_empty()
     :rig_again => camp.tent.stage == :snipped
     :undo => camp.history.can_undo()
@@ -32,6 +34,7 @@ pub fn perform(command: Command) {
     :scissors => pointer.choose(:scissors)
     :snip_tightest => camp.snip_tightest()
     :rig_again => camp.rig_again()
+    :sound => sound.toggle()
     :undo => camp.go_back()
     :redo => camp.go_forward()
     :new_tent => {

@@ -1,11 +1,13 @@
 // The campsite, with everything in it.
 import ./camp
+import ./camper { Camper }
 import ./campsite { confine, height, width }
 import ./fabric_view { Fabric }
 import ./frame_view { CordLine, Frame, Outline }
 import ./paths { pairs }
 import ./pointer
 import ./scenery { Scenery }
+import ./twang_view { Burst }
 import ./vector { Vector }
 
 pub view Picture() {
@@ -22,7 +24,9 @@ pub view Picture() {
     on.pointercancel={pointer.cancel()}
   >
     <Scenery/>
+    <Camper/>
     if pointer.stroke is some(stroke) { <Draft stroke={stroke}/> } else { <StandingTent/> }
+    for twang in camp.twangs { <Burst twang={twang}/> }
   </svg>
 }
 

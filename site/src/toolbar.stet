@@ -1,6 +1,7 @@
 import icons { Icon }
 import ./commands { Command }
 import ./pointer
+import ./sound
 
 pub view Toolbar() {
   <div class="toolbar">
@@ -21,6 +22,14 @@ pub view Toolbar() {
       <CommandButton command={:redo} class="ghost terse"><Icon name={icons.redo_2}/></CommandButton>
       <CommandButton command={:new_tent} class="primary"><Icon name={icons.tent}/></CommandButton>
     </div>
+  </div>
+}
+
+pub view Options() {
+  <div class="group options">
+    <CommandButton command={:sound} class="ghost terse" aria-pressed={sound.is_on}>
+      <Icon name={if sound.is_on { icons.volume_2 } else { icons.volume_x }}/>
+    </CommandButton>
   </div>
 }
 
