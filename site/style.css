@@ -48,5 +48,5 @@ aside h2 { margin: 0 0 0.5rem; font-size: 1rem; font-weight: 700; }
 }
 
 @media (prefers-reduced-motion: reduce) {
-  #campsite * { animation-duration: 0s !important; transition: none !important; }
+  #campsite * { animation: none !important; transition: none !important; }
 }

@@ -1,7 +1,7 @@
 // The page's state: the sketch, and the tent that's pitched from it.
 import extra/undo
 import ./fabric { panels_of }
-import ./motion { tick }
+import ./motion { Hand, tick }
 import ./samples { Sample }
 import ./sketch { Sketch }
 import ./sound
@@ -67,6 +67,21 @@ pub fn snip_tightest() {
 }
 
 pub fn rig_again() { @tent.rig_again() }
+
+pub fn grab(place: Vector, reach: F64) {
+  joint = @tent.poles.joint_near(place, reach) else return
+  @tent.set_hand(Hand { joint, place })
+}
+
+pub fn tug_toward(place: Vector) {
+  if @tent.hand is some(hand) { @tent.set_hand(Hand { ..hand, place }) }
+}
+
+pub fn let_go() {
+  if @tent.hand is not none { @tent.set_hand(none) }
+}
+
+pub fn blow() { @tent.blow() }
 
 task simulate {
   run while not @tent.is_at_rest()

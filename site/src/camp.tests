@@ -8,7 +8,7 @@ fn rod_tab() -> BrowserTab {
   tab = empty_tab()
   drag(tab, [(400, 520), (403, 460), (413, 400), (429, 340), (450, 280)])
   wait(3s)
-  expect tab.count(css(".cord")) == 1 and tab.has_text(css(".news"), "Pitched!")
+  expect tab.count(css(".cord")) == 1 and tab.has_text(css(".news"), "It stands.")
   tab
 }
 
@@ -66,4 +66,15 @@ test "New tent hands back the pencil" {
   tab.click("New tent")
   drag(tab, [(300, 520), (300, 320)])
   expect tab.count(css(".pole")) == 1
+}
+
+test "a gust bends a mast to the right, and then dies away" {
+  tab = empty_tab()
+  drag(tab, [(300, 520), (300, 320)])
+  wait(1s)
+  tab.click("Gust")
+  wait(1200ms)
+  expect shown_joints(tab)[10].x > 320.0 and tab.is_disabled("Gust")
+  wait(4s)
+  expect shown_joints(tab)[10].x.is_near(300.0, 2.0) and not tab.is_disabled("Gust")
 }

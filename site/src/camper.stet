@@ -6,7 +6,7 @@ type Mood = watching | proud | startled
 
 live mood: Mood = if camp.twangs.any(twang => twang.noise() is :twang | :spectacular) {
   :startled
-} else if camp.tent.stage == :pitched and not camp.panels.is_empty() {
+} else if camp.tent.is_at_rest() and camp.tent.is_in_shape() and not camp.panels.is_empty() {
   :proud
 } else {
   :watching

@@ -8,8 +8,10 @@ import ./sound
 pub table Command | label: Str      | keys: Str {
   pencil          | "Draw"          | "d"
   scissors        | "Snip"          | "s"
+  hand            | "Tug"           | "t"
   snip_tightest   | "Snip tightest" | "x"
   rig_again       | "Rig again"     | "r"
+  gust            | "Gust"          | "g"
   undo            | "Undo"          | "mod+z"
   redo            | "Redo"          | "mod+shift+z"
   new_tent        | "New tent"      | "n"
@@ -18,9 +20,10 @@ pub table Command | label: Str      | keys: Str {
 
 pub fn is_possible(command: Command) -> Bool {
   match command {
-    :pencil | :scissors | :sound => true
+    :pencil | :scissors | :hand | :sound => true
+    :gust => not camp.tent.is_in_gust()
     :snip_tightest => not camp.tent.cords.tied.is_empty()
-    :rig_again => camp.tent.stage == :snipped
+    :rig_again => camp.tent.can_rig_again()
     :undo => camp.history.can_undo()
     :redo => camp.history.can_redo()
     :new_tent => not camp.sketch.lines.is_empty()
@@ -34,6 +37,8 @@ pub fn perform(command: Command) {
     :scissors => pointer.choose(:scissors)
     :snip_tightest => camp.snip_tightest()
     :rig_again => camp.rig_again()
+    :hand => pointer.choose(:hand)
+    :gust => camp.blow()
     :sound => sound.toggle()
     :undo => camp.go_back()
     :redo => camp.go_forward()

@@ -16,6 +16,9 @@ const clip_stiffness = 2e7
 const bend_stiffness = 1.5e8
 const peg_stiffness = 3e5
 
+const hand_stiffness = 8e3
+const hand_strength = 8e5
+
 const gravity = 600.0
 const pole_friction = 40.0
 const ground_friction = 25.0
@@ -33,8 +36,12 @@ pub data Bead {
   is_beside_peg: Bool,
 }
 
-// What acts on the poles from outside. `drag` is the rate at which they lose speed, per second.
-pub data Surroundings { drag: F64 }
+// A hand that has hold of a joint, and pulls it toward `place`.
+pub data Hand { joint: Int, place: Vector }
+
+// What acts on the poles from outside. `drag` is the rate at which they lose speed, per second, and
+// `wind` is a force to the right on every bead.
+pub data Surroundings { drag: F64, wind: F64 = 0.0, hand: Hand? = none }
 
 pub data Motion {
   places: List<Vector>,
@@ -95,6 +102,7 @@ fn Motion.advance(edit self, cords: [Cord], around: Surroundings) {
     @add_pole_forces()
     for i in 0..@clips.size { @add_clip_force(@clips[i]) }
     for cord in cords { @add_cord_force(cord) }
+    if around.hand is some(hand) { @add_hand_force(hand) }
     @move_beads(around)
   }
 
@@ -160,6 +168,11 @@ fn Motion.add_cord_force(edit self, cord: Cord) {
   if cord.anchor is :joint(other) { @forces[other] -= force }
 }
 
+fn Motion.add_hand_force(edit self, hand: Hand) {
+  force = (hand.place - @places[hand.joint]) * hand_stiffness
+  @forces[hand.joint] += force * (hand_strength / max(force.length(), hand_strength))
+}
+
 fn Motion.move_beads(edit self, around: Surroundings) {
   for i, bead in @beads {
     // Friction between neighbors stills a pole's fine shivers, and lets its big swings go on.
@@ -173,7 +186,7 @@ fn Motion.move_beads(edit self, around: Surroundings) {
     if bead.is_beside_peg { @forces[i] += (bead.drawn - @places[i]) * peg_stiffness }
 
     if not bead.is_pegged {
-      force = @forces[i] + Vector(0.0, gravity)
+      force = @forces[i] + Vector(around.wind, gravity)
       @velocities[i] += (force / bead.mass - @velocities[i] * around.drag) * step
       @places[i] += @velocities[i] * step
       keep_in_clearing(edit @places[i], edit @velocities[i])

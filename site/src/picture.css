@@ -1,6 +1,9 @@
 .pencil { cursor: crosshair; }
 .scissors, .aiming { cursor: url(./scissors.svg) 14 14, pointer; }
 
+.hand { cursor: grab; }
+.hand:active { cursor: grabbing; }
+
 .draft { opacity: 0.65; }
 
 .wet-ink {
@@ -9,4 +12,12 @@
   stroke-width: 5;
   stroke-linecap: round;
   stroke-linejoin: round;
+}
+
+.tug { stroke: var(--pole); stroke-width: 2; stroke-dasharray: 5 5; }
+.grip { fill: #fff; stroke: var(--ink); stroke-width: 3; }
+.wind { fill: none; stroke: #fffb; stroke-width: 3; stroke-linecap: round; animation: blow 800ms linear 2; }
+
+@keyframes blow {
+  to { translate: 1200px -30px; }
 }

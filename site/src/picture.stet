@@ -4,6 +4,7 @@ import ./camper { Camper }
 import ./campsite { confine, height, width }
 import ./fabric_view { Fabric }
 import ./frame_view { CordLine, Frame, Outline }
+import ./motion { Hand }
 import ./paths { pairs }
 import ./pointer
 import ./scenery { Scenery }
@@ -26,6 +27,8 @@ pub view Picture() {
     <Scenery/>
     <Camper/>
     if pointer.stroke is some(stroke) { <Draft stroke={stroke}/> } else { <StandingTent/> }
+    if camp.tent.hand is some(hand) { <Tug hand={hand}/> }
+    if camp.tent.is_in_gust() { <Wind/> }
     for twang in camp.twangs { <Burst twang={twang}/> }
   </svg>
 }
@@ -46,5 +49,22 @@ view StandingTent() {
   <g class="frame"><Frame sketch={camp.sketch} places={@places}/></g>
   for cord in camp.tent.cords.tied {
     <CordLine cord={cord} places={@places} is_aimed_at={pointer.target == cord.id}/>
+  }
+}
+
+view Tug(hand: Hand) {
+  held = camp.tent.poles.places.get(hand.joint) else return
+
+  <polyline class="tug" points={pairs([held, hand.place])}/>
+  <circle class="grip" cx={held.x} cy={held.y} r="9"/>
+}
+
+view Wind() {
+  for i in 0..7 {
+    <path
+      class="wind"
+      style.animation-delay="{i * 370 % 900}ms"
+      d="M-220 {110 + i * 58}q60 12 150 0c40-6 30-44 6-34"
+    />
   }
 }

@@ -11,7 +11,7 @@ const click_slop = 7.0
 const mouse_reach = 10.0
 const finger_reach = 20.0
 
-pub type Tool = pencil | scissors
+pub type Tool = pencil | scissors | hand
 
 data Gesture { pointer: Int, track: List<Vector>, is_drag: Bool = false }
 
@@ -38,6 +38,7 @@ pub fn aim_at(cord: Int?) {
 pub fn press(event: PointerEvent) {
   if event.button != 0 or @gesture is not none { return }
   @gesture = Gesture { pointer: event.id, track: [place_of(event)] }
+  if @tool == :hand { camp.grab(place_of(event), 4.0 * reach_of(event)) }
   @target = cord_under(event)
 }
 
@@ -59,6 +60,7 @@ fn follow(event: PointerEvent) {
     for id in cords_across(moved, camp.tent.cords.tied, camp.tent.poles.places) { camp.snip(id) }
   }
 
+  camp.tug_toward(moved.to)
   @gesture = held
 }
 
@@ -74,6 +76,7 @@ pub fn release(event: PointerEvent) {
 }
 
 pub fn cancel() {
+  camp.let_go()
   @gesture = none
   @target = none
 }

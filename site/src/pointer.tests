@@ -21,6 +21,7 @@ test "two strokes that cross are pegged, clipped and covered" {
   expect points_in(tab, ".clip", "points")[0].distance_to(Vector(350.0, 320.0)) < 2.0
   wait(8s)
   expect tab.count(css(".cloth")) == 1 and tab.count(css(".door")) == 1
+  expect tab.has_text(css(".news"), "no cords at all") and tab.count(css(".cord")) == 0
 }
 
 test "a tiny stroke is refused with a reason, and a click draws nothing" {
@@ -74,4 +75,29 @@ test "Undo brings back a cleared tent and takes off poles, and Redo puts them on
   expect tab.count(css(".pole")) == 1
   tab.click("Redo")
   expect tab.count(css(".pole")) == 2
+}
+
+test "a tugged mast bends, and springs back past upright when it's let go" {
+  tab = empty_tab()
+  drag(tab, [(300, 520), (300, 220)])
+  tab.click("Tug")
+  hold(tab, [(300, 220), (450, 270)])
+  wait(1s)
+  expect shown_joints(tab)[15].x > 430.0
+  if each(false, true) { tab.press("escape") } else { tab.pointer_up() }
+  wait(450ms)  // This is about how long it takes to swing across.
+  expect shown_joints(tab)[15].x < 280.0 and tab.count(css(".pole")) == 1
+}
+
+test "clearing the tent in the middle of a tug lets go of it" {
+  tab = empty_tab()
+  drag(tab, [(300, 520), (300, 220)])
+  tab.click("Tug")
+  hold(tab, [(300, 220), (450, 270)])
+  expect tab.count(css(".grip")) == 1
+  tab.press("n")
+  tab.point_at(clearing, 600.0, 300.0)
+  tab.pointer_up()
+  wait(200ms)
+  expect tab.count(css(".grip")) == 0 and tab.count(css(".pole")) == 0
 }

@@ -46,6 +46,11 @@ pub fn Poles.bend_toward(edit self, targets: [Vector]) {
 
 pub fn Poles.drawn_places(self) -> List<Vector> { @joints.map(joint => joint.drawn) }
 
+pub fn Poles.joint_near(self, point: Vector, reach: F64) -> Int? {
+  nearest = try @places.min_by(place => place.distance_to(point))
+  if nearest.distance_to(point) <= reach { @places.find(nearest) } else { none }
+}
+
 // How far a joint is from where it was drawn.
 pub fn Poles.stray(self, joint: Int) -> F64 { @places[joint].distance_to(@joints[joint].drawn) }
 

@@ -1,27 +1,29 @@
 // Tells the camper how the tent is doing.
 import ./camp
 import ./campsite { height_of }
-import ./tent { Tent, close_enough }
+import ./tent { Tent }
 
 pub view Status() {
-  <p class="news" role="status">{news_of(camp.tent)}</p>
+  <p class="news" role="status">{news_of(camp.tent, not camp.panels.is_empty())}</p>
 }
 
-fn news_of(tent: Tent) -> Text {
+fn news_of(tent: Tent, encloses_space: Bool) -> Text {
   if tent.poles.joints.is_empty() {
-    return "Draw a line from the ground, up and over, and back down."
-  }
-
-  match tent.stage {
-    :rigging => "The poles are springing out. Each cord goes where the shape strays most."
-    :snipped if tent.is_at_rest() =>
-      "The poles have agreed on this shape. Rig again to get yours back."
-    :snipped => "The poles are arguing…"
-    :pitched if tent.cords.in_bag == 0 and tent.poles.worst_stray() > close_enough =>
-      "The bag is empty, so this is as close as it gets."
-    :pitched if tent.cords.tied.is_empty() =>
-      "It stands with no cords at all. Try something curvier."
-    :pitched => "Pitched! Click a cord to snip it, or draw another pole."
+    "Draw a line from the ground, up and over, and back down."
+  } else if tent.is_rigging {
+    "The poles are springing out. Each cord goes where the shape strays most."
+  } else if not tent.is_at_rest() {
+    "The poles are arguing…"
+  } else if not tent.is_in_shape() and tent.cords.in_bag == 0 {
+    "The bag is empty, so the poles get the last word."
+  } else if not tent.is_in_shape() {
+    "The poles have agreed on a shape of their own. Rig again to argue back."
+  } else if not encloses_space {
+    "It stands. Close off a space with another pole, and it'll get fabric."
+  } else if tent.cords.tied.is_empty() {
+    "Pitched, with no cords at all. Try something curvier."
+  } else {
+    "Pitched! Click a cord to snip it, or draw another pole."
   }
 }
 

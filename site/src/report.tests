@@ -17,7 +17,7 @@ test "the figures give the tallest mast, and the length of both" {
   expect tab.has_text(css(".news"), "springing out")
   wait(1s)
   expect tab.texts(css("dd")) == ["2.0 m", "3.2 m", "0 cm"]
-  expect tab.has_text(css(".news"), "no cords at all")
+  expect tab.has_text(css(".news"), "Close off a space")
 }
 
 test "a zigzag empties the bag, and the page says so" {

@@ -1,9 +1,10 @@
 // A tent that's being pitched from a sketch: the poles spring out, cords go on one at a time, and
 // at last it stands.
+import math { pi }
 import ./anchors { best_anchor }
 import ./cord { Cord }
 import ./cords { Cords }
-import ./motion { Motion, Surroundings, advanced, tick }
+import ./motion { Hand, Motion, Surroundings, advanced, tick }
 import ./poles { Poles }
 import ./sketch { Sketch }
 
@@ -14,6 +15,7 @@ pub const close_enough = 10.0
 const wait_for_first_cord = 50
 const wait_between_cords = 45
 const wait_for_rest = 30
+const gust_ticks = 300
 
 // The poles count as still below this speed, in centimeters a second.
 const resting_speed = 3.0
@@ -22,15 +24,17 @@ const resting_speed = 3.0
 const steadied_drag = 14.0
 const free_drag = 1.6
 
-pub type Stage = rigging | pitched | snipped
+const gust_strength = 9000.0
 
 pub type Tent {
   pub readonly poles: Poles,
   pub readonly cords: Cords = Cords(),
-  pub readonly stage: Stage = :rigging,
+  pub readonly is_rigging: Bool = true,
   // The fabric goes on when the first rigging ends, and then stays on.
   pub readonly has_fabric: Bool = false,
+  pub readonly hand: Hand? = none,
   motion: Motion,
+  ticks_of_wind: Int = 0,
   ticks_to_wait: Int = wait_for_first_cord,
   ticks_still: Int = 0,
 }
@@ -39,7 +43,7 @@ pub fn Tent.new(sketch: Sketch) -> Tent {
   Tent { poles: Poles(sketch.joints), motion: Motion(sketch) }
 }
 
-pub fn Tent.is_at_rest(self) -> Bool { @stage != :rigging and @ticks_still >= wait_for_rest }
+pub fn Tent.is_at_rest(self) -> Bool { not @is_rigging and @ticks_still >= wait_for_rest }
 
 // Moves everything on by one tick. This is the only way that a tent gains a cord.
 pub fn Tent.advance(edit self) {
@@ -51,14 +55,22 @@ pub fn Tent.advance(edit self) {
 
   // No cord is wasted on a joint that's close enough, and a snip is never undone unasked.
   claim if @cords.tied.size > had { @poles.stray(@cords.tied[had].joint) > close_enough }
-  claim if old @stage != :rigging { @cords.tied.size == had and @stage == old @stage }
+  claim if not old @is_rigging { @cords.tied.size == had and not @is_rigging }
 
-  drag = if @stage == :rigging and @ticks_to_wait > 0 { steadied_drag } else { free_drag }
+  @move_poles()
+  if @is_rigging { @go_on_rigging() }
+}
+
+fn Tent.move_poles(edit self) {
+  drag = if @is_rigging and @ticks_to_wait > 0 { steadied_drag } else { free_drag }
+  around = Surroundings { drag, wind: @wind(), hand: @hand }
   @cords.haul_in(tick)
-  @motion = advanced(@motion, @cords.tied, Surroundings { drag })
+  @motion = advanced(@motion, @cords.tied, around)
   @poles.bend_toward(@motion.places)
-  @ticks_still = if @motion.top_speed() < resting_speed { @ticks_still + 1 } else { 0 }
-  if @stage == :rigging { @go_on_rigging() }
+
+  is_still = @hand is none and not @is_in_gust() and @motion.top_speed() < resting_speed
+  @ticks_still = if is_still { @ticks_still + 1 } else { 0 }
+  if @is_in_gust() { @ticks_of_wind -= 1 }
 }
 
 fn Tent.go_on_rigging(edit self) {
@@ -70,9 +82,13 @@ fn Tent.go_on_rigging(edit self) {
     tie_cord(edit @cords, @poles, joint)
     @ticks_to_wait = wait_between_cords
   } else if @ticks_still >= wait_for_rest {
-    @stage = :pitched
-    @has_fabric = true
+    @finish_rigging()
   }
+}
+
+fn Tent.finish_rigging(edit self) {
+  @is_rigging = false
+  @has_fabric = true
 }
 
 fn tie_cord(edit cords: Cords, poles: Poles, joint: Int) {
@@ -87,13 +103,38 @@ fn tie_cord(edit cords: Cords, poles: Poles, joint: Int) {
 // A snip also stops the rigging, or the same cord would go straight back on.
 pub fn Tent.snip(edit self, id: Int) -> Cord? {
   cord = try @cords.snip(id)
-  @stage = :snipped
-  @has_fabric = true
+  @finish_rigging()
   @ticks_still = 0
   cord
 }
 
-pub fn Tent.rig_again(edit self) { @stage = :rigging }
+pub fn Tent.is_in_shape(self) -> Bool { @poles.worst_stray() <= close_enough }
+
+pub fn Tent.can_rig_again(self) -> Bool {
+  not @is_rigging and @cords.in_bag > 0 and not (@is_at_rest() and @is_in_shape())
+}
+
+pub fn Tent.rig_again(edit self) { @is_rigging = true }
+
+// A tug stops the rigging too, or the whole bag would be spent on fighting the hand.
+pub fn Tent.set_hand(edit self, hand: Hand?) {
+  @finish_rigging()
+  @hand = hand
+  @ticks_still = 0
+}
+
+pub fn Tent.blow(edit self) {
+  @ticks_of_wind = gust_ticks
+  @ticks_still = 0
+}
+
+pub fn Tent.is_in_gust(self) -> Bool { @ticks_of_wind > 0 }
+
+// A gust swells and dies away, and buffets as it goes.
+fn Tent.wind(self) -> F64 {
+  share = F64(@ticks_of_wind) / F64(gust_ticks)
+  gust_strength * (pi * share).sin() * (1.0 + 0.6 * (9.0 * pi * share).sin())
+}
 
 // How far a cord is stretched, which is negative if it's slack.
 pub fn Tent.stretch_of(self, cord: Cord) -> F64 { cord.stretch(@motion.places) }

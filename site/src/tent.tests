@@ -23,7 +23,7 @@ fn hook() -> Sketch {
 
 test "a straight mast needs no cords" {
   tent = pitched(sketch_of([[(400, 520), (400, 320)]]))
-  expect tent.stage == :pitched and tent.cords.in_bag == 24
+  expect tent.has_fabric and tent.cords.in_bag == 24
 }
 
 test "a hook's first cord goes from its tip to a stake" {
@@ -47,7 +47,7 @@ test "each sample is held in shape, with cords to spare" {
 
 test "a tent that needs more cords than there are is pitched with what there is" {
   tent = pitched(sketch_of([List.filled_by(14, i => (100 + i * 55, 400 - i % 2 * 200))]))
-  expect tent.stage == :pitched and tent.cords.in_bag == 0
+  expect tent.has_fabric and tent.cords.in_bag == 0
   expect tent.poles.worst_stray() > 10.0
 }
 
@@ -108,4 +108,19 @@ test "a pole that's drawn twice over, and so is heavy with clips, comes to rest"
 
 test "a pole that retraces itself exactly comes to rest" {
   pitch_and_snip(sketch_of([[(540, 520), (400, 450)], [(470, 380), (540, 520), (470, 380)]]))
+}
+
+test "each sample survives being wrenched about in a gale" {
+  sketch = Sample.all[each(0..6)].sketch()
+  var tent = pitched(sketch)
+  tent.blow()
+  for i in 0..240 {
+    side = if i / 20 % 2 == 0 { 9000.0 } else { -9000.0 }
+    tent.set_hand(Hand { joint: 12, place: Vector(side, side) })
+    tent.advance()
+  }
+
+  tent.set_hand(none)
+  settle(edit tent)
+  expect_in_one_piece(tent, sketch)
 }

@@ -12,10 +12,14 @@ pub view Toolbar() {
       <CommandButton command={:scissors} aria-pressed={pointer.tool == :scissors}>
         <Icon name={icons.scissors}/>
       </CommandButton>
+      <CommandButton command={:hand} aria-pressed={pointer.tool == :hand}>
+        <Icon name={icons.hand}/>
+      </CommandButton>
     </div>
     <div class="group">
       <CommandButton command={:snip_tightest} class="ghost"><Icon name={icons.zap}/></CommandButton>
       <CommandButton command={:rig_again} class="ghost"><Icon name={icons.cable}/></CommandButton>
+      <CommandButton command={:gust} class="ghost"><Icon name={icons.wind}/></CommandButton>
     </div>
     <div class="group">
       <CommandButton command={:undo} class="ghost terse"><Icon name={icons.undo_2}/></CommandButton>

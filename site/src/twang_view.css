@@ -37,3 +37,7 @@ text {
   70% { opacity: 1; }
   100% { translate: 40px 230px; rotate: 400deg; opacity: 0; }
 }
+
+@media (prefers-reduced-motion: reduce) {
+  .loose-end, .leaf { display: none; }
+}
