@@ -2,6 +2,7 @@
 main {
   --paper: #fbf4e4;
   --doorway: #43284a;
+  --lamplight: 0;
   --ink: #26324a;
   --pole: #26324a;
   --cord: #d9330f;
@@ -23,4 +24,31 @@ main {
   --outline: #26324a70;
   --ferrules: #b8c4d6;
   --cord-edge: #fffc;
+}
+
+/* The same colors by night. */
+main.dark {
+  --paper: #13162a;
+  --lamplight: 1;
+  --doorway: #ffe9a0;
+  --pole: #6f7ca8;
+  --cord: #ff8a63;
+  --zenith: #0e1533;
+  --horizon: #35386b;
+  --star: #fff9;
+  --sun: #e9e8d4;
+  --halo: #fff1;
+  --far-hills: #272e5a;
+  --snow: #4a5286;
+  --near-hills: #1f2a4b;
+  --forest: #18243e;
+  --trunk: #2f2530;
+  --leaves: #122c2c;
+  --lit-leaves: #193a35;
+  --grass: #22483a;
+  --soil: #221b24;
+  --pebble: #ffffff0c;
+  --outline: #fff6;
+  --ferrules: #e8edf7;
+  --cord-edge: #1a1430a0;
 }

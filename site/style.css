@@ -38,10 +38,6 @@ h1 em { display: inline-block; color: var(--cord); font-style: normal; rotate: -
 aside { display: grid; gap: 1.4rem; }
 aside h2 { margin: 0 0 0.5rem; font-size: 1rem; font-weight: 700; }
 
-.samples { display: grid; grid-template-columns: repeat(3, 1fr); gap: 0.4rem; }
-.samples button { display: grid; justify-items: center; gap: 0.2rem; height: auto; padding: 0.5rem 0.2rem; font-size: 0.75rem; }
-.samples svg { width: 4.2rem; height: auto; fill: none; stroke: currentColor; stroke-width: 16; stroke-linecap: round; }
-
 @media (max-width: 60rem) {
   main { grid-template-columns: minmax(0, 1fr); padding: 0.75rem 0.5rem; }
   aside { grid-template-columns: repeat(auto-fit, minmax(15rem, 1fr)); padding: 0.5rem; }

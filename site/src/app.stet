@@ -1,18 +1,21 @@
 import site
 import widgets/toasts
+import widgets/tooltips
 import ./bag_view { Bag }
 import ./camp
 import ./commands
-import ./paths { curve_through }
+import ./pickers { Samples, Swatches }
 import ./picture { Picture }
 import ./report { Figures, Status }
-import ./samples { Sample }
 import ./toolbar { Options, Toolbar }
 
 const config = site.Config { base: "./", wasm: ["site/src/motion"] }
 
 view Page() {
-  <main on.keydown={commands.press_key(event)}>
+  <main
+    class={if commands.is_night { "dark" } else { "light" }}
+    on.keydown={commands.press_key(event)}
+  >
     <header>
       <h1>"Sketch a " <em>"Springy"</em> " Tent"</h1>
       <p>"Every line you draw is a pole that wants to be straight. Cords talk it out of that."</p>
@@ -26,25 +29,10 @@ view Page() {
       <Options/>
       <Bag/>
       <Figures/>
+      <Swatches/>
       <Samples/>
     </aside>
     <toasts.ToastList/>
+    <tooltips.Tooltips/>
   </main>
-}
-
-view Samples() {
-  <section>
-    <h2>"Or borrow a tent"</h2>
-    <div class="samples">
-      for sample in Sample.all {
-        sketch = sample.sketch()
-        <button on.click={camp.pitch(sketch)}>
-          <svg viewBox="110 90 740 450" aria-hidden="true">
-            <path d={sketch.lines.map(line => curve_through(line)).join(" ")}/>
-          </svg>
-          {sample.label}
-        </button>
-      }
-    </div>
-  </section>
 }

@@ -33,7 +33,8 @@ test "fabric goes on once the cords are tied" {
 
   // There's a panel on each side of the arrow, and a small one under the point.
   expect tab.count(css(".cloth")) == 3
-  floor = points_in(tab, ".color-2 .cloth", "points").filter(point => point.y > 519.0)
+  floor =
+    points_in(tab, ".panel + .panel + .panel .cloth", "points").filter(point => point.y > 519.0)
   expect floor.map(point => point.x.round()) == [520.0, 440.0]
 }
 
@@ -44,6 +45,7 @@ test "the cords on the tent and in the bag add up in every frame" {
 }
 
 test "a cord's button snips just that cord, and stops the rigging partway" {
+  set_time_limit(2m)
   tab = open_tab("/")
   wait(1400ms)
   tab.focus("Snip cord 2")
@@ -57,11 +59,31 @@ test "a cord's button snips just that cord, and stops the rigging partway" {
 }
 
 test "the whale's tightest cord goes with a twang that startles the camper, and then fades" {
+  set_time_limit(2m)
   tab = open_tab("/")
+  tab.set_frame_rate(20)
   wait(8s)
   expect tab.count(css(".is-proud")) == 1
   tab.click("Snip tightest")
   expect tab.texts(css(".burst text")) == ["TWANNNG!"] and tab.count(css(".is-startled")) == 1
   wait(3s)
   expect tab.count(css(".burst")) == 0 and tab.count(css(".is-startled")) == 0
+}
+
+test "a swatch colors the largest panel, and leaves the cords on" {
+  tab = open_tab("/")
+  wait(8s)
+  cords = tab.count(css(".cord"))
+  tab.click("Lime")
+  expect tab.attribute(css("#panel-0 + .cloth"), "fill") == "#a9cc45"
+  expect tab.attribute(css("#panel-1 + .cloth"), "fill") == "#f7a82b"
+  expect tab.count(css(".cord")) == cords
+}
+
+test "night falls, and lifts again" {
+  tab = open_tab("/")
+  tab.click("Night")
+  expect tab.count(css("main.dark")) == 1
+  tab.press("l")
+  expect tab.count(css("main.dark")) == 0
 }

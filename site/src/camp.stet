@@ -1,5 +1,6 @@
 // The page's state: the sketch, and the tent that's pitched from it.
 import extra/undo
+import ./dye { Dye }
 import ./fabric { panels_of }
 import ./motion { Hand, tick }
 import ./samples { Sample }
@@ -34,6 +35,8 @@ pub fn pitch(take new_sketch: Sketch) {
   @sketch = new_sketch
   start_pitching()
 }
+
+pub fn choose_dye(dye: Dye) { @sketch.dye = dye }
 
 pub fn go_back() {
   if @history.undo(edit @sketch) { start_pitching() }

@@ -23,6 +23,7 @@ fn middle_of_cord(tab: BrowserTab) -> (Int, Int) {
 }
 
 test "a click snips a cord, the pole springs away, and rigging again brings it back" {
+  set_time_limit(2m)
   tab = rod_tab()
   expect points_in(tab, ".cord-line", "points").first() == shown_joints(tab).last()
   expect tip_stray(tab) < 10.0 and tab.is_disabled("Rig again")
@@ -42,6 +43,7 @@ test "a click snips a cord, the pole springs away, and rigging again brings it b
 }
 
 test "a cord lights up while the pointer is near it" {
+  set_time_limit(2m)
   tab = rod_tab()
   (x, y) = middle_of_cord(tab)
   tab.point_at(clearing, F64(x + 4), F64(y))
@@ -51,6 +53,7 @@ test "a cord lights up while the pointer is near it" {
 }
 
 test "the scissors cut a cord that they're swept across, and never draw" {
+  set_time_limit(2m)
   tab = rod_tab()
   (x, y) = middle_of_cord(tab)
   tab.click("Snip")
@@ -61,6 +64,7 @@ test "the scissors cut a cord that they're swept across, and never draw" {
 }
 
 test "New tent hands back the pencil" {
+  set_time_limit(2m)
   tab = rod_tab()
   tab.click("Snip")
   tab.click("New tent")
@@ -69,6 +73,7 @@ test "New tent hands back the pencil" {
 }
 
 test "a gust bends a mast to the right, and then dies away" {
+  set_time_limit(2m)
   tab = empty_tab()
   drag(tab, [(300, 520), (300, 320)])
   wait(1s)

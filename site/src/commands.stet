@@ -16,11 +16,15 @@ pub table Command | label: Str      | keys: Str {
   redo            | "Redo"          | "mod+shift+z"
   new_tent        | "New tent"      | "n"
   sound           | "Sound"         | "m"
+  night           | "Night"         | "l"
 }
+
+pub var is_night = Window.matches_media("(prefers-color-scheme: dark)")
+var listener = shortcuts.Listener()
 
 pub fn is_possible(command: Command) -> Bool {
   match command {
-    :pencil | :scissors | :hand | :sound => true
+    :pencil | :scissors | :hand | :sound | :night => true
     :gust => not camp.tent.is_in_gust()
     :snip_tightest => not camp.tent.cords.tied.is_empty()
     :rig_again => camp.tent.can_rig_again()
@@ -40,6 +44,7 @@ pub fn perform(command: Command) {
     :hand => pointer.choose(:hand)
     :gust => camp.blow()
     :sound => sound.toggle()
+    :night => @is_night = not @is_night
     :undo => camp.go_back()
     :redo => camp.go_forward()
     :new_tent => {
@@ -48,8 +53,6 @@ pub fn perform(command: Command) {
     }
   }
 }
-
-var listener = shortcuts.Listener()
 
 pub fn press_key(event: KeyEvent) {
   if event.key == "Escape" { pointer.cancel() }

@@ -1,24 +1,30 @@
 // Draws the fabric, in stripes that fan out from the top of each panel.
 import math { tau }
 import ./campsite { width }
+import ./dye { Dye }
 import ./fabric { Door, Panel, door_in }
 import ./paths { pair, pairs }
 import ./vector { Vector }
 
-const colors = 6
 const stripe_count = 16
 const stripes = List.filled_by(stripe_count, stripe).join(" ")
 
-pub view Fabric(panels: [Panel], drawn: [Vector], places: [Vector]) {
+pub view Fabric(panels: [Panel], dye: Dye, drawn: [Vector], places: [Vector]) {
   live door = door_in(panels, drawn)
 
+  <radialGradient id="lamplight" cy="0.7" r="0.75">
+    <stop stop-color="#fff3b0" stop-opacity="0.9"/>
+    <stop offset="0.55" stop-color="#ffb84a" stop-opacity="0.25"/>
+    <stop offset="1" stop-color="#301040" stop-opacity="0.35"/>
+  </radialGradient>
   for i, panel in panels key i {
     outline = panel.outline(places)
-    <g class="panel color-{i % colors}" style.animation-delay="{min(i, 8) * 110}ms">
+    <g class="panel" style.animation-delay="{min(i, 8) * 110}ms">
       <clipPath id="panel-{i}"><polygon points={pairs(outline)}/></clipPath>
-      <polygon class="cloth" points={pairs(outline)}/>
+      <polygon class="cloth" fill={dye.plus(i).color} points={pairs(outline)}/>
       <g clip-path="url(#panel-{i})">
         <path class="stripes" d={stripes} transform={stripe_placement(outline)}/>
+        <polygon class="lamplight" points={pairs(outline)}/>
         if @door is some(found) and found.panel == i { <Doorway door={found}/> }
         <polygon class="hem" points={pairs(outline)}/>
       </g>

@@ -43,7 +43,7 @@ view StandingTent() {
   live places = camp.tent.poles.places
 
   if camp.tent.has_fabric {
-    <Fabric panels={camp.panels} drawn={camp.drawn} places={@places}/>
+    <Fabric panels={camp.panels} dye={camp.sketch.dye} drawn={camp.drawn} places={@places}/>
   }
   <Outline sketch={camp.sketch}/>
   <g class="frame"><Frame sketch={camp.sketch} places={@places}/></g>

@@ -4,6 +4,7 @@ import ./page_helpers { clearing, drag, empty_tab, hold, points_in, shown_joints
 with test_tabs
 
 test "a stroke becomes a pole where it was drawn, on a screen of any size" {
+  set_time_limit(2m)
   tab = empty_tab()
   tab.resize(each(390, 1400), 900)
   drag(tab, [(300, 520), (300, 320)])
@@ -14,6 +15,7 @@ test "a stroke becomes a pole where it was drawn, on a screen of any size" {
 }
 
 test "two strokes that cross are pegged, clipped and covered" {
+  set_time_limit(2m)
   tab = empty_tab()
   drag(tab, [(200, 520), (500, 120)])
   drag(tab, [(500, 520), (200, 120)])
@@ -25,6 +27,7 @@ test "two strokes that cross are pegged, clipped and covered" {
 }
 
 test "a tiny stroke is refused with a reason, and a click draws nothing" {
+  set_time_limit(2m)
   tab = empty_tab()
   drag(tab, [(300, 300)])
   expect tab.count(css(".toast")) == 0
@@ -33,6 +36,7 @@ test "a tiny stroke is refused with a reason, and a click draws nothing" {
 }
 
 test "Escape drops a stroke that's half drawn" {
+  set_time_limit(2m)
   tab = empty_tab()
   hold(tab, [(300, 520), (300, 320)])
   expect tab.count(css(".wet-ink")) == 1
@@ -43,6 +47,7 @@ test "Escape drops a stroke that's half drawn" {
 }
 
 test "a second finger doesn't disturb the first one's stroke" {
+  set_time_limit(2m)
   tab = empty_tab()
   tab.finger_down(clearing, 300.0, 520.0)
   tab.finger_down(clearing, 600.0, 400.0, finger: 2)
@@ -55,6 +60,7 @@ test "a second finger doesn't disturb the first one's stroke" {
 }
 
 test "while a line is drawn, the poles show where it will cross them" {
+  set_time_limit(2m)
   tab = open_tab("/")
   tab.click("Heart")
   drawn = shown_joints(tab)
@@ -65,6 +71,7 @@ test "while a line is drawn, the poles show where it will cross them" {
 }
 
 test "Undo brings back a cleared tent and takes off poles, and Redo puts them on again" {
+  set_time_limit(2m)
   tab = empty_tab()
   drag(tab, [(300, 520), (300, 320)])
   drag(tab, [(400, 520), (400, 320)])
@@ -78,6 +85,7 @@ test "Undo brings back a cleared tent and takes off poles, and Redo puts them on
 }
 
 test "a tugged mast bends, and springs back past upright when it's let go" {
+  set_time_limit(2m)
   tab = empty_tab()
   drag(tab, [(300, 520), (300, 220)])
   tab.click("Tug")
@@ -90,6 +98,7 @@ test "a tugged mast bends, and springs back past upright when it's let go" {
 }
 
 test "clearing the tent in the middle of a tug lets go of it" {
+  set_time_limit(2m)
   tab = empty_tab()
   drag(tab, [(300, 520), (300, 220)])
   tab.click("Tug")

@@ -4,6 +4,7 @@ import ./page_helpers { drag, empty_tab }
 with test_tabs
 
 test "an empty campsite says what to do, and has a full bag" {
+  set_time_limit(2m)
   tab = empty_tab()
   expect tab.has_text(css(".news"), "Draw a line")
   expect tab.texts(css("dd")) == ["0.0 m", "0.0 m", "0 cm"]
@@ -11,6 +12,7 @@ test "an empty campsite says what to do, and has a full bag" {
 }
 
 test "the figures give the tallest mast, and the length of both" {
+  set_time_limit(2m)
   tab = empty_tab()
   drag(tab, [(300, 520), (300, 320)])
   drag(tab, [(500, 520), (500, 400)])

@@ -1,19 +1,21 @@
 // Ready-made doodles. They're strokes like any other, and get no special treatment.
 import ./campsite { ground }
+import ./dye { Dye }
 import ./sketch { Sketch }
 import ./vector { Vector }
 
-pub table Sample | label: Str {
-  onion          | "Onion dome"
-  cat            | "Cat"
-  whale          | "Whale"
-  snail          | "Snail"
-  heart          | "Heart"
-  pod            | "Tree pod"
+pub table Sample | label: Str   | dye: Dye {
+  onion          | "Onion dome" | :marigold
+  cat            | "Cat"        | :marigold
+  whale          | "Whale"      | :cornflower
+  snail          | "Snail"      | :lime
+  heart          | "Heart"      | :rose
+  pod            | "Tree pod"   | :lagoon
 }
 
 pub fn Sample.sketch(self) -> Sketch {
   var sketch = Sketch()
+  sketch.dye = @dye
   for stroke in @strokes() {
     sketch.add_stroke(stroke) catch _ { panic("a sample can't be drawn") }
   }

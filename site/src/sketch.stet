@@ -1,5 +1,6 @@
 // The drawing: what the camper wants, before the poles have their say.
 import ./clips { Clip, clips_of }
+import ./dye { Dye }
 import ./poles { Joint }
 import ./stroke { Line, line_along, link_lengths }
 import ./vector { Vector }
@@ -18,6 +19,7 @@ pub type Sketch {
   pub readonly lines: List<Line> = [],
   pub readonly joints: List<Joint> = [],
   pub readonly clips: List<Clip> = [],
+  pub dye: Dye = :marigold,  // The color of the largest panel.
 }
   claim @joints.size <= max_joints and @clips.size <= max_clips
 

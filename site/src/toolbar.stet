@@ -31,6 +31,9 @@ pub view Toolbar() {
 
 pub view Options() {
   <div class="group options">
+    <CommandButton command={:night} class="ghost terse" aria-pressed={commands.is_night}>
+      <Icon name={icons.moon}/>
+    </CommandButton>
     <CommandButton command={:sound} class="ghost terse" aria-pressed={sound.is_on}>
       <Icon name={if sound.is_on { icons.volume_2 } else { icons.volume_x }}/>
     </CommandButton>
@@ -42,6 +45,8 @@ view CommandButton(command: Command, children: view(), ...button) {
     disabled={not commands.is_possible(command)}
     on.click={commands.perform(command)}
     aria-label={command.label}
+    data-tip={command.label}
+    data-tip-keys={command.keys.upper_ascii().replace("MOD", "Ctrl/⌘").replace("SHIFT", "Shift")}
     ...
   >
     children()
