@@ -29,7 +29,8 @@ h1 em { display: inline-block; color: var(--cord); font-style: normal; rotate: -
 .play { display: grid; gap: 0.6rem; }
 .toolbar { display: flex; flex-wrap: wrap; justify-content: space-between; gap: 0.4rem; }
 .group { display: flex; gap: 0.25rem; }
-.options { grid-column: 1 / -1; justify-content: end; }
+.options { grid-column: 1 / -1; }
+.options > :first-child { margin-inline-end: auto; }
 .terse span { display: none; }
 
 .stage { position: relative; overflow: hidden; border-radius: 16px; }

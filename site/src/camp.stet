@@ -1,7 +1,11 @@
 // The page's state: the sketch, and the tent that's pitched from it.
+import router
 import extra/undo
+import widgets/toasts
+import ./code { sketch_from }
 import ./dye { Dye }
 import ./fabric { panels_of }
+import ./keeping
 import ./motion { Hand, tick }
 import ./samples { Sample }
 import ./sketch { Sketch }
@@ -13,7 +17,7 @@ import ./vector { Vector }
 // A hidden tab gets no frames, and a slow device can't catch up, so a longer gap counts as this.
 const longest_frame = 0.05
 
-pub var sketch = Sample.whale.sketch()
+pub var sketch = keeping.saved_sketch() else Sample.whale.sketch()
 pub var tent = Tent(@sketch)
 pub var history = undo.History<Sketch>.new(max_steps: 100)
 
@@ -31,23 +35,46 @@ pub fn draw(stroke: [Vector]) {
 }
 
 pub fn pitch(take new_sketch: Sketch) {
-  if new_sketch != @sketch { @history.record(@sketch) }
-  @sketch = new_sketch
-  start_pitching()
-}
-
-pub fn choose_dye(dye: Dye) { @sketch.dye = dye }
-
-pub fn go_back() {
-  if @history.undo(edit @sketch) { start_pitching() }
-}
-
-pub fn go_forward() {
-  if @history.redo(edit @sketch) { start_pitching() }
+  switch_to(new_sketch)
+  keeping.save(@sketch)
 }
 
 // Any change to the poles puts every cord back in the bag, since the old ones may not be needed.
-fn start_pitching() { @tent = Tent(@sketch) }
+fn switch_to(take new_sketch: Sketch) {
+  if new_sketch != @sketch { @history.record(@sketch) }
+  @sketch = new_sketch
+  @tent = Tent(@sketch)
+}
+
+// A tent from a link isn't saved over your own until you change it.
+task open_link {
+  restart on router.fragment()
+
+  if router.fragment().is_empty() { return }
+  if sketch_from(router.fragment()) is some(shared_sketch) {
+    switch_to(shared_sketch)
+  } else {
+    toasts.show("That link is damaged, so its tent can't be pitched.", kind: :warning)
+  }
+}
+
+pub fn choose_dye(dye: Dye) {
+  @sketch.dye = dye
+  keeping.save(@sketch)
+}
+
+pub fn go_back() {
+  if @history.undo(edit @sketch) { pitch_restored() }
+}
+
+pub fn go_forward() {
+  if @history.redo(edit @sketch) { pitch_restored() }
+}
+
+fn pitch_restored() {
+  @tent = Tent(@sketch)
+  keeping.save(@sketch)
+}
 
 pub fn snip(id: Int) {
   cord = @tent.snip(id) else return

@@ -1,6 +1,7 @@
 // What the toolbar's buttons and their keys do.
 import widgets/shortcuts
 import ./camp
+import ./keeping
 import ./pointer
 import ./sketch { Sketch }
 import ./sound
@@ -17,6 +18,7 @@ pub table Command | label: Str      | keys: Str {
   new_tent        | "New tent"      | "n"
   sound           | "Sound"         | "m"
   night           | "Night"         | "l"
+  copy_link       | "Copy link"     | "c"
 }
 
 pub var is_night = Window.matches_media("(prefers-color-scheme: dark)")
@@ -30,7 +32,7 @@ pub fn is_possible(command: Command) -> Bool {
     :rig_again => camp.tent.can_rig_again()
     :undo => camp.history.can_undo()
     :redo => camp.history.can_redo()
-    :new_tent => not camp.sketch.lines.is_empty()
+    :new_tent | :copy_link => not camp.sketch.lines.is_empty()
   }
 }
 
@@ -43,6 +45,7 @@ pub fn perform(command: Command) {
     :rig_again => camp.rig_again()
     :hand => pointer.choose(:hand)
     :gust => camp.blow()
+    :copy_link => keeping.copy_link(camp.sketch)
     :sound => sound.toggle()
     :night => @is_night = not @is_night
     :undo => camp.go_back()

@@ -31,6 +31,7 @@ pub view Toolbar() {
 
 pub view Options() {
   <div class="group options">
+    <CommandButton command={:copy_link} class="ghost"><Icon name={icons.link}/></CommandButton>
     <CommandButton command={:night} class="ghost terse" aria-pressed={commands.is_night}>
       <Icon name={icons.moon}/>
     </CommandButton>

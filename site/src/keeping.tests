@@ -1,0 +1,37 @@
+import test_tabs { css, open_tab }
+
+with test_tabs
+
+const link_to_mast = "/#rose.a0g8a0fka0f0"
+
+test "a tent and its color are still there after a reload" {
+  tab = open_tab("/")
+  tab.click("Heart")
+  tab.click("Lime")
+  tab.reload()
+  expect tab.count(css(".pole")) == 3 and tab.attribute("Lime", "aria-pressed") == "true"
+}
+
+test "a copied link pitches the same tent for a friend" {
+  tab = open_tab("/")
+  tab.click("Snail")
+  tab.click("Copy link")
+  (_, code) = (tab.copied() else "").cut('#')
+  friend = open_tab("/#{code else ""}", browser: "friend")
+  expect friend.count(css(".pole")) == 5 and friend.attribute("Lime", "aria-pressed") == "true"
+}
+
+test "looking at a friend's tent doesn't lose your own" {
+  open_tab("/").click("Heart")
+  tab = open_tab(link_to_mast)
+  expect tab.count(css(".pole")) == 1
+  expect open_tab("/").count(css(".pole")) == 3
+  tab.click("Undo")
+  tab.reload()
+  expect tab.count(css(".pole")) == 3
+}
+
+test "a damaged link says so, and leaves the usual tent" {
+  tab = open_tab("/#rose.a0g8a0f")
+  expect tab.has_text(css(".toast"), "damaged") and tab.count(css(".pole")) == 6
+}
