@@ -3,6 +3,7 @@ main {
   --paper: #fbf4e4;
   --doorway: #43284a;
   --lamplight: 0;
+  --tile: #f1e6cb;
   --ink: #26324a;
   --pole: #26324a;
   --cord: #d9330f;
@@ -20,17 +21,18 @@ main {
   --lit-leaves: #56965f;
   --grass: #6ca85a;
   --soil: #6b4a37;
-  --pebble: #fff2;
+  --pebble: #ffffff12;
   --outline: #26324a70;
   --ferrules: #b8c4d6;
-  --cord-edge: #fffc;
+  --cord-edge: #fff8;
 }
 
 /* The same colors by night. */
 main.dark {
   --paper: #13162a;
+  --tile: #222747;
   --lamplight: 1;
-  --doorway: #ffe9a0;
+  --doorway: #f08a1c;
   --pole: #6f7ca8;
   --cord: #ff8a63;
   --zenith: #0e1533;

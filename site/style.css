@@ -1,7 +1,7 @@
 @import "stet/look";
 @import "./colors.css";
 
-@palette { color: #cf3f1e; gray: warm }
+@palette { color: #cf3f1e; gray: neutral }
 
 :root {
   --radius: 10px;
@@ -14,7 +14,7 @@ main {
   align-content: start;
   display: grid;
   /* The picture is as large as it can be with all of the page still in the window. */
-  grid-template-columns: minmax(0, max(40rem, (100dvh - 12.5rem) * 1.6)) 17rem;
+  grid-template-columns: minmax(0, max(46rem, (100dvh - 8rem) * 1.6)) 17rem;
   justify-content: center;
   align-items: start;
   gap: 0.75rem 1.5rem;
@@ -26,22 +26,30 @@ main > header p { margin: 0; color: var(--muted-foreground); }
 h1 { margin: 0; font-size: 1.7rem; font-weight: 800; }
 h1 em { display: inline-block; color: var(--cord); font-style: normal; rotate: -4deg; }
 
-.play { display: grid; gap: 0.6rem; }
+.play { position: relative; display: grid; gap: 0.6rem; }
 .toolbar { display: flex; flex-wrap: wrap; justify-content: space-between; gap: 0.4rem; }
 .group { display: flex; gap: 0.25rem; }
 .options { grid-column: 1 / -1; }
 .options > :first-child { margin-inline-end: auto; }
 .terse span { display: none; }
 
-.stage { position: relative; overflow: hidden; border-radius: 16px; }
+.stage { overflow: hidden; border-radius: 16px; }
 #campsite { display: block; width: 100%; touch-action: none; user-select: none; }
 
 aside { display: grid; gap: 1.4rem; }
 aside h2 { margin: 0 0 0.5rem; font-size: 1rem; font-weight: 700; }
 
-@media (max-width: 60rem) {
+@media (max-width: 66rem) {
+  /* A finger on the picture draws, so a phone on its side needs room beside it for scrolling. */
+  .stage { width: min(100%, (100dvh - 4rem) * 1.6); margin-inline: auto; }
   main { grid-template-columns: minmax(0, 1fr); padding: 0.75rem 0.5rem; }
   aside { grid-template-columns: repeat(auto-fit, minmax(15rem, 1fr)); padding: 0.5rem; }
+}
+
+@media (max-width: 46rem) {
+  .toolbar button { padding-inline: 0.45rem; gap: 0.25rem; font-size: 0.82rem; }
+  .toolbar .mischief { order: 1; width: 100%; justify-content: space-around; }
+  .toolbar .primary svg { display: none; }
 }
 
 @media (prefers-reduced-motion: reduce) {

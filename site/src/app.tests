@@ -87,3 +87,13 @@ test "night falls, and lifts again" {
   tab.press("l")
   expect tab.count(css("main.dark")) == 0
 }
+
+test "the page fits a phone, either way up" {
+  set_time_limit(2m)
+  tab = open_tab("/")
+  for (width, height) in [(360, 740), (740, 360)] {
+    tab.resize(width, height)
+    expect not tab.overflows_horizontally(css("html"))
+    expect tab.bounding_box(css("#campsite")).height < F64(height)
+  }
+}

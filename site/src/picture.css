@@ -4,6 +4,9 @@
 .hand { cursor: grab; }
 .hand:active { cursor: grabbing; }
 
+.invitation path { fill: none; stroke: var(--outline); stroke-width: 5; stroke-dasharray: 0 14; stroke-linecap: round; }
+.invitation text { fill: var(--pole); font: 700 28px var(--font-heading); text-anchor: middle; }
+
 .draft { opacity: 0.65; }
 
 .wet-ink {

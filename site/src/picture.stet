@@ -26,11 +26,24 @@ pub view Picture() {
   >
     <Scenery/>
     <Camper/>
-    if pointer.stroke is some(stroke) { <Draft stroke={stroke}/> } else { <StandingTent/> }
+    if pointer.stroke is some(stroke) {
+      <Draft stroke={stroke}/>
+    } else if camp.sketch.lines.is_empty() {
+      <Invitation/>
+    } else {
+      <StandingTent/>
+    }
     if camp.tent.hand is some(hand) { <Tug hand={hand}/> }
     if camp.tent.is_in_gust() { <Wind/> }
     for twang in camp.twangs { <Burst twang={twang}/> }
   </svg>
+}
+
+view Invitation() {
+  <g class="invitation" aria-hidden="true">
+    <path d="M320 520C200 330 380 330 400 250S620 170 620 300 700 420 640 520"/>
+    <text x="490" y="170">"Draw an improbable tent"</text>
+  </g>
 }
 
 // Crossings are found in the drawing, so the poles go back there while a line is being added.

@@ -36,7 +36,7 @@ pub fn aim_at(cord: Int?) {
 }
 
 pub fn press(event: PointerEvent) {
-  if event.button != 0 or @gesture is not none { return }
+  if event.button != 0 or (@gesture is some(held) and held.pointer != event.id) { return }
   @gesture = Gesture { pointer: event.id, track: [place_of(event)] }
   if @tool == :hand { camp.grab(place_of(event), 4.0 * reach_of(event)) }
   @target = cord_under(event)

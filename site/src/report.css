@@ -7,3 +7,8 @@ dd { margin: 0; font-size: 1.25rem; font-weight: 700; font-variant-numeric: tabu
 @media (max-width: 40rem) {
   .news { min-height: 3em; font-size: 0.95rem; }
 }
+
+/* With room for it, the news is written on the soil. */
+@media (min-width: 66.01rem) {
+  .news { position: absolute; inset: auto 1rem 1.8%; color: #fff6e0; pointer-events: none; }
+}

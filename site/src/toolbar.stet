@@ -16,7 +16,7 @@ pub view Toolbar() {
         <Icon name={icons.hand}/>
       </CommandButton>
     </div>
-    <div class="group">
+    <div class="group mischief">
       <CommandButton command={:snip_tightest} class="ghost"><Icon name={icons.zap}/></CommandButton>
       <CommandButton command={:rig_again} class="ghost"><Icon name={icons.cable}/></CommandButton>
       <CommandButton command={:gust} class="ghost"><Icon name={icons.wind}/></CommandButton>
