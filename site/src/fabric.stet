@@ -1,5 +1,7 @@
 // Cuts a panel of fabric for each space that the poles and the ground enclose.
+import ./bounds { Bounds }
 import ./campsite { height_of }
+import ./dye { Dye }
 import ./mesh { Corner, Node, mesh_of }
 import ./sketch { Sketch }
 import ./vector { Vector }
@@ -8,7 +10,8 @@ import ./vector { Vector }
 const smallest_area = 100.0
 
 // The corners go clockwise from the one that was drawn highest. The area is as it was drawn.
-pub data Panel { corners: List<Corner>, area: F64 }
+// `shade` is how many dyes on from the sketch's own it is.
+pub data Panel { corners: List<Corner>, area: F64, shade: Int = 0 }
 
 pub fn Panel.outline(self, places: [Vector]) -> List<Vector> {
   @corners.map(corner => corner.place(places))
@@ -28,7 +31,24 @@ pub fn panels_of(sketch: Sketch) -> List<Panel> {
     }
   }
 
-  panels.sorted_by(panel => -panel.area)
+  panels.sort_by(panel => -panel.area)
+  choose_shades(edit panels, sketch.places())
+  panels
+}
+
+// Takes the dyes in turn, but skips any that a nearby panel has, as long as there's another.
+fn choose_shades(edit panels: List<Panel>, drawn: [Vector]) {
+  bounds = panels.map(panel => Bounds.around(panel.outline(drawn)))
+  for i in 0..panels.size {
+    var shades = List.filled_by(Dye.all.size, step => (i + step) % Dye.all.size)
+    for earlier in 0..i {
+      if shades.size > 1 and bounds[i].touches(bounds[earlier]) {
+        shades.retain(shade => shade != panels[earlier].shade)
+      }
+    }
+
+    panels[i].shade = shades[0]
+  }
 }
 
 fn trim_loose_end(edit nodes: List<Node>, start: Int) {

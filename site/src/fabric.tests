@@ -65,6 +65,16 @@ test "the door is in the middle of the floor and clear of the walls, unless ther
   expect door_in(panels_of(aloft), aloft.places()) is none
 }
 
+test "no window has the color of the wall round it, even when the dyes run out" {
+  wall = [(80, 520), (80, 100), (880, 100), (880, 520)]
+  var strokes: List<List<(Int, Int)>> = [wall]
+  for x in 130..830 by 100 {
+    strokes.push([(x, 300), (x + 60, 300), (x + 60, 240), (x, 240), (x, 300)])
+  }
+
+  expect panels_of(sketch_of(strokes)).map(panel => panel.shade) == [0, 1, 2, 3, 4, 5, 1, 1]
+}
+
 // Counts the edges that a ray from the point crosses, which owes nothing to the walk above.
 fn covers(outline: [Vector], point: Vector) -> Bool {
   var is_inside = false

@@ -21,7 +21,7 @@ pub view Fabric(panels: [Panel], dye: Dye, drawn: [Vector], places: [Vector]) {
     outline = panel.outline(places)
     <g class="panel" style.animation-delay="{min(i, 8) * 110}ms">
       <clipPath id="panel-{i}"><polygon points={pairs(outline)}/></clipPath>
-      <polygon class="cloth" fill={dye.plus(i).color} points={pairs(outline)}/>
+      <polygon class="cloth" fill={dye.plus(panel.shade).color} points={pairs(outline)}/>
       <g clip-path="url(#panel-{i})">
         <path class="stripes" d={stripes} transform={stripe_placement(outline)}/>
         <polygon class="lamplight" points={pairs(outline)}/>
