@@ -97,3 +97,11 @@ test "the page fits a phone, either way up" {
     expect tab.bounding_box(css("#campsite")).height < F64(height)
   }
 }
+
+test "the page survives random clicks and reloads" {
+  set_time_limit(5m)
+  tab = open_tab("/")
+  tab.set_frame_rate(10)
+  tab.run_random_steps(40)
+  expect cords_add_up(tab)
+}

@@ -32,6 +32,9 @@ pub fn Cords.tie(edit self, joint: Int, anchor: Anchor, length: F64, final_lengt
 pub fn Cords.snip(edit self, id: Int) -> Cord? {
   claim (result is none) == not (old @tied).any(cord => cord.id == id)
   claim if result is some(cord) { cord.id == id and @in_bag == old @in_bag + 1 }
+
+  // Every other cord stays on.
+  claim every cord in old @tied { cord.id == id or @tied.any(kept => identical(kept, cord)) }
   claim if result is none { identical(self, old self) }
 
   position = try @tied.find_where(cord => cord.id == id)

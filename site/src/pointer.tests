@@ -1,5 +1,5 @@
 import test_tabs { css, open_tab, wait }
-import ./page_helpers { clearing, drag, empty_tab, hold, points_in, shown_joints }
+import ./page_helpers { clearing, cords_add_up, drag, empty_tab, hold, points_in, shown_joints }
 
 with test_tabs
 
@@ -109,4 +109,18 @@ test "clearing the tent in the middle of a tug lets go of it" {
   tab.pointer_up()
   wait(200ms)
   expect tab.count(css(".grip")) == 0 and tab.count(css(".pole")) == 0
+}
+
+test "a drawing that's near both limits is pitched, and one more pole is refused" {
+  set_time_limit(3m)
+  tab = empty_tab()
+  drag(tab, List.filled_by(7, i => (200 + i % 2 * 500, 230 + i * 25)))
+  drag(tab, List.filled_by(12, i => (240 + i * 38, 180 + i % 2 * 250)))
+  drag(tab, [(100, 520), (100, 100)])
+  expect tab.has_text(css(".toast"), "isn't enough pole")
+  expect tab.count(css(".pole")) == 2 and tab.count(css(".clip")) == 66
+  wait(2s)
+  tab.click("Snip tightest")
+  wait(2s)
+  expect cords_add_up(tab) and tab.count(css(".cloth")) > 50
 }

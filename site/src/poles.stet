@@ -33,6 +33,9 @@ pub fn Poles.bend_toward(edit self, targets: [Vector]) {
 
   var places = List<Vector>()
   for i, joint in @joints {
+    invariant places.size == i
+    invariant every link in 1..i { keeps_length(@joints, places, link) }
+
     if i > 0 and @joints[i - 1].pole == joint.pole {
       length = @joints[i - 1].drawn.distance_to(joint.drawn)
       places.push(places[i - 1].step_toward(targets[i], length))
@@ -52,7 +55,12 @@ pub fn Poles.joint_near(self, point: Vector, reach: F64) -> Int? {
 }
 
 // How far a joint is from where it was drawn.
-pub fn Poles.stray(self, joint: Int) -> F64 { @places[joint].distance_to(@joints[joint].drawn) }
+pub fn Poles.stray(self, joint: Int) -> F64 {
+  spec gap = @joints[joint].drawn - @places[joint]
+  claim identical(result, (gap.x * gap.x + gap.y * gap.y).sqrt())
+
+  @places[joint].distance_to(@joints[joint].drawn)
+}
 
 pub fn Poles.worst_stray(self) -> F64 { @farthest().map(joint => @stray(joint)) else 0.0 }
 
