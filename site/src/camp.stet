@@ -98,10 +98,7 @@ pub fn snip_tightest() {
 
 pub fn rig_again() { @tent.rig_again() }
 
-pub fn grab(place: Vector, reach: F64) {
-  joint = @tent.poles.joint_near(place, reach) else return
-  @tent.set_hand(Hand { joint, place })
-}
+pub fn grab(joint: Int, place: Vector) { @tent.set_hand(Hand { joint, place }) }
 
 pub fn tug_toward(place: Vector) {
   if @tent.hand is some(hand) { @tent.set_hand(Hand { ..hand, place }) }

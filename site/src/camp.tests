@@ -83,3 +83,20 @@ test "a gust bends a mast to the right, and then dies away" {
   wait(4s)
   expect shown_joints(tab)[10].x.is_near(300.0, 2.0) and not tab.is_disabled("Gust")
 }
+
+test "a slow sweep cuts a cord that it starts right beside" {
+  set_time_limit(2m)
+  tab = rod_tab()
+  (x, y) = middle_of_cord(tab)
+  tab.click("Snip")
+  drag(tab, [(x + 2, y - 2), (x - 2, y + 2), (x - 30, y + 30)])
+  expect tab.count(css(".cord")) == 0
+}
+
+test "taking hold of a pole at a knot doesn't snip the cord" {
+  set_time_limit(2m)
+  tab = rod_tab()
+  tab.click("Tug")
+  drag(tab, [(450, 280)])
+  expect tab.count(css(".cord")) == 1
+}

@@ -38,7 +38,7 @@ pub fn aim_at(cord: Int?) {
 pub fn press(event: PointerEvent) {
   if event.button != 0 or (@gesture is some(held) and held.pointer != event.id) { return }
   @gesture = Gesture { pointer: event.id, track: [place_of(event)] }
-  if @tool == :hand { camp.grab(place_of(event), 4.0 * reach_of(event)) }
+  if joint_to_grab(event) is some(joint) { camp.grab(joint, place_of(event)) }
   @target = cord_under(event)
 }
 
@@ -56,7 +56,7 @@ fn follow(event: PointerEvent) {
     @target = none
   }
 
-  if held.is_drag and @tool == :scissors {
+  if @tool == :scissors {
     for id in cords_across(moved, camp.tent.cords.tied, camp.tent.poles.places) { camp.snip(id) }
   }
 
@@ -89,7 +89,14 @@ task cancel_on_leaving {
   }
 }
 
+// The hand reaches further than the scissors, since a swinging pole is hard to catch.
+fn joint_to_grab(event: PointerEvent) -> Int? {
+  if @tool != :hand { return none }
+  camp.tent.poles.joint_near(place_of(event), 3.0 * reach_of(event))
+}
+
 fn cord_under(event: PointerEvent) -> Int? {
+  if joint_to_grab(event) is not none { return none }
   cord_near(place_of(event), reach_of(event), camp.tent.cords.tied, camp.tent.poles.places)
 }
 

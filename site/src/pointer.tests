@@ -1,4 +1,4 @@
-import test_tabs { css, open_tab, wait }
+import test_tabs { becomes_true, css, open_tab, wait }
 import ./page_helpers { clearing, cords_add_up, drag, empty_tab, hold, points_in, shown_joints }
 
 with test_tabs
@@ -123,4 +123,17 @@ test "a drawing that's near both limits is pitched, and one more pole is refused
   tab.click("Snip tightest")
   wait(2s)
   expect cords_add_up(tab) and tab.count(css(".cloth")) > 50
+}
+
+test "a finger can start a stroke on the fabric, which vanishes from under it" {
+  set_time_limit(2m)
+  tab = empty_tab()
+  drag(tab, [(200, 520), (500, 120)])
+  drag(tab, [(500, 520), (200, 120)])
+  expect becomes_true(10s, () => tab.count(css(".cloth")) == 1)
+  wait(1s)
+  tab.finger_down(clearing, 350.0, 400.0)
+  tab.finger_move(clearing, 650.0, 400.0)
+  tab.finger_up()
+  expect tab.texts(css("dd"))[1] == "13.0 m"
 }
