@@ -1,5 +1,6 @@
 import test_tabs { css, open_tab, wait }
 import ./page_helpers { cords_add_up, points_in, shown_joints }
+import ./segment { Segment }
 import ./stroke { link_lengths }
 
 with test_tabs
@@ -104,4 +105,22 @@ test "the page survives random clicks and reloads" {
   tab.set_frame_rate(10)
   tab.run_random_steps(40)
   expect cords_add_up(tab)
+}
+
+test "the fabric and the clips go with the poles when a gust bends them" {
+  tab = open_tab("/")
+  tab.click("Heart")
+  drawn = shown_joints(tab)
+  wait(10s)
+  tab.click("Gust")
+  wait(1200ms)
+  joints = shown_joints(tab)
+  expect joints[20].distance_to(drawn[20]) > 30.0
+  expect points_in(tab, "#panel-0 + .cloth", "points").has(joints[20])
+
+  // The second clip is where the arrow crosses the first pole.
+  clip = points_in(tab, ".peg + .clip + .clip-face + .clip", "points")[0]
+  expect any i in 1..joints.size {
+    Segment { from: joints[i - 1], to: joints[i] }.distance_to(clip) < 0.2
+  }
 }
