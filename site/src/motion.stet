@@ -1,6 +1,6 @@
-// The physics. Each joint is a bead, and everything that acts on it is a spring. The springs are
-// stiff, so time moves in very small steps. Forces are measured by how fast they would accelerate
-// an ordinary bead, in centimeters and seconds.
+// The physics. Each joint is a bead, and everything that acts on it is a spring, apart from the
+// rigid links to its neighbors. The springs are stiff, so time moves in very small steps. Forces
+// are measured by how fast they would accelerate an ordinary bead, in centimeters and seconds.
 import ./campsite
 import ./clips { Clip, Spot }
 import ./cord { Cord, pull }
@@ -8,10 +8,9 @@ import ./sketch { Sketch }
 import ./vector { Vector }
 
 pub const tick = 1.0 / 120.0
-const steps_per_tick = 60
+const steps_per_tick = 40
 const step = tick / F64(steps_per_tick)
 
-const link_stiffness = 2e7
 const clip_stiffness = 2e7
 const bend_stiffness = 1.5e8
 const peg_stiffness = 3e5
@@ -23,17 +22,25 @@ const gravity = 600.0
 const pole_friction = 40.0
 const ground_friction = 25.0
 
-// The rate at which a link takes up its stretch, per second. If this were more than the drag, it
-// would feed the poles' vibrations.
-const take_up_rate = 1.5
+// A link leaves about this share of its stretch for the next step. Without that, one between two
+// pegs could have any tension at all.
+const link_give = 1e-3
 
 pub data Bead {
   drawn: Vector,
-  link: F64,            // The length of the link to the next bead, or zero at the end of a pole.
-  taken_up: F64 = 0.0,  // How much that link's spring has been shortened to bear its load.
-  mass: F64,
-  is_pegged: Bool,
+  link: F64,      // The length of the link to the next bead, or zero at the end of a pole.
+  mobility: F64,  // One over the bead's mass, or zero if it's pegged.
   is_beside_peg: Bool,
+}
+
+// What one step works out about the link from a bead to the next. At the end of a pole it's all
+// zeros, so nothing passes from one pole to another.
+data Strain {
+  direction: Vector = Vector {},
+  stretch: F64 = 0.0,
+  // The link pulls with this impulse, and also with a share of the next link's.
+  impulse: F64 = 0.0,
+  share_of_next: F64 = 0.0,
 }
 
 // A hand that has hold of a joint, and pulls it toward `place`.
@@ -73,8 +80,7 @@ fn beads_of(sketch: Sketch) -> List<Bead> {
     Bead {
       drawn: joint.drawn,
       link: if neighbors.has(i + 1) { links[links.size - 1] } else { 0.0 },
-      mass: steady_mass(links, clips),
-      is_pegged: joint.is_pegged(),
+      mobility: if joint.is_pegged() { 0.0 } else { 1.0 / steady_mass(links, clips) },
       is_beside_peg: neighbors.any(j => joints[j].is_pegged()),
     }
   })
@@ -83,7 +89,7 @@ fn beads_of(sketch: Sketch) -> List<Bead> {
 // A bead that's too light for its springs overshoots further at each step, and the tent explodes.
 // So one that has clips on it, or short links to bend, is made heavier.
 fn steady_mass(links: [F64], clips: Int) -> F64 {
-  stiffness = links.sum(length => 2.0 * link_stiffness + 8.0 * bend_stiffness / (length * length))
+  stiffness = links.sum(length => 8.0 * bend_stiffness / (length * length))
   max(1.0, (stiffness + 2.0 * clip_stiffness * F64(clips)) * step * step / 2.0)
 }
 
@@ -98,49 +104,43 @@ export fn advanced(take motion: Motion, cords: [Cord], around: Surroundings) -> 
 }
 
 fn Motion.advance(edit self, cords: [Cord], around: Surroundings) {
+  var strains = List.filled(@beads.size, Strain {})
   for _ in 0..steps_per_tick {
-    @add_pole_forces()
+    @add_pole_forces(edit strains)
     for i in 0..@clips.size { @add_clip_force(@clips[i]) }
     for cord in cords { @add_cord_force(cord) }
     if around.hand is some(hand) { @add_hand_force(hand) }
-    @move_beads(around)
-  }
-
-  @take_up_stretch()
-}
-
-// A spring gives a little under load, but the pole that's shown doesn't. Along a whole pole the
-// difference would add up, and pull its foot off its peg.
-fn Motion.take_up_stretch(edit self) {
-  for i in 0..@beads.size {
-    if @beads[i].link == 0.0 { continue }
-    stretch = @places[i].distance_to(@places[i + 1]) - @beads[i].link
-    @beads[i].taken_up += stretch * take_up_rate * tick
+    @accelerate_beads(around)
+    @hold_links(edit strains)
+    @move_beads()
   }
 }
 
-fn Motion.add_pole_forces(edit self) {
-  var behind = Vector {}, length_behind = 0.0
+// Adds the forces that straighten the poles, and measures each link on the way.
+fn Motion.add_pole_forces(edit self, edit strains: [Strain]) {
+  var behind = Vector {}, lever_behind = Vector {}
   for i, bead in @beads {
     if bead.link == 0.0 { continue }
     gap = @places[i + 1] - @places[i]
     length = max(gap.length(), 0.001)
-    ahead = gap / length
-    tension = ahead * (link_stiffness * (length - bead.link + bead.taken_up))
-    @forces[i] += tension
-    @forces[i + 1] -= tension
+    per_length = 1.0 / length
+    ahead = gap * per_length
+    lever = ahead.turned_left() * per_length
+
+    // Beads move in straight lines, so a link that's swinging round is also about to get longer.
+    swing = ahead.cross(@velocities[i + 1] - @velocities[i]) * step
+    strains[i].direction = ahead
+    strains[i].stretch = length - bead.link + swing * swing * per_length / 2.0
 
     if i > 0 and @beads[i - 1].link > 0.0 {
       torque = bend_stiffness * bend_between(behind, ahead)
-      on_previous = behind.turned_left() * (torque / length_behind)
-      on_next = ahead.turned_left() * (torque / length)
-      @forces[i - 1] += on_previous
-      @forces[i] -= on_previous + on_next
-      @forces[i + 1] += on_next
+      @forces[i - 1] += lever_behind * torque
+      @forces[i] -= (lever_behind + lever) * torque
+      @forces[i + 1] += lever * torque
     }
 
     behind = ahead
-    length_behind = length
+    lever_behind = lever
   }
 }
 
@@ -173,7 +173,7 @@ fn Motion.add_hand_force(edit self, hand: Hand) {
   @forces[hand.joint] += force * (hand_strength / max(force.length(), hand_strength))
 }
 
-fn Motion.move_beads(edit self, around: Surroundings) {
+fn Motion.accelerate_beads(edit self, around: Surroundings) {
   for i, bead in @beads {
     // Friction between neighbors stills a pole's fine shivers, and lets its big swings go on.
     if bead.link > 0.0 {
@@ -185,14 +185,51 @@ fn Motion.move_beads(edit self, around: Surroundings) {
     // A peg grips the pole like a socket, so a lone pole stands up instead of toppling.
     if bead.is_beside_peg { @forces[i] += (bead.drawn - @places[i]) * peg_stiffness }
 
-    if not bead.is_pegged {
-      force = @forces[i] + Vector(around.wind, gravity)
-      @velocities[i] += (force / bead.mass - @velocities[i] * around.drag) * step
-      @places[i] += @velocities[i] * step
-      keep_in_clearing(edit @places[i], edit @velocities[i])
+    force = @forces[i] + Vector(around.wind, gravity)
+    @velocities[i] += (force * bead.mobility - @velocities[i] * around.drag) * step
+    @forces[i] = Vector {}
+  }
+}
+
+// Has each link pull or push on its beads just enough to end this step at its drawn length. A
+// spring wouldn't do, since the pole that's shown doesn't give at all. Along a whole pole the
+// difference would add up, and pull it off its pegs and out of its clips.
+//
+// A link only disturbs the two beside it, so one sweep each way settles them all. That's Thomas's
+// algorithm for a tridiagonal system.
+fn Motion.hold_links(edit self, edit strains: [Strain]) {
+  var inertia = 0.0  // The impulse that changes a link's rate of stretch by 1 cm a second.
+  for i, bead in @beads {
+    if bead.link == 0.0 { continue }
+    direction = strains[i].direction
+    var rate =
+      direction.dot(@velocities[i + 1] - @velocities[i]) + strains[i].stretch * (1.0 / step)
+    var mobility = bead.mobility + @beads[i + 1].mobility + link_give
+    if i > 0 {
+      edit behind = strains[i - 1]
+      coupling = bead.mobility * direction.dot(behind.direction)
+      behind.share_of_next = coupling * inertia
+      rate += coupling * behind.impulse
+      mobility -= coupling * coupling * inertia
     }
 
-    @forces[i] = Vector {}
+    inertia = 1.0 / mobility
+    strains[i].impulse = rate * inertia
+  }
+
+  var impulse = 0.0
+  for i, bead in reverse @beads {
+    if bead.link == 0.0 { continue }
+    impulse = strains[i].impulse + strains[i].share_of_next * impulse
+    @velocities[i] += strains[i].direction * (impulse * bead.mobility)
+    @velocities[i + 1] -= strains[i].direction * (impulse * @beads[i + 1].mobility)
+  }
+}
+
+fn Motion.move_beads(edit self) {
+  for i in 0..@beads.size {
+    @places[i] += @velocities[i] * step
+    keep_in_clearing(edit @places[i], edit @velocities[i])
   }
 }
 

@@ -1,4 +1,5 @@
 import ./helpers { sketch_of }
+import ./stroke { link_lengths }
 
 fn after(seconds: Int, sketch: Sketch, cords: [Cord] = []) -> Motion {
   var motion = Motion(sketch)
@@ -20,6 +21,15 @@ test "a bent pole straightens, and its peg stays put" {
   expect motion.places[0] == Vector(400.0, 520.0)
   expect tip(motion).distance_to(Vector(400.0, 520.0 - sketch.pole_length())) < 0.5
   expect motion.top_speed() < 1.0
+}
+
+test "a pole keeps its length to a millimeter while it whips straight" {
+  sketch = sketch_of([[(400, 520), (400, 320), (600, 320)]])
+  var motion = Motion(sketch)
+  for _ in 0..120 {
+    motion.advance([], Surroundings { drag: 0.0 })
+    expect link_lengths(motion.places).sum().is_near(sketch.pole_length(), 0.1)
+  }
 }
 
 test "a loose pole falls and lies on the ground" {

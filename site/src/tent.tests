@@ -2,10 +2,34 @@ import ./helpers { Doodle, doodled, sketch_of }
 import ./samples { Sample }
 import ./vector { Vector }
 
-fn settle(edit tent: Tent) {
+// The poles are drawn 6 cm thick, so a gap of less than that doesn't show.
+fn expect_in_one_piece(tent: Tent, sketch: Sketch) {
+  places = tent.poles.places
+  for clip in sketch.clips {
+    expect clip.first.place(places).distance_to(clip.second.place(places)) < clip.gap + 6.0
+  }
+
+  for i, joint in sketch.joints {
+    expect places[i].y < 523.0
+    if joint.is_pegged() { expect places[i].distance_to(joint.drawn) < 3.0 }
+
+    // The cords pull on the poles that are simulated, which have to be where they're shown.
+    expect places[i].distance_to(tent.motion.places[i]) < 6.0
+  }
+}
+
+// Any tick may be the one that a frame shows, so each is checked.
+fn watch(edit tent: Tent, sketch: Sketch, ticks: Int = 1) {
+  for _ in 0..ticks {
+    tent.advance()
+    expect_in_one_piece(tent, sketch)
+  }
+}
+
+fn settle(edit tent: Tent, sketch: Sketch) {
   for _ in 0..120 * 60 {
     if tent.is_at_rest() { return }
-    tent.advance()
+    watch(edit tent, sketch)
   }
 
   panic("the tent was still moving after a minute")
@@ -13,7 +37,7 @@ fn settle(edit tent: Tent) {
 
 fn pitched(sketch: Sketch) -> Tent {
   var tent = Tent(sketch)
-  settle(edit tent)
+  settle(edit tent, sketch)
   tent
 }
 
@@ -52,39 +76,27 @@ test "a tent that needs more cords than there are is pitched with what there is"
 }
 
 test "snipped cords stay off until the tent is rigged again" {
-  var tent = pitched(hook())
+  sketch = hook()
+  var tent = pitched(sketch)
   while tent.tightest_cord() is some(cord) { expect tent.snip(cord.id) == cord }
-  settle(edit tent)
+  settle(edit tent, sketch)
   expect tent.cords.in_bag == 24 and tent.poles.worst_stray() > 150.0
 
   tent.rig_again()
-  settle(edit tent)
+  settle(edit tent, sketch)
   expect tent.cords.in_bag < 24 and tent.poles.worst_stray() <= 10.0
-}
-
-// The poles are drawn 6 cm thick, so a gap of less than that doesn't show.
-fn expect_in_one_piece(tent: Tent, sketch: Sketch) {
-  places = tent.poles.places
-  for clip in sketch.clips {
-    expect clip.first.place(places).distance_to(clip.second.place(places)) < clip.gap + 6.0
-  }
-
-  for i, joint in sketch.joints {
-    expect places[i].y < 523.0
-    if joint.is_pegged() { expect tent.poles.stray(i) < 3.0 }
-  }
 }
 
 fn pitch_and_snip(sketch: Sketch) {
   var tent = pitched(sketch)
   expect tent.poles.worst_stray() <= 10.0 or tent.cords.in_bag == 0
-  expect_in_one_piece(tent, sketch)
   while tent.tightest_cord() is some(cord) { _ = tent.snip(cord.id) }
-  settle(edit tent)
-  expect_in_one_piece(tent, sketch)
+  settle(edit tent, sketch)
 }
 
-test "any doodle comes to rest in one piece, with its cords and without them" (doodle: Doodle) {
+test "any doodle stays in one piece and comes to rest, with its cords and without them" (
+  doodle: Doodle,
+) {
   set_time_limit(5m)
   pitch_and_snip(doodled(doodle))
 }
@@ -96,6 +108,13 @@ test "a pole that's folded back on itself comes to rest" {
 
 test "a long pole under a heavy load stays on its peg" {
   pitch_and_snip(sketch_of([[(470, 100), (310, 450), (400, 170), (540, 520)]]))
+}
+
+// When links were springs, this was shown 10 cm off its peg in mid-swing.
+test "a star stays on its pegs when all its cords go at once" {
+  pitch_and_snip(sketch_of([
+    [(360, 520), (480, 160), (600, 520), (290, 300), (670, 300), (360, 520)],
+  ]))
 }
 
 test "a clip holds a hairpin shut" {
@@ -117,10 +136,9 @@ test "each sample survives being wrenched about in a gale" {
   for i in 0..240 {
     side = if i / 20 % 2 == 0 { 9000.0 } else { -9000.0 }
     tent.set_hand(Hand { joint: 12, place: Vector(side, side) })
-    tent.advance()
+    watch(edit tent, sketch)
   }
 
   tent.set_hand(none)
-  settle(edit tent)
-  expect_in_one_piece(tent, sketch)
+  settle(edit tent, sketch)
 }
