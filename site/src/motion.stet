@@ -26,10 +26,16 @@ const ground_friction = 25.0
 // pegs could have any tension at all.
 const link_give = 1e-3
 
+// A pole that lay perfectly flat couldn't buckle, however hard a cord drew its ends together. So
+// every few beads there's a ferrule, which holds it this far off the ground and the trees.
+const ferrule_clearance = 0.05
+const beads_per_ferrule = 5
+
 pub data Bead {
   drawn: Vector,
   link: F64,      // The length of the link to the next bead, or zero at the end of a pole.
   mobility: F64,  // One over the bead's mass, or zero if it's pegged.
+  clearance: F64,
   is_beside_peg: Bool,
 }
 
@@ -77,10 +83,12 @@ fn beads_of(sketch: Sketch) -> List<Bead> {
     links = neighbors.map(j => joint.drawn.distance_to(joints[j].drawn))
     clips =
       sketch.clips.sum(clip => [clip.first, clip.second].count(spot => 0 <= i - spot.joint <= 1))
+    has_ferrule = i % beads_per_ferrule == 0 and not joint.is_pegged()
     Bead {
       drawn: joint.drawn,
       link: if neighbors.has(i + 1) { links[links.size - 1] } else { 0.0 },
       mobility: if joint.is_pegged() { 0.0 } else { 1.0 / steady_mass(links, clips) },
+      clearance: if has_ferrule { ferrule_clearance } else { 0.0 },
       is_beside_peg: neighbors.any(j => joints[j].is_pegged()),
     }
   })
@@ -227,20 +235,22 @@ fn Motion.hold_links(edit self, edit strains: [Strain]) {
 }
 
 fn Motion.move_beads(edit self) {
-  for i in 0..@beads.size {
+  for i, bead in @beads {
     @places[i] += @velocities[i] * step
-    keep_in_clearing(edit @places[i], edit @velocities[i])
+    keep_in_clearing(edit @places[i], edit @velocities[i], bead.clearance)
   }
 }
 
-fn keep_in_clearing(edit place: Vector, edit velocity: Vector) {
-  if not campsite.bough <= place.y <= campsite.ground {
-    place.y = place.y.clamp(campsite.bough, campsite.ground)
+fn keep_in_clearing(edit place: Vector, edit velocity: Vector, clearance: F64) {
+  (top, bottom) = (campsite.bough + clearance, campsite.ground - clearance)
+  if not top <= place.y <= bottom {
+    place.y = place.y.clamp(top, bottom)
     velocity = Vector(velocity.x * (1.0 - ground_friction * step), 0.0)
   }
 
-  if not campsite.left_tree <= place.x <= campsite.right_tree {
-    place.x = place.x.clamp(campsite.left_tree, campsite.right_tree)
+  (left, right) = (campsite.left_tree + clearance, campsite.right_tree - clearance)
+  if not left <= place.x <= right {
+    place.x = place.x.clamp(left, right)
     velocity.x = 0.0
   }
 }

@@ -87,46 +87,70 @@ test "snipped cords stay off until the tent is rigged again" {
   expect tent.cords.in_bag < 24 and tent.poles.worst_stray() <= 10.0
 }
 
-fn pitch_and_snip(sketch: Sketch) {
-  var tent = pitched(sketch)
+fn expect_rigged(tent: Tent) {
   expect tent.poles.worst_stray() <= 10.0 or tent.cords.in_bag == 0
-  while tent.tightest_cord() is some(cord) { _ = tent.snip(cord.id) }
-  settle(edit tent, sketch)
 }
 
-test "any doodle stays in one piece and comes to rest, with its cords and without them" (
+fn snip_all(edit tent: Tent) {
+  while tent.tightest_cord() is some(cord) { _ = tent.snip(cord.id) }
+}
+
+// The second rigging starts from wherever the poles have fallen, so it's much the rougher.
+fn pitch_twice(sketch: Sketch) -> Tent {
+  var tent = pitched(sketch)
+  expect_rigged(tent)
+  snip_all(edit tent)
+  settle(edit tent, sketch)
+  tent.rig_again()
+  settle(edit tent, sketch)
+  expect_rigged(tent)
+  tent
+}
+
+test "any doodle stays in one piece while it's pitched, stripped and rigged again" (
   doodle: Doodle,
 ) {
   set_time_limit(5m)
-  pitch_and_snip(doodled(doodle))
+  _ = pitch_twice(doodled(doodle))
 }
 
 // This once thrashed forever, because the forces at its hairpin didn't quite balance.
 test "a pole that's folded back on itself comes to rest" {
-  pitch_and_snip(sketch_of([[(400, 450), (540, 450), (470, 450), (470, 170)]]))
+  _ = pitch_twice(sketch_of([[(400, 450), (540, 450), (470, 450), (470, 170)]]))
 }
 
 test "a long pole under a heavy load stays on its peg" {
-  pitch_and_snip(sketch_of([[(470, 100), (310, 450), (400, 170), (540, 520)]]))
+  _ = pitch_twice(sketch_of([[(470, 100), (310, 450), (400, 170), (540, 520)]]))
 }
 
 // When links were springs, this was shown 10 cm off its peg in mid-swing.
 test "a star stays on its pegs when all its cords go at once" {
-  pitch_and_snip(sketch_of([
+  _ = pitch_twice(sketch_of([
     [(360, 520), (480, 160), (600, 520), (290, 300), (670, 300), (360, 520)],
   ]))
 }
 
+// These once lay so flat that they couldn't buckle, and their cords crushed them end to end.
+test "a pole that has fallen flat is bent back into shape" {
+  strokes: List<List<(Int, Int)>> = [
+    [(636, 286), (216, 476), (543, 426)],
+    [(400, 450), (540, 450), (470, 380), (610, 380)],
+    [(470, 380), (610, 380), (610, 310), (540, 310)],
+  ]
+  tent = pitch_twice(sketch_of([strokes[each(0..3)]]))
+  expect tent.poles.worst_stray() <= 10.0 and tent.cords.in_bag > 0
+}
+
 test "a clip holds a hairpin shut" {
-  pitch_and_snip(sketch_of([[(770, 370), (170, 140), (890, 390)]]))
+  _ = pitch_twice(sketch_of([[(770, 370), (170, 140), (890, 390)]]))
 }
 
 test "a pole that's drawn twice over, and so is heavy with clips, comes to rest" {
-  pitch_and_snip(sketch_of([[(400, 460), (40, 500)], [(400, 460), (40, 500)]]))
+  _ = pitch_twice(sketch_of([[(400, 460), (40, 500)], [(400, 460), (40, 500)]]))
 }
 
 test "a pole that retraces itself exactly comes to rest" {
-  pitch_and_snip(sketch_of([[(540, 520), (400, 450)], [(470, 380), (540, 520), (470, 380)]]))
+  _ = pitch_twice(sketch_of([[(540, 520), (400, 450)], [(470, 380), (540, 520), (470, 380)]]))
 }
 
 test "each sample survives being wrenched about in a gale" {
