@@ -12,9 +12,11 @@ import ./vector { Vector }
 const shortest_cord = 45.0
 
 pub fn best_anchor(poles: Poles, joint: Int) -> Anchor {
+  claim if result is :joint(other) { other != joint and 0 <= other < poles.joints.size }
+
   drawn = poles.drawn_places()
   anchors = fixed_anchors() + List.filled_by(drawn.size, other => Anchor.joint(other))
-  best = anchors.max_by(anchor => {
+  best = anchors.filter(anchor => anchor != :joint(joint)).max_by(anchor => {
     length = drawn[joint].distance_to(anchor.place(drawn))
     gain = poles.places[joint].distance_to(anchor.place(poles.places)) - length
     if length < shortest_cord { 0.0 } else { gain * appeal(anchor) / (1.0 + length / 400.0) }

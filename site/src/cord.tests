@@ -19,3 +19,10 @@ test "a cord that just reaches, or is slack, has no force" {
 test "a cord whose ends meet has no force" {
   expect cord_of(0.0, :tree(places[0])).force(places) == Vector {}
 }
+
+test "a cord between two joints adds to the forces on both, and on no other" {
+  var forces = List.filled(3, Vector(1.0, 2.0))
+  cord_of(45.0, :joint(1)).add_forces(places + [Vector(9.0, 9.0)], edit forces)
+  expect forces
+    == [Vector(-899_999.0, 1_200_002.0), Vector(900_001.0, -1_199_998.0), Vector(1.0, 2.0)]
+}

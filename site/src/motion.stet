@@ -116,7 +116,7 @@ fn Motion.advance(edit self, cords: [Cord], around: Surroundings) {
   for _ in 0..steps_per_tick {
     @add_pole_forces(edit strains)
     for i in 0..@clips.size { @add_clip_force(@clips[i]) }
-    for cord in cords { @add_cord_force(cord) }
+    for cord in cords { cord.add_forces(@places, edit @forces) }
     if around.hand is some(hand) { @add_hand_force(hand) }
     @accelerate_beads(around)
     @hold_links(edit strains)
@@ -168,12 +168,6 @@ fn Motion.add_clip_force(edit self, clip: Clip) {
 fn Motion.push(edit self, spot: Spot, force: Vector) {
   @forces[spot.joint] += force * (1.0 - spot.share)
   if spot.share > 0.0 { @forces[spot.joint + 1] += force * spot.share }
-}
-
-fn Motion.add_cord_force(edit self, cord: Cord) {
-  force = cord.force(@places)
-  @forces[cord.joint] += force
-  if cord.anchor is :joint(other) { @forces[other] -= force }
 }
 
 fn Motion.add_hand_force(edit self, hand: Hand) {
