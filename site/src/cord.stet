@@ -18,6 +18,11 @@ pub fn Anchor.place(self, places: [Vector]) -> Vector {
 pub data Cord { key id: Int, joint: Int, anchor: Anchor, length: F64, final_length: F64 }
   where anchor != :joint(joint)
 
+// Whether these are one cord, tied in the same way. Only the length may differ.
+pub spec fn Cord.is_tied_like(self, other: Cord) -> Bool {
+  identical(self, Cord { ..other, length: @length })
+}
+
 // The distance between the cord's ends.
 pub fn Cord.span(self, places: [Vector]) -> F64 {
   places[@joint].distance_to(@anchor.place(places))

@@ -11,6 +11,11 @@ pub type Cords { pub readonly tied: List<Cord>, pub readonly in_bag: Int, next_i
   claim @tied.size + @in_bag == supply
   // Nobody takes a cord from an empty bag.
   claim @in_bag >= 0
+  // No two cords share an id, so a snip can't cut the wrong one.
+  claim every i, a in @tied {
+    every j, b in @tied { i == j or a.id != b.id }
+  }
+  claim every cord in @tied { cord.id < @next_id }
 
 pub fn Cords.new() -> Cords {
   claim result.tied.is_empty()
@@ -19,9 +24,14 @@ pub fn Cords.new() -> Cords {
 }
 
 pub fn Cords.tie(edit self, joint: Int, anchor: Anchor, length: F64, final_length: F64) {
-  proved require @in_bag > 0
+  proved require @in_bag > 0 and anchor != :joint(joint)
   claim @in_bag == old @in_bag - 1
-  claim @tied[@tied.size - 1].joint == joint
+
+  // The new cord is the one that was asked for, and the older ones are as they were.
+  claim identical(
+    @tied,
+    old @tied + [Cord { id: old @next_id, joint, anchor, length, final_length }],
+  )
 
   @tied.push(Cord { id: @next_id, joint, anchor, length, final_length })
   @in_bag -= 1
@@ -37,15 +47,24 @@ pub fn Cords.snip(edit self, id: Int) -> Cord? {
   claim every cord in old @tied { cord.id == id or @tied.any(kept => identical(kept, cord)) }
   claim if result is none { identical(self, old self) }
 
+  // The id is never given out again, so a late second click on it cuts nothing.
+  claim @next_id == old @next_id and not @tied.any(cord => cord.id == id)
+
   position = try @tied.find_where(cord => cord.id == id)
   @in_bag += 1
   @tied.remove(position)
 }
 
 pub fn Cords.haul_in(edit self, seconds: F64) {
-  claim @in_bag == old @in_bag
+  claim @in_bag == old @in_bag and @next_id == old @next_id
+  claim @keeps_ties_of(old self)
 
   for edit cord in @tied {
     cord.length -= (cord.length - cord.final_length) * haul_rate * seconds
   }
+}
+
+// Whether every cord that was on earlier is still on, between the same two places.
+pub spec fn Cords.keeps_ties_of(self, earlier: Cords) -> Bool {
+  earlier.tied.size <= @tied.size and every i, cord in earlier.tied { @tied[i].is_tied_like(cord) }
 }

@@ -57,6 +57,9 @@ pub fn Tent.advance(edit self) {
   claim if @cords.tied.size > had { @poles.stray(@cords.tied[had].joint) > close_enough }
   claim if not old @is_rigging { @cords.tied.size == had and not @is_rigging }
 
+  // The older cords stay where they were tied.
+  claim @cords.keeps_ties_of(old @cords)
+
   @move_poles()
   if @is_rigging { @go_on_rigging() }
 }
@@ -102,6 +105,9 @@ fn tie_cord(edit cords: Cords, poles: Poles, joint: Int) {
 
 // A snip also stops the rigging, or the same cord would go straight back on.
 pub fn Tent.snip(edit self, id: Int) -> Cord? {
+  claim @cords.in_bag == (old @cords).in_bag + if result is none { 0 } else { 1 }
+  claim identical(@cords.tied, (old @cords).tied.filter(cord => cord.id != id))
+
   cord = try @cords.snip(id)
   @finish_rigging()
   @ticks_still = 0
@@ -114,16 +120,24 @@ pub fn Tent.can_rig_again(self) -> Bool {
   not @is_rigging and @cords.in_bag > 0 and not (@is_at_rest() and @is_in_shape())
 }
 
-pub fn Tent.rig_again(edit self) { @is_rigging = true }
+pub fn Tent.rig_again(edit self) {
+  claim identical(@cords, old @cords)
+
+  @is_rigging = true
+}
 
 // A tug stops the rigging too, or the whole bag would be spent on fighting the hand.
 pub fn Tent.set_hand(edit self, hand: Hand?) {
+  claim identical(@cords, old @cords)
+
   @finish_rigging()
   @hand = hand
   @ticks_still = 0
 }
 
 pub fn Tent.blow(edit self) {
+  claim identical(@cords, old @cords)
+
   @ticks_of_wind = gust_ticks
   @ticks_still = 0
 }
