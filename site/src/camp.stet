@@ -1,4 +1,4 @@
-// The page's state: the sketch, and the tent that's pitched from it.
+// The page's state: the tent, which holds the sketch that it's pitched from.
 import router
 import extra/undo
 import widgets/toasts
@@ -17,14 +17,14 @@ import ./vector { Vector }
 // A hidden tab gets no frames, and a slow device can't catch up, so a longer gap counts as this.
 const longest_frame = 0.05
 
-pub var sketch = keeping.saved_sketch() else Sample.whale.sketch()
-pub var tent = Tent(@sketch)
+pub var tent = Tent(keeping.saved_sketch() else Sample.whale.sketch())
 pub var history = undo.History<Sketch>.new(max_steps: 100)
 
 // The snips that are still ringing.
 pub var twangs: List<Twang> = []
 var snips = 0
 
+pub live sketch = @tent.sketch
 pub live drawn = @sketch.places()
 pub live panels = panels_of(@sketch)
 
@@ -42,8 +42,7 @@ pub fn pitch(take new_sketch: Sketch) {
 // Any change to the poles puts every cord back in the bag, since the old ones may not be needed.
 fn switch_to(take new_sketch: Sketch) {
   if new_sketch != @sketch { @history.record(@sketch) }
-  @sketch = new_sketch
-  @tent = Tent(@sketch)
+  @tent = Tent(new_sketch)
 }
 
 // A tent from a link isn't saved over your own until you change it.
@@ -59,20 +58,22 @@ task open_link {
 }
 
 pub fn choose_dye(dye: Dye) {
-  @sketch.dye = dye
+  @tent.set_dye(dye)
   keeping.save(@sketch)
 }
 
 pub fn go_back() {
-  if @history.undo(edit @sketch) { pitch_restored() }
+  var restored = copy @sketch
+  if @history.undo(edit restored) { pitch_restored(restored) }
 }
 
 pub fn go_forward() {
-  if @history.redo(edit @sketch) { pitch_restored() }
+  var restored = copy @sketch
+  if @history.redo(edit restored) { pitch_restored(restored) }
 }
 
-fn pitch_restored() {
-  @tent = Tent(@sketch)
+fn pitch_restored(restored: Sketch) {
+  @tent = Tent(restored)
   keeping.save(@sketch)
 }
 

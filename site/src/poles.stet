@@ -20,6 +20,7 @@ spec fn keeps_length(joints: [Joint], places: [Vector], i: Int) -> Bool {
 }
 
 pub fn Poles.new(joints: [Joint]) -> Poles {
+  claim identical(result.joints, joints)
   claim identical(result.places, joints.map(joint => joint.drawn))
 
   Poles { joints, places: joints.map(joint => joint.drawn) }

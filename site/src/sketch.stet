@@ -22,6 +22,10 @@ pub type Sketch {
   pub dye: Dye = :marigold,  // The color of the largest panel.
 }
   claim @joints.size <= max_joints and @clips.size <= max_clips
+  // The joints are just the points of the lines, which the page shows dotted.
+  claim identical(@joints.map(joint => joint.drawn), @lines.flat_map(line => line))
+  // No joint has the number of the next pole, so a new line can't run on from an old one.
+  claim every joint in @joints { 0 <= joint.pole < @lines.size }
 
 pub fn Sketch.new() -> Sketch { Sketch {} }
 
@@ -31,6 +35,13 @@ pub fn Sketch.add_stroke(edit self, stroke: [Vector]) fails Refusal {
 
 pub fn Sketch.add_line(edit self, line: Line) fails Refusal {
   claim if fails { identical(self, old self) }
+
+  // The line becomes one whole pole, and the others stay as they were drawn.
+  spec pole = (old @lines).size
+  claim if succeeds {
+    identical(@lines, old @lines + [line])
+      and identical(@joints, old @joints + line.map(drawn => Joint { pole, drawn }))
+  }
 
   if @joints.size + line.size > max_joints { fail Refusal.out_of_pole }
   joints = @joints + line.map(drawn => Joint { pole: @lines.size, drawn })

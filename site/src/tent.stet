@@ -4,6 +4,7 @@ import math { pi }
 import ./anchors { best_anchor }
 import ./cord { Cord }
 import ./cords { Cords }
+import ./dye { Dye }
 import ./motion { Hand, Motion, Surroundings, advanced, tick }
 import ./poles { Poles }
 import ./sketch { Sketch }
@@ -27,6 +28,7 @@ const free_drag = 1.6
 const gust_strength = 9000.0
 
 pub type Tent {
+  pub readonly sketch: Sketch,
   pub readonly poles: Poles,
   pub readonly cords: Cords = Cords(),
   pub readonly is_rigging: Bool = true,
@@ -38,9 +40,20 @@ pub type Tent {
   ticks_to_wait: Int = wait_for_first_cord,
   ticks_still: Int = 0,
 }
+  // Lengths and strays are measured from the sketch's own joints.
+  claim identical(@poles.joints, @sketch.joints)
 
 pub fn Tent.new(sketch: Sketch) -> Tent {
-  Tent { poles: Poles(sketch.joints), motion: Motion(sketch) }
+  claim identical(result.sketch, sketch) and identical(result.poles.places, sketch.places())
+  claim result.cords.tied.is_empty() and result.is_rigging
+
+  Tent { sketch, poles: Poles(sketch.joints), motion: Motion(sketch) }
+}
+
+pub fn Tent.set_dye(edit self, dye: Dye) {
+  claim @sketch.dye == dye and identical(@poles, old @poles) and identical(@cords, old @cords)
+
+  @sketch.dye = dye
 }
 
 pub fn Tent.is_at_rest(self) -> Bool { not @is_rigging and @ticks_still >= wait_for_rest }
@@ -57,8 +70,9 @@ pub fn Tent.advance(edit self) {
   claim if @cords.tied.size > had { @poles.stray(@cords.tied[had].joint) > close_enough }
   claim if not old @is_rigging { @cords.tied.size == had and not @is_rigging }
 
-  // The older cords stay where they were tied.
+  // The older cords stay where they were tied, and the drawing stays as it was.
   claim @cords.keeps_ties_of(old @cords)
+  claim identical(@sketch, old @sketch)
 
   @move_poles()
   if @is_rigging { @go_on_rigging() }
@@ -107,6 +121,7 @@ fn tie_cord(edit cords: Cords, poles: Poles, joint: Int) {
 pub fn Tent.snip(edit self, id: Int) -> Cord? {
   claim @cords.in_bag == (old @cords).in_bag + if result is none { 0 } else { 1 }
   claim identical(@cords.tied, (old @cords).tied.filter(cord => cord.id != id))
+  claim identical(@sketch, old @sketch)
 
   cord = try @cords.snip(id)
   @finish_rigging()
@@ -121,14 +136,14 @@ pub fn Tent.can_rig_again(self) -> Bool {
 }
 
 pub fn Tent.rig_again(edit self) {
-  claim identical(@cords, old @cords)
+  claim identical(@cords, old @cords) and identical(@sketch, old @sketch)
 
   @is_rigging = true
 }
 
 // A tug stops the rigging too, or the whole bag would be spent on fighting the hand.
 pub fn Tent.set_hand(edit self, hand: Hand?) {
-  claim identical(@cords, old @cords)
+  claim identical(@cords, old @cords) and identical(@sketch, old @sketch)
 
   @finish_rigging()
   @hand = hand
@@ -136,7 +151,7 @@ pub fn Tent.set_hand(edit self, hand: Hand?) {
 }
 
 pub fn Tent.blow(edit self) {
-  claim identical(@cords, old @cords)
+  claim identical(@cords, old @cords) and identical(@sketch, old @sketch)
 
   @ticks_of_wind = gust_ticks
   @ticks_still = 0
