@@ -11,7 +11,7 @@ pub const tick = 1.0 / 120.0
 const steps_per_tick = 40
 const step = tick / F64(steps_per_tick)
 
-const clip_stiffness = 2e7
+const clip_stiffness = 4e7
 const bend_stiffness = 1.5e8
 const peg_stiffness = 3e5
 
@@ -20,6 +20,7 @@ const hand_strength = 8e5
 
 const gravity = 600.0
 const pole_friction = 40.0
+const clip_friction = 300.0
 const ground_friction = 25.0
 
 // A link leaves about this share of its stretch for the next step. Without that, one between two
@@ -160,7 +161,11 @@ fn bend_between(behind: Vector, ahead: Vector) -> F64 {
 }
 
 fn Motion.add_clip_force(edit self, clip: Clip) {
-  force = pull(clip.second.place(@places) - clip.first.place(@places), clip.gap, clip_stiffness)
+  grip = pull(clip.second.place(@places) - clip.first.place(@places), clip.gap, clip_stiffness)
+
+  // Without friction, a pole could rattle in its clip forever.
+  slip = clip.second.place(@velocities) - clip.first.place(@velocities)
+  force = grip + slip * clip_friction
   @push(clip.first, force)
   @push(clip.second, -force)
 }

@@ -60,3 +60,11 @@ test "a clip holds two poles together as they struggle" {
   expect clip.first.place(places).distance_to(Vector(480.0, 350.0)) > 10.0
   expect clip.first.place(places).distance_to(clip.second.place(places)) < 0.5
 }
+
+test "a pole that's knocked doesn't rattle in its clip" {
+  // These are in midair, so only the clip across their 10 cm gap can bring them to one speed.
+  var motion = Motion(sketch_of([[(100, 200), (200, 200)], [(210, 200), (310, 200)]]))
+  for i in 0..6 { motion.velocities[i].x = 100.0 }
+  for _ in 0..12 { motion.advance([], Surroundings { drag: 0.0 }) }
+  expect motion.velocities[0].x.is_near(motion.velocities[11].x, 1.0)
+}

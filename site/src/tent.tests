@@ -2,11 +2,11 @@ import ./helpers { Doodle, doodled, sketch_of }
 import ./samples { Sample }
 import ./vector { Vector }
 
-// The poles are drawn 6 cm thick, so a gap of less than that doesn't show.
+// The poles are drawn 6 cm thick, so none of these gaps would show.
 fn expect_in_one_piece(tent: Tent, sketch: Sketch) {
   places = tent.poles.places
   for clip in sketch.clips {
-    expect clip.first.place(places).distance_to(clip.second.place(places)) < clip.gap + 6.0
+    expect clip.first.place(places).distance_to(clip.second.place(places)) < clip.gap + 4.0
   }
 
   for i, joint in sketch.joints {
@@ -143,6 +143,15 @@ test "a pole that has fallen flat is bent back into shape" {
 
 test "a clip holds a hairpin shut" {
   _ = pitch_twice(sketch_of([[(770, 370), (170, 140), (890, 390)]]))
+}
+
+// This once levered a clip nearly 6 cm open.
+test "the clips hold a knot of sharp corners together" {
+  _ = pitch_twice(sketch_of([
+    [(610, 310), (400, 310), (470, 450), (540, 520), (610, 450), (400, 310)],
+    [(540, 450), (540, 450), (610, 450), (470, 380), (610, 450), (540, 450)],
+    [(540, 520), (400, 310), (470, 520), (610, 450), (540, 520)],
+  ]))
 }
 
 test "a pole that's drawn twice over, and so is heavy with clips, comes to rest" {
