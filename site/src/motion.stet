@@ -38,6 +38,8 @@ pub data Bead {
   mobility: F64,  // One over the bead's mass, or zero if it's pegged.
   clearance: F64,
   is_beside_peg: Bool,
+  // On each axis this is one, or zero while the bead is pressed against the ground or a tree.
+  freedom: Vector = Vector(1.0, 1.0),
 }
 
 // What one step works out about the link from a bead to the next. At the end of a pole it's all
@@ -209,12 +211,14 @@ fn Motion.hold_links(edit self, edit strains: [Strain]) {
   for i, bead in @beads {
     if bead.link == 0.0 { continue }
     direction = strains[i].direction
-    var rate =
-      direction.dot(@velocities[i + 1] - @velocities[i]) + strains[i].stretch * (1.0 / step)
-    var mobility = bead.mobility + @beads[i + 1].mobility + link_give
+    next = @beads[i + 1]
+    (free_here, free_next) = (direction * bead.freedom, direction * next.freedom)
+    var rate = free_next.dot(@velocities[i + 1]) - free_here.dot(@velocities[i])
+    rate += strains[i].stretch * (1.0 / step)
+    var mobility = direction.dot(free_here * bead.mobility + free_next * next.mobility) + link_give
     if i > 0 {
       edit behind = strains[i - 1]
-      coupling = bead.mobility * direction.dot(behind.direction)
+      coupling = bead.mobility * free_here.dot(behind.direction)
       behind.share_of_next = coupling * inertia
       rate += coupling * behind.impulse
       mobility -= coupling * coupling * inertia
@@ -234,22 +238,28 @@ fn Motion.hold_links(edit self, edit strains: [Strain]) {
 }
 
 fn Motion.move_beads(edit self) {
-  for i, bead in @beads {
-    @places[i] += @velocities[i] * step
-    keep_in_clearing(edit @places[i], edit @velocities[i], bead.clearance)
+  for i, edit bead in @beads {
+    edit place = @places[i]
+    edit velocity = @velocities[i]
+    (left, right) = (campsite.left_tree + bead.clearance, campsite.right_tree - bead.clearance)
+    (top, bottom) = (campsite.bough + bead.clearance, campsite.ground - bead.clearance)
+    move_between(left, right, edit place.x, edit velocity.x, edit bead.freedom.x)
+    move_between(top, bottom, edit place.y, edit velocity.y, edit bead.freedom.y)
+    if bead.freedom.y == 0.0 { velocity.x *= 1.0 - ground_friction * step }
   }
 }
 
-fn keep_in_clearing(edit place: Vector, edit velocity: Vector, clearance: F64) {
-  (top, bottom) = (campsite.bough + clearance, campsite.ground - clearance)
-  if not top <= place.y <= bottom {
-    place.y = place.y.clamp(top, bottom)
-    velocity = Vector(velocity.x * (1.0 - ground_friction * step), 0.0)
+// Moves a bead on one axis. One that's coming away from a limit waits for a step, since its links
+// have counted on it to stay.
+fn move_between(low: F64, high: F64, edit place: F64, edit velocity: F64, edit freedom: F64) {
+  wanted = place + velocity * step
+  is_clear = low <= wanted <= high
+  if is_clear and freedom == 1.0 {
+    place = wanted
+    return
   }
 
-  (left, right) = (campsite.left_tree + clearance, campsite.right_tree - clearance)
-  if not left <= place.x <= right {
-    place.x = place.x.clamp(left, right)
-    velocity.x = 0.0
-  }
+  if not is_clear { place = wanted.clamp(low, high) }
+  velocity = 0.0
+  freedom = if is_clear { 1.0 } else { 0.0 }
 }

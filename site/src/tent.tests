@@ -10,11 +10,11 @@ fn expect_in_one_piece(tent: Tent, sketch: Sketch) {
   }
 
   for i, joint in sketch.joints {
-    expect places[i].y < 523.0
-    if joint.is_pegged() { expect places[i].distance_to(joint.drawn) < 3.0 }
+    expect places[i].y < 522.0
+    if joint.is_pegged() { expect places[i].distance_to(joint.drawn) < 1.0 }
 
     // The cords pull on the poles that are simulated, which have to be where they're shown.
-    expect places[i].distance_to(tent.motion.places[i]) < 6.0
+    expect places[i].distance_to(tent.motion.places[i]) < 2.0
   }
 }
 
@@ -139,6 +139,31 @@ test "a pole that has fallen flat is bent back into shape" {
   ]
   tent = pitch_twice(sketch_of([strokes[each(0..3)]]))
   expect tent.poles.worst_stray() <= 10.0 and tent.cords.in_bag > 0
+}
+
+// These three went wrong while the links took no account of the ground and the trees.
+test "a loose frame stops shuffling on the ground" {
+  _ = pitch_twice(sketch_of([
+    [(470, 310), (470, 450), (470, 310), (470, 310), (470, 450)],
+    [(540, 450), (470, 520)],
+    [(540, 450), (400, 380), (540, 450), (400, 310), (610, 450)],
+  ]))
+}
+
+test "a frame that's wedged against a tree comes to rest" {
+  _ = pitch_twice(sketch_of([
+    [(400, 450), (540, 520), (610, 310), (400, 380)],
+    [(540, 310), (610, 310), (470, 380), (470, 450), (540, 380)],
+    [(400, 380), (540, 380)],
+  ]))
+}
+
+test "a long pole that lands on its end isn't squashed" {
+  _ = pitch_twice(sketch_of([
+    [(90, 440), (40, 10), (350, 460), (780, 410)],
+    [(830, 80), (950, 390), (710, 80), (610, 330)],
+    [(470, 370), (70, 530)],
+  ]))
 }
 
 test "a clip holds a hairpin shut" {

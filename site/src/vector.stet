@@ -8,6 +8,9 @@ pub fn Vector.length(self) -> F64 { (@x * @x + @y * @y).sqrt() }
 
 pub fn Vector.distance_to(self, other: Vector) -> F64 { (other - self).length() }
 
+// Multiplies each axis by the other's.
+pub fn Vector.times(self, other: Vector) -> Vector { Vector(@x * other.x, @y * other.y) }
+
 pub fn Vector.dot(self, other: Vector) -> F64 { @x * other.x + @y * other.y }
 
 // This is positive if `other` is a clockwise turn from this one, as seen on the screen.
