@@ -1,6 +1,5 @@
 // Draws the tent's hardware: its poles, clips, pegs and cords.
-import ./cord { Cord }
-import ./course { course_of }
+import ./course { Course }
 import ./paths { curve_through, pair, pairs }
 import ./sketch { Sketch }
 import ./vector { Vector }
@@ -27,17 +26,17 @@ pub view Frame(sketch: Sketch, places: [Vector]) {
   }
 }
 
-pub view CordLine(cord: Cord, places: [Vector], is_aimed_at: Bool) {
-  live from = places[cord.joint]
-  live to = cord.anchor.place(places)
-  live course = pairs(course_of(cord, places))
+pub view CordLine(course: Course, is_aimed_at: Bool) {
+  live from = course.points[0]
+  live to = course.points[course.points.size - 1]
+  live points = pairs(course.points)
 
   <g class="cord" class.aimed-at={is_aimed_at}>
-    if cord.anchor is :stake(_) {
+    if course.cord.anchor is :stake(_) {
       <path class="stake" transform="translate({pair(@to)})" d="M0 16V-5q0-5 6-3"/>
     }
-    <polyline class="cord-edge" points={@course}/>
-    <polyline class="cord-line" points={@course}/>
+    <polyline class="cord-edge" points={@points}/>
+    <polyline class="cord-line" points={@points}/>
     <circle class="ripple" cx={@from.x} cy={@from.y} r="26"/>
     <circle class="knot" cx={@from.x} cy={@from.y} r="3.5"/>
     <circle class="knot" cx={@to.x} cy={@to.y} r="3.5"/>

@@ -2,6 +2,7 @@
 import ./camp
 import ./camper { Camper }
 import ./campsite { confine, height, width }
+import ./course { courses_of }
 import ./fabric_view { Fabric }
 import ./frame_view { CordLine, Frame, Outline }
 import ./motion { Hand }
@@ -60,8 +61,8 @@ view StandingTent() {
   }
   <Outline sketch={camp.sketch}/>
   <g class="frame"><Frame sketch={camp.sketch} places={@places}/></g>
-  for cord in camp.tent.cords.tied {
-    <CordLine cord={cord} places={@places} is_aimed_at={pointer.target == cord.id}/>
+  for course in courses_of(camp.tent) key course.cord.id {
+    <CordLine course={course} is_aimed_at={pointer.target == course.cord.id}/>
   }
 }
 

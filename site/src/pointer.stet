@@ -2,7 +2,7 @@
 import widgets/toasts
 import ./camp
 import ./campsite
-import ./course { cord_near, cords_across }
+import ./course { cord_near, cords_across, courses_of }
 import ./segment { Segment }
 import ./vector { Vector }
 
@@ -57,7 +57,7 @@ fn follow(event: PointerEvent) {
   }
 
   if @tool == :scissors {
-    for id in cords_across(moved, camp.tent.cords.tied, camp.tent.poles.places) { camp.snip(id) }
+    for id in cords_across(moved, courses_of(camp.tent)) { camp.snip(id) }
   }
 
   camp.tug_toward(moved.to)
@@ -97,7 +97,7 @@ fn joint_to_grab(event: PointerEvent) -> Int? {
 
 fn cord_under(event: PointerEvent) -> Int? {
   if joint_to_grab(event) is not none { return none }
-  cord_near(place_of(event), reach_of(event), camp.tent.cords.tied, camp.tent.poles.places)
+  cord_near(place_of(event), reach_of(event), courses_of(camp.tent))
 }
 
 fn reach_of(event: PointerEvent) -> F64 {

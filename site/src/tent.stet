@@ -8,6 +8,7 @@ import ./dye { Dye }
 import ./motion { Hand, Motion, Surroundings, advanced, tick }
 import ./poles { Poles }
 import ./sketch { Sketch }
+import ./vector { Vector }
 
 // A joint that's within this many centimeters of the drawing needs no cord.
 pub const close_enough = 10.0
@@ -166,6 +167,13 @@ fn Tent.wind(self) -> F64 {
 }
 
 // How far a cord is stretched, which is negative if it's slack.
-pub fn Tent.stretch_of(self, cord: Cord) -> F64 { cord.stretch(@motion.places) }
+pub fn Tent.stretch_of(self, cord: Cord) -> F64 {
+  claim if cord.force(@simulated_places()) returns force and force != Vector {} { result >= 0.0 }
+
+  cord.stretch(@motion.places)
+}
+
+// The places that the cords' forces are worked out from.
+pub spec fn Tent.simulated_places(self) -> [Vector] { @motion.places }
 
 pub fn Tent.tightest_cord(self) -> Cord? { @cords.tied.max_by(cord => @stretch_of(cord)) }
