@@ -12,6 +12,8 @@ pub type Poles { pub readonly joints: List<Joint>, pub readonly places: List<Vec
   claim @places.size == @joints.size
   // Poles keep their length: every link is as long as it was drawn, to a millionth of a centimeter.
   claim every i in 1..@joints.size { keeps_length(@joints, @places, i) }
+  // No place is NaN, which would be neither nearer nor farther than any other.
+  claim every place in @places { place.x.abs() <= 1e6 and place.y.abs() <= 1e6 }
 
 spec fn keeps_length(joints: [Joint], places: [Vector], i: Int) -> Bool {
   drawn = joints[i - 1].drawn.distance_to(joints[i].drawn)
@@ -29,7 +31,7 @@ pub fn Poles.new(joints: [Joint]) -> Poles {
 // Lays each pole out from its first joint, and points each link at its target. The targets only
 // steer, so no mistake in the physics can stretch a pole.
 pub fn Poles.bend_toward(edit self, targets: [Vector]) {
-  require targets.size == @joints.size
+  require targets.size == @joints.size, targets.all(target => target.is_in_range())
   claim identical(@joints, old @joints)
 
   var places = List<Vector>()
@@ -58,7 +60,7 @@ pub fn Poles.joint_near(self, point: Vector, reach: F64) -> Int? {
 // How far a joint is from where it was drawn.
 pub fn Poles.stray(self, joint: Int) -> F64 {
   spec gap = @joints[joint].drawn - @places[joint]
-  claim identical(result, (gap.x * gap.x + gap.y * gap.y).sqrt())
+  claim identical(result, (gap.x * gap.x + gap.y * gap.y).sqrt()) and result >= 0.0
 
   @places[joint].distance_to(@joints[joint].drawn)
 }
@@ -80,5 +82,5 @@ pub fn Poles.farthest(self) -> Int? {
 }
 
 pub spec fn Poles.is_farthest(self, joint: Int) -> Bool {
-  0 <= joint < @joints.size and not any other in 0..@joints.size { @stray(other) > @stray(joint) }
+  0 <= joint < @joints.size and every other in 0..@joints.size { @stray(other) <= @stray(joint) }
 }

@@ -43,6 +43,8 @@ pub type Tent {
 }
   // Lengths and strays are measured from the sketch's own joints.
   claim identical(@poles.joints, @sketch.joints)
+  // The wait for the next cord is never over half a second.
+  claim 0 <= @ticks_to_wait <= 60
 
 pub fn Tent.new(sketch: Sketch) -> Tent {
   claim identical(result.sketch, sketch) and identical(result.poles.places, sketch.places())
@@ -70,6 +72,13 @@ pub fn Tent.advance(edit self) {
   // No cord is wasted on a joint that's close enough, and a snip is never undone unasked.
   claim if @cords.tied.size > had { @poles.stray(@cords.tied[had].joint) > close_enough }
   claim if not old @is_rigging { @cords.tied.size == had and not @is_rigging }
+
+  // Until the shape holds or the bag is empty, rigging goes on, and the next cord gets nearer.
+  claim every joint in 0..@poles.joints.size {
+    if old @is_rigging and (old @cords).in_bag > 0 and @poles.stray(joint) > close_enough {
+      @is_rigging and (@cords.tied.size > had or @ticks_to_wait < old @ticks_to_wait)
+    }
+  }
 
   // The older cords stay where they were tied, and the drawing stays as it was.
   claim @cords.keeps_ties_of(old @cords)

@@ -33,6 +33,7 @@ pub fn Vector.is_in_range(self) -> Bool { @x.abs() <= 1e5 and @y.abs() <= 1e5 }
 pub fn Vector.step_toward(self, target: Vector, length: F64) -> Vector {
   require @is_in_range(), target.is_in_range(), 1.0 <= length <= 100.0
   claim (@distance_to(result) - length).abs() <= 1e-6
+  claim result.x.abs() <= 1e6 and result.y.abs() <= 1e6
 
   step = (target - self).with_length(length)
   reached = self + step
