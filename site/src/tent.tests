@@ -89,6 +89,11 @@ test "snipped cords stay off until the tent is rigged again" {
 
 fn expect_rigged(tent: Tent) {
   expect tent.poles.worst_stray() <= 10.0 or tent.cords.in_bag == 0
+
+  // Each cord is cut to the length that it has in the drawing.
+  for cord in tent.cords.tied {
+    expect cord.final_length == cord.span(tent.sketch.places()) and cord.final_length >= 45.0
+  }
 }
 
 fn snip_all(edit tent: Tent) {
@@ -199,4 +204,43 @@ test "each sample survives being wrenched about in a gale" {
 
   tent.set_hand(none)
   settle(edit tent, sketch)
+}
+
+type Move = snip(u8) | strip | rig_again | blow | tug(joint: u8, x: u8, y: u8) | let_go
+
+// Each move is followed by a wait of so many ticks, so most of them catch the poles in mid-swing.
+type Play = List<(Move, u8)> where it.size <= 8
+
+fn make_move(edit tent: Tent, move: Move) {
+  match move {
+    :snip(id) => _ = tent.snip(Int(id) % 25)
+    :strip => snip_all(edit tent)
+    :rig_again => tent.rig_again()
+    :blow => tent.blow()
+    :let_go => tent.set_hand(none)
+    :tug(joint, x, y) => {
+      // A pointer can be dragged right off the picture.
+      place = Vector(F64(Int(x) * 370 % 1400 - 200), F64(Int(y) * 230 % 1000 - 200))
+      tent.set_hand(Hand { joint: Int(joint) * 7 % tent.poles.joints.size, place })
+    }
+  }
+}
+
+test "any doodle survives any play, and can then be rigged again" (doodle: Doodle, play: Play) {
+  set_time_limit(10m)
+  sketch = doodled(doodle)
+  if sketch.joints.is_empty() { return }
+
+  // By now it has up to six cords on.
+  var tent = Tent(sketch)
+  watch(edit tent, sketch, ticks: 300)
+  for (move, ticks) in play {
+    make_move(edit tent, move)
+    watch(edit tent, sketch, ticks: Int(ticks))
+  }
+
+  tent.set_hand(none)
+  tent.rig_again()
+  settle(edit tent, sketch)
+  expect_rigged(tent)
 }
