@@ -137,11 +137,8 @@ fn Motion.add_pole_forces(edit self, edit strains: [Strain]) {
     per_length = 1.0 / length
     ahead = gap * per_length
     lever = ahead.turned_left() * per_length
-
-    // Beads move in straight lines, so a link that's swinging round is also about to get longer.
-    swing = ahead.cross(@velocities[i + 1] - @velocities[i]) * step
     strains[i].direction = ahead
-    strains[i].stretch = length - bead.link + swing * swing * per_length / 2.0
+    strains[i].stretch = length - bead.link
 
     if i > 0 and @beads[i - 1].link > 0.0 {
       torque = bend_stiffness * bend_between(behind, ahead)

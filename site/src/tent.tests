@@ -171,6 +171,16 @@ test "a long pole that lands on its end isn't squashed" {
   ]))
 }
 
+// These once shivered forever, when each link tried to allow for how fast it was swinging.
+test "a scribble the size of a hat comes to rest" {
+  strokes: List<List<(Int, Int)>> = [
+    [(431, 515), (413, 493), (436, 500), (412, 484), (408, 497), (413, 492), (413, 495)],
+    [(434, 450), (423, 470), (418, 447), (425, 471), (441, 475), (424, 480)],
+    [(400, 523), (403, 499), (424, 509), (407, 492), (412, 514), (435, 483), (430, 520)],
+  ]
+  _ = pitch_twice(sketch_of([strokes[each(0..3)]]))
+}
+
 test "a clip holds a hairpin shut" {
   _ = pitch_twice(sketch_of([[(770, 370), (170, 140), (890, 390)]]))
 }
