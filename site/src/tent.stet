@@ -54,7 +54,7 @@ pub fn Tent.new(sketch: Sketch) -> Tent {
 }
 
 pub fn Tent.set_dye(edit self, dye: Dye) {
-  claim @sketch.dye == dye and identical(@poles, old @poles) and identical(@cords, old @cords)
+  claim @sketch.dye == dye and identical(self, Tent { ..old self, sketch: @sketch })
 
   @sketch.dye = dye
 }
@@ -132,6 +132,7 @@ pub fn Tent.snip(edit self, id: Int) -> Cord? {
   claim @cords.in_bag == (old @cords).in_bag + if result is none { 0 } else { 1 }
   claim identical(@cords.tied, (old @cords).tied.filter(cord => cord.id != id))
   claim identical(@sketch, old @sketch)
+  claim if result is none { identical(self, old self) } else { not @is_rigging }
 
   cord = try @cords.snip(id)
   @finish_rigging()
@@ -146,7 +147,7 @@ pub fn Tent.can_rig_again(self) -> Bool {
 }
 
 pub fn Tent.rig_again(edit self) {
-  claim identical(@cords, old @cords) and identical(@sketch, old @sketch)
+  claim identical(self, Tent { ..old self, is_rigging: true })
 
   @is_rigging = true
 }
@@ -161,7 +162,7 @@ pub fn Tent.set_hand(edit self, hand: Hand?) {
 }
 
 pub fn Tent.blow(edit self) {
-  claim identical(@cords, old @cords) and identical(@sketch, old @sketch)
+  claim identical(self, Tent { ..old self, ticks_of_wind: @ticks_of_wind, ticks_still: 0 })
 
   @ticks_of_wind = gust_ticks
   @ticks_still = 0
