@@ -35,3 +35,31 @@ test "a damaged link says so, and leaves the usual tent" {
   tab = open_tab("/#rose.a0g8a0f")
   expect tab.has_text(css(".toast"), "damaged") and tab.count(css(".pole")) == 6
 }
+
+test "a drawing that another tab has saved over can be brought back" {
+  tab = open_tab("/")
+  other = open_tab("/")
+  other.click("Heart")
+  other.close()
+  tab.click("Lime")
+  tab.reload()
+  expect tab.count(css(".pole")) == 6 and tab.is_enabled("Undo")
+  tab.click("Undo")
+  expect tab.count(css(".pole")) == 3
+}
+
+test "a drawing that was cleared, or left for a friend's, can be brought back after a reload" {
+  open_tab("/").click("Heart")
+  tab = open_tab(link_to_mast)
+  tab.click(each("Lime", "New tent"))
+  tab.reload()
+  expect tab.count(css(".pole")) < 3 and tab.is_enabled("Undo")
+  tab.click("Undo")
+  expect tab.count(css(".pole")) == 3
+}
+
+test "choosing the color that a friend's tent already has doesn't make it yours" {
+  open_tab("/").click("Heart")
+  open_tab(link_to_mast).click("Rose")
+  expect open_tab("/").count(css(".pole")) == 3
+}
