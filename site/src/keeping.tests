@@ -1,4 +1,6 @@
-import test_tabs { css, open_tab }
+import test_tabs { BrowserTab, css, open_tab }
+import ./dye { Dye }
+import ./samples { Sample }
 
 with test_tabs
 
@@ -62,4 +64,44 @@ test "choosing the color that a friend's tent already has doesn't make it yours"
   open_tab("/").click("Heart")
   open_tab(link_to_mast).click("Rose")
   expect open_tab("/").count(css(".pole")) == 3
+}
+
+type Step = borrow(Sample) | recolor(Dye) | clear | undo | redo | follow_link | reload
+
+// Each step is taken in one of two tabs.
+type Session = List<(Bool, Step)> where it.size <= 10
+
+// The length of its poles and its color are enough to tell these drawings apart.
+fn drawing_in(tab: BrowserTab) -> (Text, Text?) {
+  (tab.texts(css("dd"))[1], tab.attribute(css(".swatches [aria-pressed=true]"), "aria-label"))
+}
+
+test "whatever two tabs do, all that was made in them can be found by Undo" (session: Session) {
+  set_time_limit(2m)
+  tabs = [open_tab("/"), open_tab("/")]
+  var made = List<(Text, Text?)>()
+  for (is_first, step) in session {
+    tab = tabs[if is_first { 0 } else { 1 }]
+    before = drawing_in(tab)
+    match step {
+      :borrow(sample) => tab.click(sample.label)
+      :recolor(dye) => tab.click(dye.label)
+      :clear => tab.press("n")
+      :undo => tab.press("ctrl+z")
+      :redo => tab.press("ctrl+shift+z")
+      :follow_link => tab.visit(link_to_mast)
+      :reload => tab.reload()
+    }
+
+    if step is :borrow(_) | :recolor(_) and drawing_in(tab) != before { made.push(drawing_in(tab)) }
+  }
+
+  next_day = open_tab("/")
+  var found: List<(Text, Text?)> = [drawing_in(next_day)]
+  while next_day.is_enabled("Undo") {
+    next_day.click("Undo")
+    found.push(drawing_in(next_day))
+  }
+
+  expect made.filter(drawing => not found.has(drawing)) == []
 }
