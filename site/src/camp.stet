@@ -2,7 +2,8 @@
 import router
 import extra/undo
 import widgets/toasts
-import ./code { sketch_from }
+import ./album { album_size }
+import ./code { code_of, sketch_from }
 import ./dye { Dye }
 import ./fabric { panels_of }
 import ./keeping
@@ -18,7 +19,7 @@ import ./vector { Vector }
 const longest_frame = 0.05
 
 pub var tent = Tent(keeping.saved_sketch() else Sample.whale.sketch())
-pub var history = undo.History<Sketch>.new(max_steps: 100)
+pub var history = history_of(keeping.earlier_codes())
 
 // The snips that are still ringing.
 pub var twangs: List<Twang> = []
@@ -27,6 +28,13 @@ var snips = 0
 pub live sketch = @tent.sketch
 pub live drawn = @sketch.places()
 pub live panels = panels_of(@sketch)
+
+// The steps are codes, since finding the clips of a hundred sketches would hold up the page.
+fn history_of(codes: [Text]) -> undo.History<Text> {
+  var steps = undo.History<Text>.new(max_steps: album_size)
+  for code in codes { steps.record(code) }
+  steps
+}
 
 pub fn draw(stroke: [Vector]) {
   var larger = copy @sketch
@@ -41,7 +49,7 @@ pub fn pitch(take new_sketch: Sketch) {
 
 // Any change to the poles puts every cord back in the bag, since the old ones may not be needed.
 fn switch_to(take new_sketch: Sketch) {
-  if new_sketch != @sketch { @history.record(@sketch) }
+  if new_sketch != @sketch { @history.record(code_of(@sketch)) }
   @tent = Tent(new_sketch)
 }
 
@@ -58,21 +66,27 @@ task open_link {
 }
 
 pub fn choose_dye(dye: Dye) {
+  if dye == @sketch.dye { return }
   @tent.set_dye(dye)
   keeping.save(@sketch)
 }
 
 pub fn go_back() {
-  var restored = copy @sketch
-  if @history.undo(edit restored) { pitch_restored(restored) }
+  var code = code_of(@sketch)
+  if @history.undo(edit code) { pitch_restored(code) }
 }
 
 pub fn go_forward() {
-  var restored = copy @sketch
-  if @history.redo(edit restored) { pitch_restored(restored) }
+  var code = code_of(@sketch)
+  if @history.redo(edit code) { pitch_restored(code) }
 }
 
-fn pitch_restored(restored: Sketch) {
+fn pitch_restored(code: Str) {
+  restored = sketch_from(code) else {
+    toasts.show("That drawing is damaged, so it can't be brought back.", kind: :warning)
+    return
+  }
+
   @tent = Tent(restored)
   keeping.save(@sketch)
 }

@@ -3,15 +3,22 @@ import browser
 import router
 import storage
 import widgets/toasts
+import ./album { Album }
 import ./code { code_of, sketch_from }
 import ./sketch { Sketch }
 
 live saved = storage.slot("tent", "")
+live album = storage.slot("album", Album())
 
 pub fn saved_sketch() -> Sketch? { sketch_from(@saved.value) }
 
+pub fn earlier_codes() -> List<Text> { @album.value.codes }
+
+// What this replaces goes in the album, since it may be another tab's, or outlast this one's Undo.
 pub fn save(sketch: Sketch) {
-  @saved.set(code_of(sketch))
+  code = code_of(sketch)
+  replaced = @saved.change(it => replace(edit it, code))
+  @album.change(it => it.note_save(replaced, code))
 
   // Otherwise a reload would bring back the tent from the link.
   if not router.fragment().is_empty() { router.replace("/") }

@@ -1,4 +1,5 @@
-import test_tabs { BrowserTab, css, open_tab }
+import random
+import test_tabs { BrowserTab, css, open_blank_tab, open_tab }
 import ./dye { Dye }
 import ./samples { Sample }
 
@@ -66,22 +67,45 @@ test "choosing the color that a friend's tent already has doesn't make it yours"
   expect open_tab("/").count(css(".pole")) == 3
 }
 
+test "a saved drawing that can't be read is kept, and Undo gets past it" {
+  tab = open_blank_tab()
+  tab.store(:local, "album", `{"codes":["rose.a0g8a0fka0f0"]}`)
+  tab.store(:local, "tent", `"tartan.a0g8a0fk"`)
+  tab.visit("/")
+  tab.click("Heart")
+  expect tab.stored(:local, "album") == `{"codes":["rose.a0g8a0fka0f0","tartan.a0g8a0fk"]}`
+  tab.reload()
+  tab.click("Undo")
+  expect tab.has_text(css(".toast"), "damaged") and tab.count(css(".pole")) == 3
+  tab.click("Undo")
+  expect tab.count(css(".pole")) == 1
+}
+
 type Step = borrow(Sample) | recolor(Dye) | clear | undo | redo | follow_link | reload
 
-// Each step is taken in one of two tabs.
-type Session = List<(Bool, Step)> where it.size <= 10
+// Each kind of step comes twice. A page is slow to load, so just a few such sessions are tried.
+fn shuffled_steps(edit rng: random.Rng) -> List<Step> {
+  var steps = List<Step>()
+  for _ in 0..2 {
+    steps.extend([:borrow(Sample.all[rng.below(6)]), :recolor(Dye.all[rng.below(6)])])
+    steps.extend([:clear, :undo, :redo, :follow_link, :reload])
+  }
+
+  rng.shuffle(edit steps)
+  steps
+}
 
 // The length of its poles and its color are enough to tell these drawings apart.
 fn drawing_in(tab: BrowserTab) -> (Text, Text?) {
   (tab.texts(css("dd"))[1], tab.attribute(css(".swatches [aria-pressed=true]"), "aria-label"))
 }
 
-test "whatever two tabs do, all that was made in them can be found by Undo" (session: Session) {
+test "whatever two tabs do, all that was made in them can be found by Undo" {
   set_time_limit(2m)
   tabs = [open_tab("/"), open_tab("/")]
-  var made = List<(Text, Text?)>()
-  for (is_first, step) in session {
-    tab = tabs[if is_first { 0 } else { 1 }]
+  var rng = random.new(each(0..6)), made = List<(Text, Text?)>()
+  for step in shuffled_steps(edit rng) {
+    tab = tabs[rng.below(2)]
     before = drawing_in(tab)
     match step {
       :borrow(sample) => tab.click(sample.label)
