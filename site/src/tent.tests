@@ -63,6 +63,20 @@ test "a pole that's drawn in midair is hung from the trees" {
   expect tent.poles.worst_stray() <= 10.0
 }
 
+test "a knot that's drawn in midair needs cords, and drops when they're snipped" {
+  var sketch = Sketch()
+  sketch.add_stroke(List.filled_by(240, i => {
+    angle = F64(i) * 0.2094
+    Vector(400.0 + F64(i) * 0.05, 200.0) + Vector(angle.cos(), angle.sin()) * 12.0
+  }))
+
+  var tent = pitched(sketch)
+  expect sketch.clips.size > 70 and not tent.cords.tied.is_empty()
+  snip_all(edit tent)
+  watch(edit tent, sketch, ticks: 240)
+  expect tent.poles.places.any(place => place.y > 500.0)
+}
+
 test "each sample is held in shape, with cords to spare" {
   tent = pitched(Sample.all[each(0..6)].sketch())
   expect tent.poles.worst_stray() <= 10.0
