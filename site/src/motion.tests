@@ -1,4 +1,4 @@
-import ./helpers { sketch_of }
+import ./helpers { Doodle, sketch_of }
 import ./stroke { link_lengths }
 
 fn after(seconds: Int, sketch: Sketch, cords: [Cord] = []) -> Motion {
@@ -35,6 +35,27 @@ test "a pole keeps its length to a millimeter while it whips straight" {
 test "a loose pole falls and lies on the ground" {
   expect after(4, sketch_of([[(300, 400), (400, 450)]])).places
     .all(place => 519.9 < place.y <= 520.0)
+}
+
+test "any loose frame falls as fast as a stone, however it's clipped" (doodle: Doodle) {
+  var sketch = Sketch()
+  for scribble in doodle {
+    stroke = scribble.map(((x, y)) => Vector(F64(Int(x) * 37 % 80), F64(Int(y) * 53 % 80)))
+    sketch.add_stroke(stroke.map(point => point + Vector(440.0, 240.0))) catch _ { continue }
+  }
+
+  if sketch.joints.is_empty() { return }
+  var motion = Motion(sketch)
+  for _ in 0..6 { motion.advance([], Surroundings { drag: 0.0 }) }
+
+  // The poles' forces on each other cancel out, so after 1/20 s the whole is falling at 30 cm/s.
+  var mass = 0.0, momentum = 0.0
+  for i, bead in motion.beads {
+    mass += 1.0 / bead.mobility
+    momentum += motion.velocities[i].y / bead.mobility
+  }
+
+  expect (momentum / mass).is_near(30.0, 0.01)
 }
 
 test "a short cord bends a pole until the cord reaches" {
