@@ -115,8 +115,8 @@ test "the fabric and the clips go with the poles when a gust bends them" {
   tab.click("Gust")
   wait(1200ms)
   joints = shown_joints(tab)
-  expect joints[20].distance_to(drawn[20]) > 30.0
-  expect points_in(tab, "#panel-0 + .cloth", "points").has(joints[20])
+  expect joints[28].distance_to(drawn[28]) > 30.0
+  expect points_in(tab, "#panel-0 + .cloth", "points").has(joints[28])
 
   // The second clip is where the arrow crosses the first pole.
   clip = points_in(tab, ".peg + .clip + .clip-face + .clip", "points")[0]

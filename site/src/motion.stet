@@ -191,8 +191,10 @@ fn Motion.accelerate_beads(edit self, around: Surroundings) {
     // A peg grips the pole like a socket, so a lone pole stands up instead of toppling.
     if bead.is_beside_peg { @forces[i] += (bead.drawn - @places[i]) * peg_stiffness }
 
-    force = @forces[i] + Vector(around.wind, gravity)
-    @velocities[i] += (force * bead.mobility - @velocities[i] * around.drag) * step
+    // A heavy bead is harder to push, but falls as fast as a light one.
+    var acceleration = (@forces[i] + Vector(around.wind, 0.0)) * bead.mobility
+    if bead.mobility > 0.0 { acceleration.y += gravity }
+    @velocities[i] += (acceleration - @velocities[i] * around.drag) * step
     @forces[i] = Vector {}
   }
 }

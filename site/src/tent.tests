@@ -73,8 +73,13 @@ test "a knot that's drawn in midair needs cords, and drops when they're snipped"
   var tent = pitched(sketch)
   expect sketch.clips.size > 70 and not tent.cords.tied.is_empty()
   snip_all(edit tent)
-  watch(edit tent, sketch, ticks: 240)
-  expect tent.poles.places.any(place => place.y > 500.0)
+  var ticks = 0
+  while ticks < 240 and tent.poles.places.all(place => place.y < 515.0) {
+    watch(edit tent, sketch)
+    ticks += 1
+  }
+
+  expect ticks < 240
 }
 
 test "each sample is held in shape, with cords to spare" {
