@@ -31,6 +31,10 @@ test "a stroke that bounces off the ground has a joint on it" {
   expect joints_of([(200, each(300..320)), (260, 520), (300, 300)]).any(joint => joint.y == 520.0)
 }
 
+test "a sharp dip to the ground is pegged, even if it falls halfway between two joints" {
+  expect joints_of([(288, 426), (300, 520), (312, 426)]).any(joint => joint.y == 520.0)
+}
+
 test "a stroke stops short of the trees" {
   expect joints_of([(110, 300), (-500, 300)]) == points([(110, 300), (90, 300), (70, 300)])
 }
