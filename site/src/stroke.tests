@@ -35,6 +35,24 @@ test "a sharp dip to the ground is pegged, even if it falls halfway between two 
   expect joints_of([(288, 426), (300, 520), (312, 426)]).any(joint => joint.y == 520.0)
 }
 
+test "any stroke has a peg within a link of each place where it dips to the ground" (
+  peaks: Scribble,
+) {
+  // Generated dips rarely fall between two joints, so each is tried at twenty lengths.
+  for lead in 0..20 {
+    var stroke: List<(Int, Int)> = [(200, 460 - lead)], x = 200
+    for (width, height) in peaks {
+      stroke.extend([(x, 520), (x + Int(width) % 40, 490 - Int(height))])
+      x += Int(width) % 40 * 2
+    }
+
+    line = line_along(points(stroke)) else continue
+    for dip in points(stroke.filter(((_, y)) => y == 520)) {
+      expect line.any(joint => joint.y == 520.0 and joint.distance_to(dip) <= 25.0)
+    }
+  }
+}
+
 test "a stroke stops short of the trees" {
   expect joints_of([(110, 300), (-500, 300)]) == points([(110, 300), (90, 300), (70, 300)])
 }
