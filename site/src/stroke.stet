@@ -31,7 +31,7 @@ pub fn line_along(stroke: [Vector]) -> Line? {
   if length < shortest_stroke { return none }
 
   links = (length / link_length).round().to_int_clamped()
-  joints = evenly_spaced(track, links).map(snapped)
+  joints = pegged(evenly_spaced(track, links), track)
   Line.of(without_crowding(smoothed(joints).map(joint => joint.rounded())))
 }
 
@@ -77,8 +77,14 @@ fn evenly_spaced(track: [Vector], links: Int) -> List<Vector> {
   joints
 }
 
-fn snapped(joint: Vector) -> Vector {
-  if height_of(joint) <= joint_snap { ground_below(joint) } else { joint }
+// A sharp dip can touch the ground between two joints that are both well above it, so the nearest
+// joint to each touch is put on the ground too.
+fn pegged(joints: [Vector], track: [Vector]) -> List<Vector> {
+  touches = track.filter(point => height_of(point) == 0.0)
+  nearest = touches.filter_map(touch => joints.min_by(joint => joint.distance_to(touch)))
+  joints.map(joint => {
+    if height_of(joint) <= joint_snap or nearest.has(joint) { ground_below(joint) } else { joint }
+  })
 }
 
 // Takes the shake out of a hand's line, and leaves its ends and its pegs where they are.
