@@ -1,3 +1,4 @@
+import tasks
 import ./helpers { Doodle, doodled, sketch_of }
 
 expect code_of(sketch_of([[(320, 520), (320, 480)]])) == "marigold.a0g8a0fka0f0"
@@ -21,3 +22,14 @@ test sketch_from {
 }
 
 expect sketch_from("rose." + "a0g8a0fk".repeat(200)) is none
+
+test "a link whose pole crosses itself 40,000 times is refused without a long search" {
+  var code = "rose."
+  for i in 0..300 {
+    angle = F64(i) * 3.1
+    code += two_digits((400.0 + 29.0 * angle.cos()).round())
+    code += two_digits((300.0 + 29.0 * angle.sin()).round())
+  }
+
+  expect tasks.isolated(limits: tasks.Limits { cpu: :total(1s) }, () => sketch_from(code)) is none
+}
