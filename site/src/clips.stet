@@ -3,6 +3,9 @@ import ./poles { Joint }
 import ./segment { Segment }
 import ./vector { Vector }
 
+// This keeps the simulation quick enough to watch.
+pub const max_clips = 80
+
 // A stroke that stops this near a pole was meant to reach it.
 const reach = 18.0
 
@@ -43,7 +46,10 @@ pub fn links_of(joints: [Joint]) -> List<Link> {
   links
 }
 
+// Each new clip is compared with all that have been found, so the search stops at one too many.
 pub fn clips_of(joints: [Joint]) -> List<Clip> {
+  claim result.size <= max_clips + 1
+
   links = links_of(joints)
   var clips = crossings(links)
   for end in loose_ends(joints) {
@@ -65,6 +71,8 @@ fn poles_of(clip: Clip, joints: [Joint]) -> List<Int> {
 }
 
 fn crossings(links: [Link]) -> List<Clip> {
+  claim result.size <= max_clips + 1
+
   var clips = List<Clip>()
   for i, a in links {
     for b in links[i + 1..] {

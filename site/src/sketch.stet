@@ -1,13 +1,12 @@
 // The drawing: what the camper wants, before the poles have their say.
-import ./clips { Clip, clips_of }
+import ./clips { Clip, clips_of, max_clips }
 import ./dye { Dye }
 import ./poles { Joint }
 import ./stroke { Line, line_along, link_lengths }
 import ./vector { Vector }
 
-// These keep the simulation quick enough to watch.
+// This keeps the simulation quick enough to watch.
 pub const max_joints = 300
-const max_clips = 80
 
 pub table Refusal | message: Str {
   too_short       | "That's too short for a pole. Draw a longer line, above the ground."
