@@ -54,6 +54,7 @@ pub fn clips_of(joints: [Joint]) -> List<Clip> {
   var clips = crossings(links)
   for end in loose_ends(joints) {
     for clip in near_misses(end, joints[end], links).sorted_by(clip => clip.gap) {
+      if clips.size > max_clips { return clips }
       is_held = clips.any(other => {
         poles_of(other, joints) == poles_of(clip, joints)
           and other.joins(clip.first, clip.second, same_place)
@@ -77,6 +78,7 @@ fn crossings(links: [Link]) -> List<Clip> {
   for i, a in links {
     for b in links[i + 1..] {
       if b.joint == a.joint + 1 { continue }
+      if clips.size > max_clips { return clips }
       (share_a, share_b) = a.segment.crossing(b.segment) else continue
       first = Spot { joint: a.joint, share: share_a }
       second = Spot { joint: b.joint, share: share_b }

@@ -36,6 +36,14 @@ test "a pole is clipped to itself where it loops" {
   expect clip_places(sketch) == points([(200, 300)])
 }
 
+test "the eightieth clip is allowed, and one more is refused, at a crossing or at an end" {
+  var grid = sketch_of([[(600, 300), (700, 300)]])
+  for y in 200..400 by 25 { grid.add_stroke(points([(175, y), (450, y)])) }
+  for x in 200..450 by 25 { grid.add_stroke(points([(x, 175), (x, 400)])) }
+  expect grid.clips.size == 80
+  expect grid.add_stroke(points([(650, 400), (650, each(250, 310))])) fails Refusal.too_tangled
+}
+
 test "a stroke is refused if it's tiny, endless or hopelessly tangled" {
   var empty = Sketch()
   expect empty.add_stroke(points([(100, 300), (110, 300)])) fails Refusal.too_short
