@@ -4,12 +4,15 @@ import widgets/tooltips
 import ./bag_view { Bag }
 import ./camp
 import ./commands
+import ./keeping { BrowserCopier, Copier }
 import ./pickers { Samples, Swatches }
 import ./picture { Picture }
 import ./report { Figures, Status }
 import ./toolbar { Options, Toolbar }
 
 const config = site.Config { base: "./", wasm: ["site/src/motion"] }
+
+with Copier = BrowserCopier {}
 
 view Page() {
   <main

@@ -24,11 +24,24 @@ pub fn save(sketch: Sketch) {
   if not router.fragment().is_empty() { router.replace("/") }
 }
 
+// A test's browser always lets the page copy, so a refusal has to be faked here.
+pub port Copier {
+  write(text: Str) within forever -> copied | refused
+}
+
+pub data BrowserCopier {}
+
+pub BrowserCopier is Copier {
+  fn write(self, text: Str) -> Copier.write {
+    if await Clipboard.write(text) { :copied } else { :refused }
+  }
+}
+
 pub action copy_link(sketch: Sketch) {
   skip if running
 
   (page, _) = window.location.href.cut('#')
-  if await Clipboard.write("{page}#{code_of(sketch)}") {
+  if await Copier.write("{page}#{code_of(sketch)}") is :copied {
     toasts.show("A link to this tent is ready to paste.", kind: :success)
   } else {
     router.replace("/#{code_of(sketch)}")

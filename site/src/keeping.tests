@@ -1,6 +1,7 @@
 import random
-import test_tabs { BrowserTab, css, open_blank_tab, open_tab }
+import test_tabs { BrowserTab, css, open_blank_tab, open_tab, wait }
 import ./dye { Dye }
+import ./page_helpers { LockedCopier }
 import ./samples { Sample }
 
 with test_tabs
@@ -22,6 +23,15 @@ test "a copied link pitches the same tent for a friend" {
   (_, code) = (tab.copied() else "").cut('#')
   friend = open_tab("/#{code else ""}", browser: "friend")
   expect friend.count(css(".pole")) == 5 and friend.attribute("Lime", "aria-pressed") == "true"
+}
+
+test "a link that can't be copied goes in the address bar, and the tent keeps its cords"
+    with Copier = LockedCopier {} {
+  tab = open_tab("/")
+  wait(1s)
+  tab.click("Copy link")
+  expect tab.has_text(css(".toast"), "address bar") and tab.address().starts_with("/#cornflower.")
+  expect tab.count(css(".cord")) == 2
 }
 
 test "looking at a friend's tent doesn't lose your own" {

@@ -1,8 +1,15 @@
 // Draws on the picture and reads it back, in its own centimeters.
 import test_tabs { BrowserTab, css, open_tab }
+import ./keeping { Copier }
 import ./vector { Vector }
 
 pub const clearing = css("#campsite")
+
+pub data LockedCopier {}
+
+pub LockedCopier is Copier {
+  fn write(self, _text: Str) -> Copier.write { :refused }
+}
 
 pub fn empty_tab() -> BrowserTab {
   tab = open_tab("/")
