@@ -57,7 +57,8 @@ fn switch_to(take new_sketch: Sketch) {
 task open_link {
   restart on router.fragment()
 
-  if router.fragment().is_empty() { return }
+  // An address that the page wrote itself is only there to be copied.
+  if router.fragment().is_empty() or router.arrival == :replaced { return }
   if sketch_from(router.fragment()) is some(shared_sketch) {
     switch_to(shared_sketch)
   } else {

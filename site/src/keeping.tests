@@ -32,6 +32,8 @@ test "a link that can't be copied goes in the address bar, and the tent keeps it
   tab.click("Copy link")
   expect tab.has_text(css(".toast"), "address bar") and tab.address().starts_with("/#cornflower.")
   expect tab.count(css(".cord")) == 2
+  tab.visit(link_to_mast)
+  expect tab.count(css(".pole")) == 1
 }
 
 test "looking at a friend's tent doesn't lose your own" {
