@@ -59,6 +59,28 @@ test "a second finger doesn't disturb the first one's stroke" {
   expect shown_joints(tab).all(joint => joint.x.is_near(300.0, 2.0))
 }
 
+test "a stroke goes on when the browser cancels another pointer, or the sound is muted" {
+  set_time_limit(2m)
+  tab = empty_tab()
+  hold(tab, [(300, 520), (300, 420)])
+
+  // This event isn't the mouse's, just as a palm's isn't the pen's.
+  if each(false, true) { tab.press("m") } else { tab.fire_event(clearing, "pointercancel") }
+  tab.point_at(clearing, 300.0, 320.0)
+  tab.pointer_up()
+  expect tab.texts(css("dd"))[1] == "2.0 m"
+}
+
+test "a stroke is dropped when the browser cancels its own finger" {
+  set_time_limit(2m)
+  tab = empty_tab()
+  tab.finger_down(clearing, 300.0, 520.0)
+  tab.finger_move(clearing, 300.0, 320.0)
+  expect tab.count(css(".wet-ink")) == 1
+  tab.cancel_touch()
+  expect tab.count(css(".wet-ink")) == 0 and tab.count(css(".pole")) == 0
+}
+
 test "while a line is drawn, the poles show where it will cross them" {
   set_time_limit(2m)
   tab = open_tab("/")
