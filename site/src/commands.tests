@@ -1,5 +1,5 @@
 import test_tabs { css, open_tab, wait }
-import ./page_helpers { LockedCopier }
+import ./page_helpers { LockedCopier, clearing, hold }
 import ./keeping { Copier }
 
 with test_tabs
@@ -7,8 +7,31 @@ with test_tabs
 // A command that's added later is taken to leave the tent alone, unless it's listed here.
 const about_cords: List<Command> = [:snip_tightest, :rig_again]
 const about_drawing: List<Command> = [:undo, :redo, :new_tent]
+const tools: List<Command> = [:pencil, :scissors, :hand]
 
-test "no other command takes a cord off, or puts a snipped one back" with Copier = LockedCopier {} {
+test "only a change of tool or of drawing drops a line that's half drawn" {
+  set_time_limit(2m)
+  tab = open_tab("/")
+  tab.set_frame_rate(20)
+  wait(1500ms)
+  hold(tab, [(120, 520), (120, 420)])
+  for command in Command.all.filter(command => not (tools + about_drawing).has(command)) {
+    tab.press(command.keys)
+    expect (command, tab.count(css(".wet-ink"))) == (command, 1)
+  }
+
+  // Nor does anything that another pointer does.
+  for event in ["pointerdown", "pointermove", "pointerleave", "pointerup", "pointercancel"] {
+    tab.fire_event(clearing, event)
+    expect (event, tab.count(css(".wet-ink"))) == (event, 1)
+  }
+
+  tab.pointer_up()
+  expect tab.count(css(".pole")) == 7 and tab.texts(css("dd"))[1] == "23.9 m"
+}
+
+test "no command takes a cord off or puts a snipped one back, unless that's its job"
+    with Copier = LockedCopier {} {
   tab = open_tab("/")
   tab.set_frame_rate(20)
   tab.click("Sound")
