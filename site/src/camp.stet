@@ -112,7 +112,11 @@ pub fn snip_tightest() {
   if @tent.tightest_cord() is some(cord) { snip(cord.id) }
 }
 
-pub fn rig_again() { @tent.rig_again() }
+// The hand lets go, or the whole bag would be spent on fighting it.
+pub fn rig_again() {
+  let_go()
+  @tent.rig_again()
+}
 
 pub fn grab(joint: Int, place: Vector) { @tent.set_hand(Hand { joint, place }) }
 

@@ -1,5 +1,5 @@
 import test_tabs { css, open_tab, wait }
-import ./page_helpers { LockedCopier, clearing, hold }
+import ./page_helpers { LockedCopier, clearing }
 import ./keeping { Copier }
 
 with test_tabs
@@ -14,19 +14,20 @@ test "only a change of tool or of drawing drops a line that's half drawn" {
   tab = open_tab("/")
   tab.set_frame_rate(20)
   wait(1500ms)
-  hold(tab, [(120, 520), (120, 420)])
+  tab.finger_down(clearing, 120.0, 520.0)
+  tab.finger_move(clearing, 120.0, 420.0)
   for command in Command.all.filter(command => not (tools + about_drawing).has(command)) {
     tab.press(command.keys)
     expect (command, tab.count(css(".wet-ink"))) == (command, 1)
   }
 
-  // Nor does anything that another pointer does.
+  // Nor does anything that another pointer does. These events are the mouse's.
   for event in ["pointerdown", "pointermove", "pointerleave", "pointerup", "pointercancel"] {
     tab.fire_event(clearing, event)
     expect (event, tab.count(css(".wet-ink"))) == (event, 1)
   }
 
-  tab.pointer_up()
+  tab.finger_up()
   expect tab.count(css(".pole")) == 7 and tab.texts(css("dd"))[1] == "23.9 m"
 }
 

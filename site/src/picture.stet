@@ -23,7 +23,7 @@ pub view Picture() {
     on.pointermove={pointer.move(event)}
     on.pointerup={pointer.release(event)}
     on.pointerleave={pointer.aim_at(none)}
-    on.pointercancel={pointer.cancel()}
+    on.pointercancel={pointer.interrupt(event)}
   >
     <Scenery/>
     <Camper/>

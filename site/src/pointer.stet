@@ -75,6 +75,11 @@ pub fn release(event: PointerEvent) {
   cancel()
 }
 
+// A tablet cancels a palm's touch while the pen is still drawing.
+pub fn interrupt(event: PointerEvent) {
+  if @gesture?.pointer == event.id { cancel() }
+}
+
 pub fn cancel() {
   camp.let_go()
   @gesture = none

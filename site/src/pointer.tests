@@ -63,9 +63,13 @@ test "a stroke goes on when the browser cancels another pointer, or the sound is
   set_time_limit(2m)
   tab = empty_tab()
   hold(tab, [(300, 520), (300, 420)])
+  if each(true, false) {
+    tab.finger_down(clearing, 600.0, 400.0)
+    tab.cancel_touch()
+  } else {
+    tab.press("m")
+  }
 
-  // This event isn't the mouse's, just as a palm's isn't the pen's.
-  if each(false, true) { tab.press("m") } else { tab.fire_event(clearing, "pointercancel") }
   tab.point_at(clearing, 300.0, 320.0)
   tab.pointer_up()
   expect tab.texts(css("dd"))[1] == "2.0 m"
@@ -119,18 +123,20 @@ test "a tugged mast bends, and springs back past upright when it's let go" {
   expect shown_joints(tab)[15].x < 280.0 and tab.count(css(".pole")) == 1
 }
 
-test "clearing the tent in the middle of a tug lets go of it" {
+test "clearing the tent or rigging it in the middle of a tug lets go of it" {
   set_time_limit(2m)
   tab = empty_tab()
   drag(tab, [(300, 520), (300, 220)])
   tab.click("Tug")
   hold(tab, [(300, 220), (450, 270)])
   expect tab.count(css(".grip")) == 1
-  tab.press("n")
+  (key, poles_left) = each(("n", 0), ("r", 1))
+  tab.press(key)
   tab.point_at(clearing, 600.0, 300.0)
+  expect tab.count(css(".grip")) == 0
   tab.pointer_up()
   wait(200ms)
-  expect tab.count(css(".grip")) == 0 and tab.count(css(".pole")) == 0
+  expect tab.count(css(".grip")) == 0 and tab.count(css(".pole")) == poles_left
 }
 
 test "a drawing that's near both limits is pitched, and one more pole is refused" {
