@@ -124,3 +124,12 @@ test "the fabric and the clips go with the poles when a gust bends them" {
     Segment { from: joints[i - 1], to: joints[i] }.distance_to(clip) < 0.2
   }
 }
+
+test "no cord of the next tent lights up for one that was snipped from the bag" {
+  tab = open_tab("/")
+  wait(600ms)
+  tab.press_in("Snip cord 1", "enter")
+  tab.click("Heart")
+  wait(600ms)
+  expect tab.count(css(".cord")) == 1 and tab.count(css(".aimed-at")) == 0
+}
