@@ -21,6 +21,8 @@ var gesture: Gesture? = none
 // The cord that a click would snip.
 pub var target: Int? = none
 
+tested claim if @target is some(id) { camp.tent.cords.tied.any(cord => cord.id == id) }
+
 // The line that's being drawn, if there is one.
 pub live stroke: List<Vector>? = if @tool == :pencil and @gesture is some(held) and held.is_drag {
   some(held.track)
