@@ -88,6 +88,13 @@ pub fn cancel() {
   @target = none
 }
 
+// A cord's button hears no blur when it's removed, and the next tent will use the same ids.
+task forget_lost_target {
+  run while @target is some(id) and not camp.tent.cords.tied.any(cord => cord.id == id)
+
+  @target = none
+}
+
 // A button that's let go in another window is never reported.
 task cancel_on_leaving {
   loop {
