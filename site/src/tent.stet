@@ -55,6 +55,8 @@ pub fn Tent.new(sketch: Sketch) -> Tent {
 
 pub fn Tent.set_dye(edit self, dye: Dye) {
   claim @sketch.dye == dye and identical(self, Tent { ..old self, sketch: @sketch })
+  claim identical(@sketch.lines, (old @sketch).lines)
+    and identical(@sketch.clips, (old @sketch).clips)
 
   @sketch.dye = dye
 }
@@ -154,6 +156,7 @@ pub fn Tent.rig_again(edit self) {
 
 // A tug stops the rigging too, or the whole bag would be spent on fighting the hand.
 pub fn Tent.set_hand(edit self, hand: Hand?) {
+  claim not @is_rigging and identical(@hand, hand)
   claim identical(@cords, old @cords) and identical(@sketch, old @sketch)
 
   @finish_rigging()
