@@ -1,3 +1,4 @@
+import ./code { sketch_from }
 import ./helpers { Doodle, doodled, sketch_of }
 import ./samples { Sample }
 import ./vector { Vector }
@@ -198,6 +199,14 @@ test "a scribble the size of a hat comes to rest" {
     [(400, 523), (403, 499), (424, 509), (407, 492), (412, 514), (435, 483), (430, 520)],
   ]
   _ = pitch_twice(sketch_of([strokes[each(0..3)]]))
+}
+
+test "a short loop that's pressed flat between two pegs comes to rest" {
+  codes = [
+    "rose.d6g8ctfqcsg8cqfrckfgcrg8dcfndcfddeg8",
+    "rose.dnerdbfacvfpcng8cvfhd3f4d0ffcog8d3fsdgfjddg8dofsdqg8",
+  ]
+  _ = pitch_twice(sketch_from(codes[each(0..2)]) else panic("the code is damaged"))
 }
 
 test "a clip holds a hairpin shut" {
