@@ -1,5 +1,5 @@
 import ./code { sketch_from }
-import ./helpers { Doodle, doodled, sketch_of }
+import ./helpers { Doodle, doodled, points, sketch_of }
 import ./samples { Sample }
 import ./vector { Vector }
 
@@ -207,6 +207,26 @@ test "a short loop that's pressed flat between two pegs comes to rest" {
     "rose.dnerdbfacvfpcng8cvfhd3f4d0ffcog8d3fsdgfjddg8dofsdqg8",
   ]
   _ = pitch_twice(sketch_from(codes[each(0..2)]) else panic("the code is damaged"))
+}
+
+test "a loop of three links between two close pegs comes to rest, however it leans" {
+  set_time_limit(5m)
+  gap = each(-2..=2)
+  for low in -4..=4 {
+    for high in -12..=12 by 2 {
+      var sketch = Sketch()
+      sketch.add_line(points([
+        (413, 506),
+        (412, 520),
+        (412 + low, 507),
+        (412 + high, 496),
+        (412 + gap, 520),
+        (428, 503),
+        (428, 493),
+      ]))
+      expect pitched(sketch).has_fabric
+    }
+  }
 }
 
 test "a clip holds a hairpin shut" {
