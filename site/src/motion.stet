@@ -4,6 +4,7 @@
 import ./campsite
 import ./clips { Clip, Spot }
 import ./cord { Cord, pull }
+import ./poles { Joint }
 import ./sketch { Sketch }
 import ./vector { Vector }
 
@@ -31,6 +32,11 @@ const link_give = 1e-3
 // every few beads there's a ferrule, which holds it this far off the ground and the trees.
 const ferrule_clearance = 0.05
 const beads_per_ferrule = 5
+
+// A short run of pole between two pegs can be pressed flat, where it works like a toggle clamp. Its
+// links then pull so hard that an ordinary bead would be flung from side to side forever.
+const wedged_links = 3
+const wedged_mass = 20.0
 
 pub data Bead {
   drawn: Vector,
@@ -86,11 +92,12 @@ fn beads_of(sketch: Sketch) -> List<Bead> {
     links = neighbors.map(j => joint.drawn.distance_to(joints[j].drawn))
     clips =
       sketch.clips.sum(clip => [clip.first, clip.second].count(spot => 0 <= i - spot.joint <= 1))
+    mass = max(steady_mass(links, clips), if is_wedged(joints, i) { wedged_mass } else { 1.0 })
     has_ferrule = i % beads_per_ferrule == 0 and not joint.is_pegged()
     Bead {
       drawn: joint.drawn,
       link: if neighbors.has(i + 1) { links[links.size - 1] } else { 0.0 },
-      mobility: if joint.is_pegged() { 0.0 } else { 1.0 / steady_mass(links, clips) },
+      mobility: if joint.is_pegged() { 0.0 } else { 1.0 / mass },
       clearance: if has_ferrule { ferrule_clearance } else { 0.0 },
       is_beside_peg: neighbors.any(j => joints[j].is_pegged()),
     }
@@ -101,7 +108,14 @@ fn beads_of(sketch: Sketch) -> List<Bead> {
 // So one that has clips on it, or short links to bend, is made heavier.
 fn steady_mass(links: [F64], clips: Int) -> F64 {
   stiffness = links.sum(length => 8.0 * bend_stiffness / (length * length))
-  max(1.0, (stiffness + 2.0 * clip_stiffness * F64(clips)) * step * step / 2.0)
+  (stiffness + 2.0 * clip_stiffness * F64(clips)) * step * step / 2.0
+}
+
+// Whether a joint's own pole is pegged close by on both sides of it.
+fn is_wedged(joints: [Joint], i: Int) -> Bool {
+  behind = joints[max(i - wedged_links, 0)..i]
+  ahead = joints[i + 1..min(i + 1 + wedged_links, joints.size)]
+  [behind, ahead].all(side => side.any(other => other.pole == joints[i].pole and other.is_pegged()))
 }
 
 pub fn Motion.top_speed(self) -> F64 {
