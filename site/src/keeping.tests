@@ -1,5 +1,5 @@
 import random
-import test_tabs { BrowserTab, css, open_blank_tab, open_tab, wait }
+import test_tabs { BrowserTab, css, open_blank_tab, open_tab, role, wait }
 import ./dye { Dye }
 import ./page_helpers { LockedCopier }
 import ./samples { Sample }
@@ -91,6 +91,16 @@ test "a saved drawing that can't be read is kept, and Undo gets past it" {
   expect tab.has_text(css(".toast"), "damaged") and tab.count(css(".pole")) == 3
   tab.click("Undo")
   expect tab.count(css(".pole")) == 1
+}
+
+test "with no room to save, the page says so, and Undo still works" {
+  tab = open_tab("/")
+  tab.click("Heart")
+  tab.set_storage_full(true)
+  tab.click("Snail")
+  expect tab.count(css(".pole")) == 5 and tab.has_text(role(:alert), "save")
+  tab.click("Undo")
+  expect tab.count(css(".pole")) == 3
 }
 
 type Step = borrow(Sample) | recolor(Dye) | clear | undo | redo | follow_link | reload
