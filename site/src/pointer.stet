@@ -21,6 +21,7 @@ var gesture: Gesture? = none
 // The cord that a click would snip.
 pub var target: Int? = none
 
+// Only a cord that's on the tent is ever aimed at.
 tested claim if @target is some(id) { camp.tent.cords.tied.any(cord => cord.id == id) }
 
 // The line that's being drawn, if there is one.
