@@ -27,3 +27,12 @@ pub fn doodled(doodle: Doodle) -> Sketch {
 
   sketch
 }
+
+// Two tents with their tips drawn at y = 300, and a level ridge pole across both.
+pub fn ridged_tents(y: Int) -> Sketch {
+  sketch_of([
+    [(200, 520), (320, 300), (440, 520)],
+    [(520, 520), (640, 300), (760, 520)],
+    [(240, y), (720, y)],
+  ])
+}

@@ -1,0 +1,79 @@
+import ./code { code_of, sketch_from }
+import ./fabric { panels_of }
+import ./helpers { points, ridged_tents, sketch_of }
+import ./samples { Sample }
+import ./sketch { Sketch }
+
+fn clips_and_panels(sketch: Sketch) -> (Int, Int) { (sketch.clips.size, panels_of(sketch).size) }
+
+test "a ridge is clipped to two tents if it touches their tips or crosses their sides" {
+  (y, clips, panels) = each((305, 2, 3), (300, 2, 3), (285, 0, 2), (330, 4, 5))
+  expect clips_and_panels(ridged_tents(y)) == (clips, panels)
+}
+
+test "a ridge's clips run straight from it to the tips" {
+  sketch = ridged_tents(each(300, 305))
+  drawn = sketch.places()
+  expect sketch.clips.size == 2
+  for i, clip in sketch.clips {
+    tip = sketch.lines[i].min_by(joint => joint.y) else panic("the line is empty")
+    expect clip.gap.is_near(tip.y - sketch.lines[2][0].y, 1e-9)
+    for spot in [clip.first, clip.second] {
+      expect spot.place(drawn).x.is_near([320.0, 640.0][i], 6.0)
+    }
+  }
+}
+
+test "a ridge is clipped to two domes" {
+  var sketch = Sketch()
+  for middle in [320.0, 640.0] {
+    sketch.add_stroke(List.filled_by(33, i => {
+      angle = (F64(i) * 180.0 / 32.0).to_radians()
+      Vector(middle + 120.0 * angle.cos(), 520.0 - 200.0 * angle.sin())
+    }))
+  }
+
+  sketch.add_stroke(points([(240, 315), (720, 315)]))
+  expect clips_and_panels(sketch) == (2, 3)
+}
+
+test "poles that run side by side share one clip, for a friend too" {
+  sketch = sketch_of([
+    [(300, 520), (475, 420), (475, 260), (300, 160)],
+    [(660, 520), (485, 420), (485, 260), (660, 160)],
+  ])
+  expect clips_and_panels(sketch) == (1, 1) and sketch.clips[0].gap == 10.0
+  expect sketch_from(code_of(sketch)) == sketch
+}
+
+test "a pole is clipped to itself at a waist, but not across a corner" {
+  waisted = sketch_of([
+    [
+      (330, 520), (474, 400), (474, 340), (380, 200), (580, 200), (486, 340), (486, 400),
+      (630, 520),
+    ],
+  ])
+  expect clips_and_panels(waisted) == (1, 2)
+  expect 340.0 <= waisted.clips[0].first.place(waisted.places()).y <= 400.0
+  expect clips_and_panels(sketch_of([[(440, 520), (480, 200), (520, 520)]])) == (0, 1)
+}
+
+test "walls that are pegged side by side need no clip" {
+  hut = [(200, 520), (200, 340), (300, 240), (400, 340), (400, 520)]
+  expect clips_and_panels(sketch_of([hut, hut.map(((x, y)) => (x + 210, y))])) == (0, 2)
+}
+
+test "each ready-made tent has only the clips of its crossings and ends" {
+  expect Sample.all.map(sample => sample.sketch().clips.size) == [6, 7, 6, 5, 4, 5]
+}
+
+test "poles that touch are accepted when no clip is left for them" {
+  var sketch = Sketch()
+  for y in 200..400 by 25 { sketch.add_stroke(points([(175, y), (450, y)])) }
+  for x in 200..450 by 25 { sketch.add_stroke(points([(x, 175), (x, 400)])) }
+  grid_clips = copy sketch.clips
+  sketch.add_stroke(points([(700, 520), (700, 300)]))
+  sketch.add_stroke(points([(780, 470), (710, 440), (710, 380), (780, 350)]))
+  expect sketch.lines.size == 20 and sketch.clips.size == 80 and sketch.clips == grid_clips
+  expect sketch_from(code_of(sketch)) == sketch
+}
