@@ -1,6 +1,6 @@
 import ./code { code_of, sketch_from }
 import ./fabric { panels_of }
-import ./helpers { points, ridged_tents, sketch_of }
+import ./helpers { Huddle, huddled, points, ridged_tents, sketch_of }
 import ./samples { Sample }
 import ./sketch { Sketch }
 
@@ -76,4 +76,86 @@ test "poles that touch are accepted when no clip is left for them" {
   sketch.add_stroke(points([(780, 470), (710, 440), (710, 380), (780, 350)]))
   expect sketch.lines.size == 20 and sketch.clips.size == 80 and sketch.clips == grid_clips
   expect sketch_from(code_of(sketch)) == sketch
+}
+
+// What follows is a slow model of the rule, which shares none of the search. It puts dots along the
+// poles and measures every pair of them. Any place is within half a centimeter of a dot, so its
+// distances can be out by one.
+const surely_near = 17.0
+const maybe_near = 19.01
+
+data Dot { pole: Int, along: F64, place: Vector, is_peg: Bool }
+
+fn dots_of(sketch: Sketch) -> List<Dot> {
+  var dots = List<Dot>()
+  for i, joint in sketch.joints {
+    (pole, from) = (joint.pole, joint.drawn)
+    dots.push(Dot { pole, along: F64(i), place: from, is_peg: from.y == 520.0 })
+    if sketch.joints.get(i + 1)?.pole != pole { continue }
+    to = sketch.joints[i + 1].drawn
+    steps = from.distance_to(to).ceil().to_int_clamped()
+    for step in 1..steps {
+      share = F64(step) / F64(steps)
+      dots.push(Dot { pole, along: F64(i) + share, place: from.blend(to, share), is_peg: false })
+    }
+  }
+
+  dots
+}
+
+// A pair of dots, of which the first was drawn first.
+type DotPair = (Int, Int)
+
+fn dots_at(clip: Clip, dots: [Dot]) -> DotPair {
+  ends = [clip.first, clip.second].map(spot => {
+    along = F64(spot.joint) + spot.share
+    nearest = dots.min_by(dot => (dot.along - along).abs()) else panic("there are no dots")
+    dots.partition_point(dot => dot.along < nearest.along)
+  })
+
+  (min(ends[0], ends[1]), max(ends[0], ends[1]))
+}
+
+// Two fingers slide from a pair of dots to all that they can reach while they're under `limit`
+// apart.
+fn slide(dots: [Dot], start: DotPair, limit: F64) -> Set<DotPair> {
+  var reached = Set<DotPair>(), waiting: List<DotPair> = [start]
+  while waiting.pop() is some((a, b)) {
+    if a > b or dots[a].place.distance_to(dots[b].place) >= limit or reached.has((a, b)) {
+      continue
+    }
+
+    reached.add((a, b))
+    for next_a in max(a - 1, 0)..min(a + 2, dots.size) {
+      for next_b in max(b - 1, 0)..min(b + 2, dots.size) {
+        is_same_poles = dots[next_a].pole == dots[a].pole and dots[next_b].pole == dots[b].pole
+        if is_same_poles { waiting.push((next_a, next_b)) }
+      }
+    }
+  }
+
+  reached
+}
+
+// Whether the fingers meet, as they do in a corner, or each passes a peg.
+fn needs_no_clip(stretch: Set<DotPair>, dots: [Dot]) -> Bool {
+  stretch.any(((a, b)) => a == b)
+    or (stretch.any(((a, _)) => dots[a].is_peg) and stretch.any(((_, b)) => dots[b].is_peg))
+}
+
+test "any poles that are drawn near each other are held together there" (huddle: Huddle) {
+  set_time_limit(5m)
+  sketch = huddled(huddle)
+  if sketch.clips.size == 80 { return }
+  dots = dots_of(sketch)
+  clipped = sketch.clips.map(clip => dots_at(clip, dots))
+  var held = Set<DotPair>()
+  for b in 0..dots.size {
+    for a in 0..b {
+      if dots[a].place.distance_to(dots[b].place) >= surely_near or held.has((a, b)) { continue }
+      stretch = slide(dots, (a, b), maybe_near)
+      expect clipped.any(pair => stretch.has(pair)) or needs_no_clip(stretch, dots)
+      for pair in stretch { held.add(pair) }
+    }
+  }
 }

@@ -36,3 +36,16 @@ pub fn ridged_tents(y: Int) -> Sketch {
     [(240, y), (720, y)],
   ])
 }
+
+// A few strokes in a small patch at ground level, where they often graze each other and themselves.
+pub type Huddle = List<Scribble> where it.size <= 3
+
+pub fn huddled(huddle: Huddle) -> Sketch {
+  var sketch = Sketch()
+  for i, scribble in huddle {
+    stroke = scribble.map(((x, y)) => (400 + i * 45 + Int(x) * 37 % 90, 520 - Int(y) * 53 % 140))
+    sketch.add_stroke(points(stroke)) catch _ { continue }
+  }
+
+  sketch
+}
