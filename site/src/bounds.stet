@@ -13,6 +13,10 @@ pub fn Bounds.around(points: [Vector]) -> Bounds {
   Bounds { low, high }
 }
 
+pub fn Bounds.grown_by(self, margin: F64) -> Bounds {
+  Bounds { low: @low - Vector(margin, margin), high: @high + Vector(margin, margin) }
+}
+
 pub fn Bounds.touches(self, other: Bounds) -> Bool {
   @low.x <= other.high.x
     and other.low.x <= @high.x

@@ -1,4 +1,4 @@
-// Finds where the poles of a drawing are clipped together.
+// Finds where the poles of a drawing have to be clipped: at their crossings, and at their ends.
 import ./poles { Joint }
 import ./segment { Segment }
 import ./vector { Vector }
@@ -6,8 +6,8 @@ import ./vector { Vector }
 // This keeps the simulation quick enough to watch.
 pub const max_clips = 80
 
-// A stroke that stops this near a pole was meant to reach it.
-const reach = 18.0
+// A stroke that comes this near a pole was meant to reach it.
+pub const reach = 18.0
 
 // Places on one pole that are within this many links of each other count as the same place.
 const same_place = 1.5
@@ -23,8 +23,9 @@ fn Spot.links_from(self, other: Spot) -> F64 {
   (F64(@joint - other.joint) + @share - other.share).abs()
 }
 
-// A clip lets two poles swivel, but keeps them as close as they were drawn.
-pub data Clip { first: Spot, second: Spot, gap: F64 = 0.0 }
+// A clip lets two poles swivel, but keeps them as close as they were drawn. A touch is one
+// that's at neither a crossing nor an end.
+pub data Clip { first: Spot, second: Spot, gap: F64 = 0.0, is_touch: Bool = false }
 
 fn Clip.joins(self, a: Spot, b: Spot, within: F64) -> Bool {
   max(@first.links_from(a), @second.links_from(b)) <= within

@@ -73,9 +73,52 @@ test "poles that touch are accepted when no clip is left for them" {
   for x in 200..450 by 25 { sketch.add_stroke(points([(x, 175), (x, 400)])) }
   grid_clips = copy sketch.clips
   sketch.add_stroke(points([(700, 520), (700, 300)]))
-  sketch.add_stroke(points([(780, 470), (710, 440), (710, 380), (780, 350)]))
+  sketch.add_stroke(points(bracket(10)))
   expect sketch.lines.size == 20 and sketch.clips.size == 80 and sketch.clips == grid_clips
   expect sketch_from(code_of(sketch)) == sketch
+}
+
+// A bracket whose long side is `gap` to the right of x = 700, and whose ends are far from there.
+fn bracket(gap: Int) -> List<(Int, Int)> {
+  [(780, 470), (700 + gap, 440), (700 + gap, 380), (780, 350)]
+}
+
+test "poles touch at 17 cm, and not at 18" {
+  (gap, gaps) = each((17, "17"), (18, ""))
+  sketch = sketch_of([[(700, 520), (700, 300)], bracket(gap)])
+  expect sketch.clips.map(clip => "{clip.gap}").join(" ") == gaps
+}
+
+test "slanting poles that are just 18 cm apart don't touch by a rounding error" {
+  var sketch = Sketch()
+  sketch.add_line(points(List.filled_by(30, i => (100 + i * 16, 100 + i * 12))))
+  beside = List.filled_by(20, i => (178 + i * 16, 136 + i * 12))
+  sketch.add_line(points([(190, 110)] + beside + [(510, 350)]))
+  expect sketch.clips == []
+}
+
+test "poles that part and touch again get a clip each time" {
+  mast = [(700, 520), (700, 100)]
+  wave = bracket(10) + bracket(14).map(((x, y)) => (x, y - 200))
+  expect sketch_of([mast, wave]).clips.map(clip => clip.gap) == [10.0, 14.0]
+}
+
+test "one peg doesn't hold two poles together" {
+  var sketch = Sketch()
+  sketch.add_line(points([(700, 520), (750, 520), (800, 520)]))
+  sketch.add_line(points([(730, 470), (740, 506), (760, 506), (770, 470)]))
+  expect sketch.clips.map(clip => clip.gap) == [14.0]
+}
+
+test "the last clips go to crossings first, and then to the oldest touches" {
+  var sketch = sketch_of([[(700, 520), (700, 100)], bracket(10)])
+  sketch.add_stroke(points(bracket(14).map(((x, y)) => (x, y - 200))))
+  for y in 200..400 by 25 { sketch.add_stroke(points([(175, y), (450, y)])) }
+  for x in 200..425 by 25 { sketch.add_stroke(points([(x, 175), (x, 400)])) }
+  (bottom, gaps) = each((330, "10 14"), (355, "10"), (400, ""))
+  sketch.add_stroke(points([(425, 175), (425, bottom)]))
+  expect sketch.clips.size == 80
+  expect sketch.clips.filter(clip => clip.gap > 0.0).map(clip => "{clip.gap}").join(" ") == gaps
 }
 
 // What follows is a slow model of the rule, which shares none of the search. It puts dots along the
@@ -157,5 +200,22 @@ test "any poles that are drawn near each other are held together there" (huddle:
       expect clipped.any(pair => stretch.has(pair)) or needs_no_clip(stretch, dots)
       for pair in stretch { held.add(pair) }
     }
+  }
+}
+
+test "a touch's clip is the only thing that holds its stretch, and is where that's narrowest" (
+  huddle: Huddle,
+) {
+  set_time_limit(5m)
+  sketch = huddled(huddle)
+  (dots, drawn) = (dots_of(sketch), sketch.places())
+  clipped = sketch.clips.map(clip => dots_at(clip, dots))
+  for i, clip in sketch.clips {
+    if not clip.is_touch { continue }
+    expect clip.gap < 18.0
+    expect clip.gap.is_near(clip.first.place(drawn).distance_to(clip.second.place(drawn)), 1e-9)
+    stretch = slide(dots, clipped[i], surely_near)
+    expect clipped.count(pair => stretch.has(pair)) <= 1 and not needs_no_clip(stretch, dots)
+    expect stretch.all(((a, b)) => dots[a].place.distance_to(dots[b].place) > clip.gap - 1e-9)
   }
 }

@@ -3,6 +3,7 @@ import ./clips { Clip, clips_of, max_clips }
 import ./dye { Dye }
 import ./poles { Joint }
 import ./stroke { Line, line_along, link_lengths }
+import ./touches { touches_of }
 import ./vector { Vector }
 
 // This keeps the simulation quick enough to watch.
@@ -46,9 +47,13 @@ pub fn Sketch.add_line(edit self, line: Line) fails Refusal {
   joints = @joints + line.map(drawn => Joint { pole: @lines.size, drawn })
   clips = clips_of(joints)
   if clips.size > max_clips { fail Refusal.too_tangled }
+
+  // Touches get the clips that are left, oldest first. A new pole doesn't move the old ones.
+  var touches = @clips.filter(clip => clip.is_touch) + touches_of(@lines.size, joints, clips)
+  touches.truncate(max_clips - clips.size)
   @lines.push(line)
   @joints = joints
-  @clips = clips
+  @clips = clips + touches
 }
 
 pub fn Sketch.places(self) -> List<Vector> { @joints.map(joint => joint.drawn) }
