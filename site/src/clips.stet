@@ -23,8 +23,8 @@ fn Spot.links_from(self, other: Spot) -> F64 {
   (F64(@joint - other.joint) + @share - other.share).abs()
 }
 
-// A clip lets two poles swivel, but keeps them as close as they were drawn. A touch is one
-// that's at neither a crossing nor an end.
+// A clip lets two poles swivel, but keeps them as close as they were drawn. One that's for a
+// touch, and not a crossing or an end, also keeps them from coming any closer.
 pub data Clip { first: Spot, second: Spot, gap: F64 = 0.0, is_touch: Bool = false }
 
 fn Clip.joins(self, a: Spot, b: Spot, within: F64) -> Bool {

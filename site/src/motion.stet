@@ -13,6 +13,9 @@ const steps_per_tick = 40
 const step = tick / F64(steps_per_tick)
 
 const clip_stiffness = 4e7
+
+// A touch's clip can be all that holds a tiny scribble as it whips straight.
+const touch_stiffness = 8e7
 const bend_stiffness = 1.5e8
 const peg_stiffness = 3e5
 
@@ -90,9 +93,11 @@ fn beads_of(sketch: Sketch) -> List<Bead> {
     joint = joints[i]
     neighbors = [i - 1, i + 1].filter(j => joints.get(j)?.pole == joint.pole)
     links = neighbors.map(j => joint.drawn.distance_to(joints[j].drawn))
-    clips =
-      sketch.clips.sum(clip => [clip.first, clip.second].count(spot => 0 <= i - spot.joint <= 1))
-    mass = max(steady_mass(links, clips), if is_wedged(joints, i) { wedged_mass } else { 1.0 })
+    grip = sketch.clips.sum(clip => {
+      stiffness_of(clip) * F64([clip.first, clip.second].count(spot => 0 <= i - spot.joint <= 1))
+    })
+
+    mass = max(steady_mass(links, grip), if is_wedged(joints, i) { wedged_mass } else { 1.0 })
     has_ferrule = i % beads_per_ferrule == 0 and not joint.is_pegged()
     Bead {
       drawn: joint.drawn,
@@ -104,11 +109,15 @@ fn beads_of(sketch: Sketch) -> List<Bead> {
   })
 }
 
+fn stiffness_of(clip: Clip) -> F64 {
+  if clip.is_touch { touch_stiffness } else { clip_stiffness }
+}
+
 // A bead that's too light for its springs overshoots further at each step, and the tent explodes.
 // So one that has clips on it, or short links to bend, is made heavier.
-fn steady_mass(links: [F64], clips: Int) -> F64 {
+fn steady_mass(links: [F64], grip: F64) -> F64 {
   stiffness = links.sum(length => 8.0 * bend_stiffness / (length * length))
-  (stiffness + 2.0 * clip_stiffness * F64(clips)) * step * step / 2.0
+  (stiffness + 2.0 * grip) * step * step / 2.0
 }
 
 // Whether a joint's own pole is pegged close by on both sides of it.
@@ -174,13 +183,21 @@ fn bend_between(behind: Vector, ahead: Vector) -> F64 {
 }
 
 fn Motion.add_clip_force(edit self, clip: Clip) {
-  grip = pull(clip.second.place(@places) - clip.first.place(@places), clip.gap, clip_stiffness)
+  apart = clip.second.place(@places) - clip.first.place(@places)
+  var grip = pull(apart, clip.gap, stiffness_of(clip))
+  if clip.is_touch { grip += prop(apart, clip.gap) }
 
   // Without friction, a pole could rattle in its clip forever.
   slip = clip.second.place(@velocities) - clip.first.place(@velocities)
   force = grip + slip * clip_friction
   @push(clip.first, force)
   @push(clip.second, -force)
+}
+
+// The force on one end of a touch's clip that's pressed shorter than `gap`.
+fn prop(apart: Vector, gap: F64) -> Vector {
+  span = max(apart.length(), 0.001)
+  apart * (touch_stiffness * min(span - gap, 0.0) / span)
 }
 
 fn Motion.push(edit self, spot: Spot, force: Vector) {

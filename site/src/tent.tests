@@ -1,5 +1,5 @@
 import ./code { sketch_from }
-import ./helpers { Doodle, doodled, points, sketch_of }
+import ./helpers { Doodle, doodled, points, ridged_tents, sketch_of }
 import ./samples { Sample }
 import ./vector { Vector }
 
@@ -7,7 +7,9 @@ import ./vector { Vector }
 fn expect_in_one_piece(tent: Tent, sketch: Sketch) {
   places = tent.poles.places
   for clip in sketch.clips {
-    expect clip.first.place(places).distance_to(clip.second.place(places)) < clip.gap + 4.0
+    gap = clip.first.place(places).distance_to(clip.second.place(places))
+    expect gap < clip.gap + 4.0
+    if clip.is_touch { expect gap > clip.gap - 4.0 }
   }
 
   for i, joint in sketch.joints {
@@ -137,6 +139,31 @@ test "any doodle stays in one piece while it's pitched, stripped and rigged agai
 ) {
   set_time_limit(5m)
   _ = pitch_twice(doodled(doodle))
+}
+
+test "a ridge stays on both tips when every cord is snipped" {
+  sketch = ridged_tents(each(300, 305))
+  var tent = pitched(sketch)
+  snip_all(edit tent)
+  settle(edit tent, sketch)
+  expect sketch.clips.size == 2
+  expect sketch.split_by_pole(tent.poles.places)[2].all(place => place.y < 400.0)
+}
+
+test "poles that press toward each other are kept as far apart as they were drawn" {
+  _ = pitch_twice(sketch_of([
+    [(300, 520), (475, 420), (475, 260), (300, 160)],
+    [(660, 520), (485, 420), (485, 260), (660, 160)],
+  ]))
+}
+
+// With a touch's clip only as stiff as the others, these opened one by about 8 cm.
+test "a tiny scribble that hangs by a touch stays on as it whips straight" {
+  codes = [
+    "rose.9sg89qft9jg8.a7f39qflalfd",
+    "rose.9qg89lfo9cg8.agg8ahfo9rfoa6fs9ofhadf1",
+  ]
+  _ = pitch_twice(sketch_from(codes[each(0..2)]) else panic("the code is damaged"))
 }
 
 // This once thrashed forever, because the forces at its hairpin didn't quite balance.
