@@ -46,6 +46,17 @@ test "looking at a friend's tent doesn't lose your own" {
   expect tab.count(css(".pole")) == 3
 }
 
+test "Back returns from a friend's tent to your own, and Forward goes to theirs again" {
+  tab = open_tab("/")
+  tab.click("Heart")
+  tab.visit(link_to_mast)
+  expect tab.count(css(".pole")) == 1 and open_tab("/").count(css(".pole")) == 3
+  tab.back()
+  expect tab.count(css(".pole")) == 3 and open_tab("/").count(css(".pole")) == 3
+  tab.forward()
+  expect tab.count(css(".pole")) == 1 and open_tab("/").count(css(".pole")) == 3
+}
+
 test "a damaged link says so, and leaves the usual tent" {
   tab = open_tab("/#rose.a0g8a0f")
   expect tab.has_text(css(".toast"), "damaged") and tab.count(css(".pole")) == 6
