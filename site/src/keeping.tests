@@ -133,6 +133,18 @@ fn drawing_in(tab: BrowserTab) -> (Text, Text?) {
   (tab.texts(css("dd"))[1], tab.attribute(css(".swatches [aria-pressed=true]"), "aria-label"))
 }
 
+fn take_step(tab: BrowserTab, step: Step) {
+  match step {
+    :borrow(sample) => tab.click(sample.label)
+    :recolor(dye) => tab.click(dye.label)
+    :clear => tab.press("n")
+    :undo => tab.press("ctrl+z")
+    :redo => tab.press("ctrl+shift+z")
+    :follow_link => tab.visit(link_to_mast)
+    :reload => tab.reload()
+  }
+}
+
 test "whatever two tabs do, all that was made in them can be found by Undo" {
   set_time_limit(2m)
   tabs = [open_tab("/"), open_tab("/")]
@@ -140,16 +152,7 @@ test "whatever two tabs do, all that was made in them can be found by Undo" {
   for step in shuffled_steps(edit rng) {
     tab = tabs[rng.below(2)]
     before = drawing_in(tab)
-    match step {
-      :borrow(sample) => tab.click(sample.label)
-      :recolor(dye) => tab.click(dye.label)
-      :clear => tab.press("n")
-      :undo => tab.press("ctrl+z")
-      :redo => tab.press("ctrl+shift+z")
-      :follow_link => tab.visit(link_to_mast)
-      :reload => tab.reload()
-    }
-
+    take_step(tab, step)
     if step is :borrow(_) | :recolor(_) and drawing_in(tab) != before { made.push(drawing_in(tab)) }
   }
 
@@ -161,4 +164,31 @@ test "whatever two tabs do, all that was made in them can be found by Undo" {
   }
 
   expect made.filter(drawing => not found.has(drawing)) == []
+}
+
+fn stored_in(tab: BrowserTab) -> List<Text?> {
+  ["tent", "album"].map(key => tab.stored(:local, key))
+}
+
+test "at any address, Back and Forward show what a new tab would, and save nothing" {
+  set_time_limit(3m)
+  (tab, other) = (open_tab("/"), open_tab("/"))
+  var rng = random.new(each(0..3))
+
+  // A change to a link's tent takes it out of the address, so the first two leave three alike.
+  links = ["/#lime.a0g8a0fk", "/#rose.b0g8b0fk", "/#rose.a0g8a0f", link_to_mast, "/#lime.a0g8a0f0"]
+  for i, link in links {
+    tab.visit(link)
+    if i < 2 { tab.click(Sample.all[rng.below(6)].label) }
+  }
+
+  changes = shuffled_steps(edit rng)
+  for i in 0..2 * links.size {
+    take_step(other, changes[i])
+    stored = stored_in(tab)
+    if i < links.size { tab.back() } else { tab.forward() }
+    fresh = open_tab(tab.address())
+    expect (i, drawing_in(tab)) == (i, drawing_in(fresh)) and stored_in(tab) == stored
+    fresh.close()
+  }
 }
