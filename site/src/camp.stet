@@ -18,7 +18,7 @@ import ./vector { Vector }
 // A hidden tab gets no frames, and a slow device can't catch up, so a longer gap counts as this.
 const longest_frame = 0.05
 
-pub var tent = Tent(keeping.saved_sketch() else Sample.whale.sketch())
+pub var tent = Tent(own_sketch())
 pub var history = history_of(keeping.earlier_codes())
 
 // The snips that are still ringing.
@@ -28,6 +28,8 @@ var snips = 0
 pub live sketch = @tent.sketch
 pub live drawn = @sketch.places()
 pub live panels = panels_of(@sketch)
+
+fn own_sketch() -> Sketch { keeping.saved_sketch() else Sample.whale.sketch() }
 
 // The steps are codes, since finding the clips of a hundred sketches would hold up the page.
 fn history_of(codes: [Text]) -> undo.History<Text> {
@@ -53,17 +55,34 @@ fn switch_to(take new_sketch: Sketch) {
   @tent = Tent(new_sketch)
 }
 
-// A tent from a link isn't saved over your own until you change it.
-task open_link {
-  restart on router.fragment()
+// This hears each Back, Forward or pasted link, even if the address is the same as before. It
+// doesn't hear an address that the page writes itself, which is only there to be copied.
+task follow_address {
+  loop {
+    if not open_address() {
+      toasts.show("That link is damaged, so its tent can't be pitched.", kind: :warning)
+    }
 
-  // An address that the page wrote itself is only there to be copied.
-  if router.fragment().is_empty() or router.arrival == :replaced { return }
-  if sketch_from(router.fragment()) is some(shared_sketch) {
-    switch_to(shared_sketch)
-  } else {
-    toasts.show("That link is damaged, so its tent can't be pitched.", kind: :warning)
+    await Window.wait_for(["popstate"])
   }
+}
+
+// Back from another site may wake the page just as it was left, without loading it.
+task follow_return {
+  loop {
+    await Window.wait_for(["pageshow"])
+    _ = open_address()
+  }
+}
+
+// Returns false if the address has a damaged link. This saves nothing, so a tent from a link
+// doesn't replace your own until you change it.
+fn open_address() -> Bool {
+  keeping.read_again()
+  shared_sketch = sketch_from(router.fragment())
+  wanted = shared_sketch else own_sketch()
+  if wanted != @sketch { switch_to(wanted) }
+  shared_sketch is not none or router.fragment().is_empty()
 }
 
 pub fn choose_dye(dye: Dye) {

@@ -12,6 +12,9 @@ live album = storage.slot("album", Album())
 
 pub fn saved_sketch() -> Sketch? { sketch_from(@saved.value) }
 
+// The slot misses what's saved while the page sleeps.
+pub fn read_again() { @saved.read_again() }
+
 pub fn earlier_codes() -> List<Text> { @album.value.codes }
 
 // What this replaces goes in the album, since it may be another tab's, or outlast this one's Undo.

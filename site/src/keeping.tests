@@ -1,5 +1,6 @@
 import random
 import test_tabs { BrowserTab, css, open_blank_tab, open_tab, role, wait }
+import ./code { code_of }
 import ./dye { Dye }
 import ./page_helpers { LockedCopier }
 import ./samples { Sample }
@@ -57,9 +58,41 @@ test "Back returns from a friend's tent to your own, and Forward goes to theirs 
   expect tab.count(css(".pole")) == 1 and open_tab("/").count(css(".pole")) == 3
 }
 
+test "Back and Forward leave the tent as it is if they come to the same drawing" {
+  tab = open_tab("/")
+  tab.visit("/#{code_of(Sample.whale.sketch())}")
+  tab.click("Sound")
+  wait(1500ms)
+  tab.click("Snip cord 2")
+  for is_back in [true, false] {
+    if is_back { tab.back() } else { tab.forward() }
+    expect tab.count(css(".cord")) == 2 and tab.is_disabled("Undo")
+  }
+}
+
+test "Back shows what was saved while the page was asleep" {
+  tab = open_tab("/")
+  tab.visit("/#{code_of(Sample.heart.sketch())}")
+  tab.store(:local, "tent", `"rose.a0g8a0fka0f0"`, is_heard: false)
+  tab.back()
+  expect tab.count(css(".pole")) == 1
+}
+
+test "Back doesn't lose a drawing that there was no room to save" {
+  tab = open_tab(link_to_mast)
+  tab.visit("/#lime.a0g8a0f0")
+  tab.set_storage_full(true)
+  tab.click("Snail")
+  tab.back()
+  expect tab.count(css(".pole")) == 1
+  if each(true, false) { tab.click("Undo") } else { tab.forward() }
+  expect tab.count(css(".pole")) == 5
+}
+
 test "a damaged link says so, and leaves the usual tent" {
   tab = open_tab("/#rose.a0g8a0f")
   expect tab.has_text(css(".toast"), "damaged") and tab.count(css(".pole")) == 6
+  expect tab.count(css(".toast")) == 1
 }
 
 test "a drawing that another tab has saved over can be brought back" {
@@ -114,14 +147,14 @@ test "with no room to save, the page says so, and Undo still works" {
   expect tab.count(css(".pole")) == 3
 }
 
-type Step = borrow(Sample) | recolor(Dye) | clear | undo | redo | follow_link | reload
+type Step = borrow(Sample) | recolor(Dye) | clear | undo | redo | follow_link | reload | wander
 
 // Each kind of step comes twice. A page is slow to load, so just a few such sessions are tried.
 fn shuffled_steps(edit rng: random.Rng) -> List<Step> {
   var steps = List<Step>()
   for _ in 0..2 {
     steps.extend([:borrow(Sample.all[rng.below(6)]), :recolor(Dye.all[rng.below(6)])])
-    steps.extend([:clear, :undo, :redo, :follow_link, :reload])
+    steps.extend([:clear, :undo, :redo, :follow_link, :reload, :wander])
   }
 
   rng.shuffle(edit steps)
@@ -142,11 +175,17 @@ fn take_step(tab: BrowserTab, step: Step) {
     :redo => tab.press("ctrl+shift+z")
     :follow_link => tab.visit(link_to_mast)
     :reload => tab.reload()
+    :wander => {
+      tab.visit("/#heather.a0g8a0fk")
+      tab.back()
+      tab.forward()
+      tab.back()
+    }
   }
 }
 
 test "whatever two tabs do, all that was made in them can be found by Undo" {
-  set_time_limit(2m)
+  set_time_limit(3m)
   tabs = [open_tab("/"), open_tab("/")]
   var rng = random.new(each(0..6)), made = List<(Text, Text?)>()
   for step in shuffled_steps(edit rng) {

@@ -96,6 +96,13 @@ task forget_lost_target {
   @target = none
 }
 
+// A drag would go on with the wrong tent, however its poles came to change.
+task cancel_on_new_poles {
+  restart on camp.sketch.lines
+
+  cancel()
+}
+
 // A button that's let go in another window is never reported.
 task cancel_on_leaving {
   loop {

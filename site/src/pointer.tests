@@ -46,6 +46,17 @@ test "Escape drops a stroke that's half drawn" {
   expect tab.count(css(".wet-ink")) == 0 and tab.count(css(".pole")) == 0
 }
 
+test "Back drops a stroke that was begun on a friend's tent" {
+  set_time_limit(2m)
+  tab = empty_tab()
+  tab.visit("/#rose.a0g8a0fka0f0")
+  hold(tab, [(500, 520), (500, 320)])
+  expect tab.count(css(".wet-ink")) == 1
+  tab.back()
+  tab.pointer_up()
+  expect tab.count(css(".wet-ink")) == 0 and tab.count(css(".pole")) == 0
+}
+
 test "a second finger doesn't disturb the first one's stroke" {
   set_time_limit(2m)
   tab = empty_tab()
