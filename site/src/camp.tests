@@ -1,4 +1,4 @@
-import test_tabs { BrowserTab, css, wait }
+import test_tabs { BrowserTab, css, open_tab, wait }
 import ./page_helpers { clearing, cords_add_up, drag, empty_tab, points_in, shown_joints }
 
 with test_tabs
@@ -99,4 +99,51 @@ test "taking hold of a pole at a knot doesn't snip the cord" {
   tab.click("Tug")
   drag(tab, [(450, 280)])
   expect tab.count(css(".cord")) == 1
+}
+
+fn dye_in(tab: BrowserTab) -> Text? {
+  tab.attribute(css(".swatches [aria-pressed=true]"), "aria-label")
+}
+
+test "Undo takes back a color before it takes back a pole, and a new color ends Redo" {
+  set_time_limit(2m)
+  tab = empty_tab()
+  drag(tab, [(300, 520), (480, 240), (660, 520)])
+  tab.click("Lime")
+  tab.click("Lime")
+  tab.click("Undo")
+  expect tab.count(css(".pole")) == 1 and dye_in(tab) == "Marigold" and tab.is_enabled("Redo")
+  tab.click("Lagoon")
+  expect tab.is_disabled("Redo")
+  tab.click("Undo")
+  tab.click("Undo")
+  expect tab.count(css(".pole")) == 0 and dye_in(tab) == "Marigold"
+}
+
+test "undoing or redoing a color leaves the poles, cords and snips as they are" {
+  set_time_limit(2m)
+  tab = open_tab("/")
+  tab.set_frame_rate(20)
+  tab.click("Sound")
+  tab.click("Heart")
+  wait(10s)
+  tab.click("Snip tightest")
+  tab.click("Lime")
+  cords = cords_in(tab)
+  expect cords.size == 4
+  for (command, dye) in [("Undo", "Rose"), ("Redo", "Lime")] {
+    joints = shown_joints(tab)
+    tab.click(command)
+    expect dye_in(tab) == dye and shown_joints(tab) == joints
+    wait(2s)
+    expect cords_in(tab) == cords
+  }
+
+  tab.click("Undo")
+  tab.click("Undo")
+  expect tab.count(css(".pole")) == 6 and dye_in(tab) == "Cornflower"
+}
+
+fn cords_in(tab: BrowserTab) -> List<Int> {
+  List.filled_by(24, i => i + 1).filter(id => tab.is_visible("Snip cord {id}"))
 }
