@@ -231,3 +231,33 @@ test "at any address, Back and Forward show what a new tab would, and save nothi
     fresh.close()
   }
 }
+
+test "each change to the drawing is one step, and one that's only of color leaves the cords on" {
+  set_time_limit(3m)
+  tab = open_tab("/")
+  tab.set_frame_rate(20)
+  var rng = random.new(each(0..4))
+  var steps = shuffled_steps(edit rng).filter(step => step is not (:reload | :wander))
+  steps.extend(List.filled(8, Step.undo) + List.filled(8, Step.redo))
+
+  // The model is a row of drawings, and a place in it.
+  var drawings: List<(Text, Text?)> = [drawing_in(tab)], at = 0
+  for step in steps {
+    wait(500ms)
+    (before, cords) = (drawing_in(tab), tab.count(css(".cord")))
+    take_step(tab, step)
+    after = drawing_in(tab)
+    if step is :undo | :redo {
+      at = (at + if step is :undo { -1 } else { 1 }).clamp(0, drawings.size - 1)
+    } else if after != before {
+      at += 1
+      drawings = drawings[..at] + [after]
+    }
+
+    expect after == drawings[at]
+    expect tab.is_enabled("Undo") == (at > 0) and tab.is_enabled("Redo") == (at < drawings.size - 1)
+    if step is :recolor(_) | :undo | :redo {
+      expect tab.count(css(".cord")) == if after.0 == before.0 { cords } else { 0 }
+    }
+  }
+}
