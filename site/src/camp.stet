@@ -87,27 +87,28 @@ fn open_address() -> Bool {
 
 pub fn choose_dye(dye: Dye) {
   if dye == @sketch.dye { return }
+  @history.record(code_of(@sketch))
   @tent.set_dye(dye)
   keeping.save(@sketch)
 }
 
 pub fn go_back() {
   var code = code_of(@sketch)
-  if @history.undo(edit code) { pitch_restored(code) }
+  if @history.undo(edit code) { restore(code) }
 }
 
 pub fn go_forward() {
   var code = code_of(@sketch)
-  if @history.redo(edit code) { pitch_restored(code) }
+  if @history.redo(edit code) { restore(code) }
 }
 
-fn pitch_restored(code: Str) {
+fn restore(code: Str) {
   restored = sketch_from(code) else {
     toasts.show("That drawing is damaged, so it can't be brought back.", kind: :warning)
     return
   }
 
-  @tent = Tent(restored)
+  if restored.lines == @sketch.lines { @tent.set_dye(restored.dye) } else { @tent = Tent(restored) }
   keeping.save(@sketch)
 }
 

@@ -37,8 +37,8 @@ pub fn is_possible(command: Command) -> Bool {
 }
 
 pub fn perform(command: Command) {
-  // A drag would go on with the wrong tool, or on the wrong tent.
-  if command is :pencil | :scissors | :hand | :undo | :redo | :new_tent { pointer.cancel() }
+  // A drag would go on with the wrong tool.
+  if command is :pencil | :scissors | :hand | :new_tent { pointer.cancel() }
   match command {
     :pencil => pointer.choose(:pencil)
     :scissors => pointer.choose(:scissors)

@@ -57,6 +57,19 @@ test "Back drops a stroke that was begun on a friend's tent" {
   expect tab.count(css(".wet-ink")) == 0 and tab.count(css(".pole")) == 0
 }
 
+test "a half-drawn stroke outlasts the Undo of a color, but not of a pole" {
+  set_time_limit(2m)
+  tab = empty_tab()
+  drag(tab, [(300, 520), (300, 320)])
+  tab.click("Lime")
+  hold(tab, [(500, 520), (500, 320)])
+  tab.press("ctrl+z")
+  expect tab.count(css(".wet-ink")) == 1
+  tab.press("ctrl+z")
+  tab.pointer_up()
+  expect tab.count(css(".wet-ink")) == 0 and tab.count(css(".pole")) == 0
+}
+
 test "a second finger doesn't disturb the first one's stroke" {
   set_time_limit(2m)
   tab = empty_tab()
