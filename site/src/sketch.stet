@@ -43,6 +43,13 @@ pub fn Sketch.add_line(edit self, line: Line) fails Refusal {
       and identical(@joints, old @joints + line.map(drawn => Joint { pole, drawn }))
   }
 
+  // Only the crossings and the ends can get a line refused, and a touch never takes their clips.
+  spec needed = clips_of(old @joints + line.map(drawn => Joint { pole, drawn }))
+  claim fails == ((old @joints).size + line.size > max_joints or needed.size > max_clips)
+  claim if succeeds {
+    needed.size <= @clips.size and identical(@clips[..needed.size], needed)
+  }
+
   if @joints.size + line.size > max_joints { fail Refusal.out_of_pole }
   joints = @joints + line.map(drawn => Joint { pole: @lines.size, drawn })
   clips = clips_of(joints)
