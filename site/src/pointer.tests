@@ -189,3 +189,13 @@ test "a finger can start a stroke on the fabric, which vanishes from under it" {
   tab.finger_up()
   expect tab.texts(css("dd"))[1] == "13.0 m"
 }
+
+test "a ridge that's laid on two tents is clipped to both, and covers the space between them" {
+  set_time_limit(3m)
+  tab = empty_tab()
+  drag(tab, [(200, 520), (320, 300), (440, 520)])
+  drag(tab, [(520, 520), (640, 300), (760, 520)])
+  drag(tab, [(240, 305), (720, 305)])
+  expect tab.count(css(".clip")) == 2
+  expect becomes_true(20s, () => tab.count(css(".cloth")) == 3)
+}
