@@ -166,6 +166,16 @@ test "a tiny scribble that hangs by a touch stays on as it whips straight" {
   _ = pitch_twice(sketch_from(codes[each(0..2)]) else panic("the code is damaged"))
 }
 
+test "a touch's clip doesn't buzz, or shake itself open" {
+  codes = [
+    "rose.ameva8fcanes.amg8agfla7fb9tfg9jf8",
+    "rose.9vg8a1fo9dg8.a8f29sfca0fnaig8",
+    "rose.a5f69vfgamf0.9mg89kft9cg8",
+    "rose.alfba3fj9ofoaefga1f89ef4.9sg8agg8a2ft9ofp9mg8",
+  ]
+  _ = pitch_twice(sketch_from(codes[each(0..4)]) else panic("the code is damaged"))
+}
+
 // This once thrashed forever, because the forces at its hairpin didn't quite balance.
 test "a pole that's folded back on itself comes to rest" {
   _ = pitch_twice(sketch_of([[(400, 450), (540, 450), (470, 450), (470, 170)]]))
