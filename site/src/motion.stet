@@ -13,9 +13,6 @@ const steps_per_tick = 40
 const step = tick / F64(steps_per_tick)
 
 const clip_stiffness = 4e7
-
-// A touch's clip can be all that holds a tiny scribble as it whips straight.
-const touch_stiffness = 8e7
 const bend_stiffness = 1.5e8
 const peg_stiffness = 3e5
 
@@ -26,6 +23,12 @@ const gravity = 600.0
 const pole_friction = 40.0
 const clip_friction = 300.0
 const ground_friction = 25.0
+
+// A touch's clip can be all that holds a tiny scribble as it whips straight, so it's stiffer. Its
+// push changes direction whenever its ends pass each other, and would keep it buzzing without more
+// friction. Both numbers were found by trial.
+const touch_stiffness = 8e7
+const touch_friction = 1500.0
 
 // A link leaves about this share of its stretch for the next step. Without that, one between two
 // pegs could have any tension at all.
@@ -189,7 +192,7 @@ fn Motion.add_clip_force(edit self, clip: Clip) {
 
   // Without friction, a pole could rattle in its clip forever.
   slip = clip.second.place(@velocities) - clip.first.place(@velocities)
-  force = grip + slip * clip_friction
+  force = grip + slip * (if clip.is_touch { touch_friction } else { clip_friction })
   @push(clip.first, force)
   @push(clip.second, -force)
 }
