@@ -5,24 +5,31 @@
 // from, since a cord to it will pull the joint back.
 import ./campsite { bough, ground, left_tree, right_tree }
 import ./cord { Anchor }
+import ./fabric { Door }
 import ./poles { Poles }
 import ./vector { Vector }
 
 // A cord that's any shorter would be hard to see and to snip.
 const shortest_cord = 45.0
 
-pub fn best_anchor(poles: Poles, joint: Int) -> Anchor {
+pub fn best_anchor(poles: Poles, joint: Int, door: Door?) -> Anchor {
   claim if result is :joint(other) { other != joint and 0 <= other < poles.joints.size }
+  claim not is_in_doorway(result, door)
 
   drawn = poles.drawn_places()
   anchors = fixed_anchors() + List.filled_by(drawn.size, other => Anchor.joint(other))
-  best = anchors.filter(anchor => anchor != :joint(joint)).max_by(anchor => {
+  choices = anchors.filter(anchor => anchor != :joint(joint) and not is_in_doorway(anchor, door))
+  best = choices.max_by(anchor => {
     length = drawn[joint].distance_to(anchor.place(drawn))
     gain = poles.places[joint].distance_to(anchor.place(poles.places)) - length
     if length < shortest_cord { 0.0 } else { gain * appeal(anchor) / (1.0 + length / 400.0) }
   })
 
   best else panic("there's always the ground")
+}
+
+pub fn is_in_doorway(anchor: Anchor, door: Door?) -> Bool {
+  anchor is :stake(place) and door is some(found) and found.is_blocked_by(place)
 }
 
 // A camper would rather drive a stake than climb a tree.

@@ -88,6 +88,12 @@ fn panel_within(ring: [Node]) -> Panel {
 
 pub data Door { panel: Int, sill: Vector, height: F64 }
 
+// Whether a stake at `place` would stand in the doorway, or in front of its flaps. Those are about
+// as wide as the door is high, and a stake's hook sticks out by 6 cm.
+pub fn Door.is_blocked_by(self, place: Vector) -> Bool {
+  (place.x - @sill.x).abs() < @height * 0.52 + 6.0
+}
+
 // The door goes in the largest panel that has room for one on the ground.
 pub fn door_in(panels: [Panel], drawn: [Vector]) -> Door? {
   for i, panel in panels {

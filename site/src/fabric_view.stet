@@ -2,16 +2,14 @@
 import math { tau }
 import ./campsite { width }
 import ./dye { Dye }
-import ./fabric { Door, Panel, door_in }
+import ./fabric { Door, Panel }
 import ./paths { pair, pairs }
 import ./vector { Vector }
 
 const stripe_count = 16
 const stripes = List.filled_by(stripe_count, stripe).join(" ")
 
-pub view Fabric(panels: [Panel], dye: Dye, drawn: [Vector], places: [Vector]) {
-  live door = door_in(panels, drawn)
-
+pub view Fabric(panels: [Panel], dye: Dye, door: Door?, places: [Vector]) {
   <radialGradient id="lamplight" cy="0.7" r="0.75">
     <stop stop-color="#fff3b0" stop-opacity="0.9"/>
     <stop offset="0.55" stop-color="#ffb84a" stop-opacity="0.25"/>
@@ -25,7 +23,7 @@ pub view Fabric(panels: [Panel], dye: Dye, drawn: [Vector], places: [Vector]) {
       <g clip-path="url(#panel-{i})">
         <path class="stripes" d={stripes} transform={stripe_placement(outline)}/>
         <polygon class="lamplight" points={pairs(outline)}/>
-        if @door is some(found) and found.panel == i { <Doorway door={found}/> }
+        if door is some(found) and found.panel == i { <Doorway door={found}/> }
         <polygon class="hem" points={pairs(outline)}/>
       </g>
     </g>

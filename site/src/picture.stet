@@ -57,7 +57,7 @@ view StandingTent() {
   live places = camp.tent.poles.places
 
   if camp.tent.has_fabric {
-    <Fabric panels={camp.panels} dye={camp.sketch.dye} drawn={camp.drawn} places={@places}/>
+    <Fabric panels={camp.panels} dye={camp.sketch.dye} door={camp.tent.door} places={@places}/>
   }
   <Outline sketch={camp.sketch}/>
   <g class="frame"><Frame sketch={camp.sketch} places={@places}/></g>

@@ -1,10 +1,11 @@
 // A tent that's being pitched from a sketch: the poles spring out, cords go on one at a time, and
 // at last it stands.
 import math { pi }
-import ./anchors { best_anchor }
+import ./anchors { best_anchor, is_in_doorway }
 import ./cord { Cord }
 import ./cords { Cords }
 import ./dye { Dye }
+import ./fabric { Door, door_in, panels_of }
 import ./motion { Hand, Motion, Surroundings, advanced, tick }
 import ./poles { Poles }
 import ./sketch { Sketch }
@@ -31,6 +32,7 @@ const gust_strength = 9000.0
 pub type Tent {
   pub readonly sketch: Sketch,
   pub readonly poles: Poles,
+  pub readonly door: Door?,
   pub readonly cords: Cords = Cords(),
   pub readonly is_rigging: Bool = true,
   // The fabric goes on when the first rigging ends, and then stays on.
@@ -50,7 +52,8 @@ pub fn Tent.new(sketch: Sketch) -> Tent {
   claim identical(result.sketch, sketch) and identical(result.poles.places, sketch.places())
   claim result.cords.tied.is_empty() and result.is_rigging
 
-  Tent { sketch, poles: Poles(sketch.joints), motion: Motion(sketch) }
+  door = door_in(panels_of(sketch), sketch.places())
+  Tent { sketch, poles: Poles(sketch.joints), door, motion: Motion(sketch) }
 }
 
 pub fn Tent.set_dye(edit self, dye: Dye) {
@@ -75,6 +78,9 @@ pub fn Tent.advance(edit self) {
   claim if @cords.tied.size > had { @poles.stray(@cords.tied[had].joint) > close_enough }
   claim if not old @is_rigging { @cords.tied.size == had and not @is_rigging }
 
+  // No stake is driven in the doorway.
+  claim if @cords.tied.size > had { not is_in_doorway(@cords.tied[had].anchor, @door) }
+
   // Until the shape holds or the bag is empty, rigging goes on, and the next cord gets nearer.
   claim every joint in 0..@poles.joints.size {
     if old @is_rigging and (old @cords).in_bag > 0 and @poles.stray(joint) > close_enough {
@@ -84,7 +90,7 @@ pub fn Tent.advance(edit self) {
 
   // The older cords stay where they were tied, and the drawing stays as it was.
   claim @cords.keeps_ties_of(old @cords)
-  claim identical(@sketch, old @sketch)
+  claim identical(@sketch, old @sketch) and identical(@door, old @door)
 
   @move_poles()
   if @is_rigging { @go_on_rigging() }
@@ -108,7 +114,7 @@ fn Tent.go_on_rigging(edit self) {
   } else if @cords.in_bag > 0
       and @poles.farthest() is some(joint)
       and @poles.stray(joint) > close_enough {
-    tie_cord(edit @cords, @poles, joint)
+    tie_cord(edit @cords, @poles, joint, @door)
     @ticks_to_wait = wait_between_cords
   } else if @ticks_still >= wait_for_rest {
     @finish_rigging()
@@ -120,10 +126,10 @@ fn Tent.finish_rigging(edit self) {
   @has_fabric = true
 }
 
-fn tie_cord(edit cords: Cords, poles: Poles, joint: Int) {
+fn tie_cord(edit cords: Cords, poles: Poles, joint: Int, door: Door?) {
   proved require cords.in_bag > 0
 
-  anchor = best_anchor(poles, joint)
+  anchor = best_anchor(poles, joint, door)
   drawn = poles.drawn_places()
   length = poles.places[joint].distance_to(anchor.place(poles.places))
   cords.tie(joint, anchor, length, drawn[joint].distance_to(anchor.place(drawn)))

@@ -89,6 +89,28 @@ test "each sample is held in shape, with cords to spare" {
   tent = pitched(Sample.all[each(0..6)].sketch())
   expect tent.poles.worst_stray() <= 10.0
   expect 0 < tent.cords.in_bag < 24
+  expect_clear_doorway(tent)
+}
+
+// The flaps are drawn 108 wide on a door that's 104 high.
+fn expect_clear_doorway(tent: Tent) {
+  door = door_in(panels_of(tent.sketch), tent.sketch.places()) else return
+  for cord in tent.cords.tied {
+    if cord.anchor is :stake(place) {
+      expect place.distance_to(door.sill) > door.height * 54.0 / 104.0
+    }
+  }
+}
+
+test "a tent whose roof is best pulled straight down gets no stake in its doorway" {
+  tent = pitched(sketch_of([
+    [
+      (250, 520), (250, 220), (370, 220), (370, 330), (590, 330), (590, 220), (710, 220),
+      (710, 520),
+    ],
+  ]))
+  expect tent.door?.sill == Vector(480.0, 520.0) and tent.poles.worst_stray() <= 10.0
+  expect_clear_doorway(tent)
 }
 
 test "a tent that needs more cords than there are is pitched with what there is" {
@@ -111,6 +133,7 @@ test "snipped cords stay off until the tent is rigged again" {
 
 fn expect_rigged(tent: Tent) {
   expect tent.poles.worst_stray() <= 10.0 or tent.cords.in_bag == 0
+  expect_clear_doorway(tent)
 
   // Each cord is cut to the length that it has in the drawing.
   for cord in tent.cords.tied {
