@@ -1,7 +1,8 @@
-import test_tabs { css, open_tab, wait }
-import ./page_helpers { cords_add_up, points_in, shown_joints }
+import test_tabs { BrowserTab, css, open_tab, wait }
+import ./page_helpers { cords_add_up, cords_in, points_in, shown_joints }
 import ./segment { Segment }
 import ./stroke { link_lengths }
+import ./vector { Vector }
 
 with test_tabs
 
@@ -132,4 +133,52 @@ test "no cord of the next tent lights up for one that was snipped from the bag" 
   tab.click("Heart")
   wait(600ms)
   expect tab.count(css(".cord")) == 1 and tab.count(css(".aimed-at")) == 0
+}
+
+// The cords are the groups that follow the frame.
+fn line_of_cord(position: Int) -> Text { ".frame{" + .cord".repeat(position + 1)} .cord-line" }
+
+fn thickness_of_cord(tab: BrowserTab, position: Int) -> F64? {
+  tab.attribute(css(line_of_cord(position)), "stroke-width")?.to_float()
+}
+
+test "the picture and the bag show how hard each cord pulls, and mark the one that's cut next" {
+  tab = open_tab("/")
+  tab.set_frame_rate(20)
+  tab.click("Sound")
+  tab.click("Heart")
+  wait(10s)
+  expect [1, 2, 3, 4].map(id => tab.attribute("Snip cord {id}", "title") else "") == [
+    "Slack",
+    "Stretched by 0.12 cm",
+    "Stretched by 0.98 cm (the tightest)",
+    "Stretched by 0.14 cm",
+  ]
+  expect [0, 1, 2, 3].filter_map(i => thickness_of_cord(tab, i)) == [1.3, 1.63, 3.27, 1.7]
+  expect tab.count(css(".slack")) == 1
+  for i, height in ["0%", "5.5%", "32.8%", "6.7%"] {
+    expect (tab.attribute(css(".tied:nth-child({i + 1}) .gauge"), "style") else "").contains(height)
+  }
+
+  // The marks keep up while the poles swing.
+  while tab.count(css(".cord")) > 0 {
+    cords = cords_in(tab)
+    marked = cords.find_where(id => tab.count(css(".tightest[aria-label='Snip cord {id}']")) == 1)
+      else panic("no cord is marked")
+    line = points_in(tab, line_of_cord(marked), "points")
+    middle = if line.size == 2 { line[0].blend(line[1], 0.5) } else { line[6] }
+    expect tab.count(css(".tightest")) == 1 and bolt_in(tab).distance_to(middle) < 0.2
+    tab.click("Snip tightest")
+    expect cords_in(tab) == cords.filter(id => id != cords[marked])
+    wait(200ms)
+  }
+
+  expect tab.count(css(".bolt")) == 0
+}
+
+fn bolt_in(tab: BrowserTab) -> Vector {
+  placement = tab.attribute(css(".bolt"), "transform") else ""
+  numbers = placement.replace("translate(", "").replace(")", "").split(',').list()
+  [x, y] = numbers.filter_map(number => number.to_float()) else panic("there's no bolt")
+  Vector(x, y)
 }

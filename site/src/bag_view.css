@@ -12,6 +12,9 @@
 .coil { width: 100%; height: auto; fill: none; stroke: #ffab8c; stroke-width: 1.6; stroke-linecap: round; }
 
 .tied {
+  position: relative;
+  isolation: isolate;
+  overflow: hidden;
   display: grid;
   place-content: center;
   min-height: 0;
@@ -19,10 +22,15 @@
   aspect-ratio: 1;
   border-radius: 7px;
   background: #fff6e0;
-  color: #c42d0c;
+  color: #6e1703;
 }
 
+.gauge { position: absolute; inset: auto 0 0; z-index: -1; background: #f58a5c; }
+.tightest { box-shadow: 0 0 0 2px #ffd046; }
+.tightest svg { fill: #ffd046; }
+
 .tied:hover, .tied:focus-visible { background: #d9330f; color: #fff; }
+.tied:hover .gauge, .tied:focus-visible .gauge { background: #8a1e05; }
 
 .tally { margin: 0.4rem 0 0; text-align: center; font-variant-numeric: tabular-nums; }
 .tally b { color: var(--primary-text); }

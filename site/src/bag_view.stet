@@ -2,13 +2,16 @@
 import icons { Icon }
 import ./camp
 import ./cords { supply }
+import ./course { tautness_of }
 import ./pointer
 
 pub view Bag() {
   <section>
     <h2>"Your {supply} cords"</h2>
     <div class="bag" tabindex="-1">
-      for cord in camp.tent.cords.tied { <TiedCord id={cord.id}/> }
+      for cord in camp.tent.cords.tied {
+        <TiedCord id={cord.id} stretch={camp.tent.stretch_of(cord)}/>
+      }
       for _ in 0..camp.tent.cords.in_bag { <Coil/> }
     </div>
     <p class="tally">
@@ -19,17 +22,25 @@ pub view Bag() {
 }
 
 // This button is how to snip a cord from the keyboard, or one that's hard to pick out of a tangle.
-view TiedCord(id: Int) {
+// It has a plain title, since a tooltip would be in the way of the buttons below it.
+view TiedCord(id: Int, stretch: F64) {
+  live is_tightest = camp.tightest == id
+  live pull = if stretch > 0.0 { "Stretched by {stretch.to_fixed(2)} cm" } else { "Slack" }
+  live description = if @is_tightest { "{@pull} (the tightest)" } else { @pull }
+
   <button
     class="plain tied"
+    class.tightest={@is_tightest}
     aria-label="Snip cord {id}"
+    title={@description}
     on.click={camp.snip(id)}
     on.pointerenter={pointer.aim_at(id)}
     on.pointerleave={pointer.aim_at(none)}
     on.focus={pointer.aim_at(id)}
     on.blur={pointer.aim_at(none)}
   >
-    <Icon name={icons.scissors}/>
+    <span class="gauge" style.height="{(100.0 * tautness_of(stretch)).round_to(1)}%"></span>
+    if @is_tightest { <Icon name={icons.zap}/> } else { <Icon name={icons.scissors}/> }
   </button>
 }
 

@@ -29,6 +29,9 @@ pub live sketch = @tent.sketch
 pub live drawn = @sketch.places()
 pub live panels = panels_of(@sketch)
 
+// The id of the cord that's marked, which is the one that Snip tightest cuts.
+pub live tightest = @tent.tightest_cord()?.id
+
 fn own_sketch() -> Sketch { keeping.saved_sketch() else Sample.whale.sketch() }
 
 // The steps are codes, since finding the clips of a hundred sketches would hold up the page.
@@ -129,7 +132,7 @@ action ring(twang: Twang) {
 }
 
 pub fn snip_tightest() {
-  if @tent.tightest_cord() is some(cord) { snip(cord.id) }
+  if @tightest is some(id) { snip(id) }
 }
 
 // The hand lets go, or the whole bag would be spent on fighting it.
@@ -158,7 +161,7 @@ task simulate {
     now = await Window.next_frame()
     seconds_owed += min((now - last_frame) / 1000.0, longest_frame)
     last_frame = now
-    while seconds_owed >= tick {
+    while seconds_owed >= tick and not @tent.is_at_rest() {
       @tent.advance()
       seconds_owed -= tick
     }

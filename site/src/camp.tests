@@ -1,5 +1,5 @@
 import test_tabs { BrowserTab, css, open_tab, wait }
-import ./page_helpers { clearing, cords_add_up, drag, empty_tab, points_in, shown_joints }
+import ./page_helpers { clearing, cords_add_up, cords_in, drag, empty_tab, points_in, shown_joints }
 
 with test_tabs
 
@@ -142,8 +142,4 @@ test "undoing or redoing a color leaves the poles, cords and snips as they are" 
   tab.click("Undo")
   tab.click("Undo")
   expect tab.count(css(".pole")) == 6 and dye_in(tab) == "Cornflower"
-}
-
-fn cords_in(tab: BrowserTab) -> List<Int> {
-  List.filled_by(24, i => i + 1).filter(id => tab.is_visible("Snip cord {id}"))
 }

@@ -26,6 +26,12 @@ pub fn courses_of(tent: Tent) -> List<Course> {
   tent.cords.tied.map(cord => course_of(cord, tent.poles.places, tent.stretch_of(cord)))
 }
 
+// How hard a cord is shown to pull, from 0 for a slack one toward 1. A harder pull always shows as
+// more, and half is a stretch of 2 cm, which is a lot for a tent at rest.
+pub fn tautness_of(stretch: F64) -> F64 {
+  if stretch > 0.0 { stretch / (stretch + 2.0) } else { 0.0 }
+}
+
 // A cord is straight when it's taut. Otherwise it hangs in a parabola, and may lie on the ground.
 fn course_of(cord: Cord, places: [Vector], stretch: F64) -> Course {
   (from, to) = (places[cord.joint], cord.anchor.place(places))

@@ -50,3 +50,5 @@ test "a slash cuts just the cords that it crosses" {
   expect cords_across(Segment { from, to: Vector(150.0, 110.0) }, [taut, slack]) == [1]
   expect cords_across(Segment { from, to: Vector(150.0, 140.0) }, [taut, slack]) == [1, 2]
 }
+
+expect [-3.0, 0.0, 0.5, 2.0, 38.0].map(tautness_of) == [0.0, 0.0, 0.2, 0.5, 0.95]

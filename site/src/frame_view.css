@@ -8,11 +8,13 @@ path, polyline { fill: none; stroke-linecap: round; stroke-linejoin: round; }
 .clip-face { stroke: #ffd046; stroke-width: 8; }
 
 .stake { stroke: #e9edf0; stroke-width: 3; }
-.cord-edge { stroke: var(--cord-edge); stroke-width: 3.6; }
-.cord-line { stroke: var(--cord); stroke-width: 2; }
-.aimed-at .cord-edge { stroke: #fff; stroke-width: 9; }
-.aimed-at .cord-line { stroke-width: 4; }
+.cord-edge { stroke: var(--cord-edge); }
+.cord-line { stroke: var(--cord); }
+.slack .cord-line { stroke-dasharray: 6 4; }
+.aimed-at .cord-edge { stroke: #fff; stroke-width: 12; }
 .knot { fill: var(--cord); stroke: #fff; stroke-width: 1.5; }
+.bolt circle { fill: var(--ink); stroke: #fff; stroke-width: 2; }
+.bolt path { fill: #ffd046; }
 
 /* A ripple marks the joint that each new cord is tied to. */
 .ripple {

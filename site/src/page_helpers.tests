@@ -45,6 +45,14 @@ pub fn shown_joints(tab: BrowserTab) -> List<Vector> {
   points_in(tab, ".frame > .pole:first-child", "d").chunks(3).map(chunk => chunk[0])
 }
 
+// The ids of the cords that are on, in the order of the bag and of the picture.
+pub fn cords_in(tab: BrowserTab) -> List<Int> {
+  List.filled_by(tab.count(css(".tied")), i => {
+    label = tab.attribute(css(".tied:nth-child({i + 1})"), "aria-label") else ""
+    label.strip_prefix("Snip cord ")?.to_int() else panic("a cord has no number")
+  })
+}
+
 // Whether the cords in the picture, the coils in the bag and the words under it all agree.
 pub fn cords_add_up(tab: BrowserTab) -> Bool {
   (tied, coiled) = (tab.count(css(".cord")), tab.count(css(".coil")))

@@ -4,7 +4,7 @@ import ./camper { Camper }
 import ./campsite { confine, height, width }
 import ./course { courses_of }
 import ./fabric_view { Fabric }
-import ./frame_view { CordLine, Frame, Outline }
+import ./frame_view { Bolt, CordLine, Frame, Outline }
 import ./motion { Hand }
 import ./paths { pairs }
 import ./pointer
@@ -55,14 +55,22 @@ view Draft(stroke: [Vector]) {
 
 view StandingTent() {
   live places = camp.tent.poles.places
+  live courses = courses_of(camp.tent)
 
   if camp.tent.has_fabric {
     <Fabric panels={camp.panels} dye={camp.sketch.dye} door={camp.tent.door} places={@places}/>
   }
   <Outline sketch={camp.sketch}/>
   <g class="frame"><Frame sketch={camp.sketch} places={@places}/></g>
-  for course in courses_of(camp.tent) key course.cord.id {
-    <CordLine course={course} is_aimed_at={pointer.target == course.cord.id}/>
+  for course in @courses key course.cord.id {
+    <CordLine
+      course={course}
+      stretch={camp.tent.stretch_of(course.cord)}
+      is_aimed_at={pointer.target == course.cord.id}
+    />
+  }
+  if @courses.first_where(course => camp.tightest == course.cord.id) is some(course) {
+    <Bolt course={course}/>
   }
 }
 
