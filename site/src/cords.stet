@@ -6,7 +6,11 @@ pub const supply = 24
 // A cord that's being hauled in loses its spare length at this rate, per second.
 const haul_rate = 9.0
 
-pub type Cords { pub readonly tied: List<Cord>, pub readonly in_bag: Int, next_id: Int = 1 }
+pub type Cords {
+  pub readonly tied: List<Cord>,
+  pub readonly in_bag: Int,
+  pub readonly next_id: Int = 1,
+}
   // Cords in use and cords in the bag always add up to the starting supply.
   claim @tied.size + @in_bag == supply
   // Nobody takes a cord from an empty bag.

@@ -9,6 +9,7 @@ import ./fabric { Door, door_in, panels_of }
 import ./motion { Hand, Motion, Surroundings, advanced, tick }
 import ./poles { Poles }
 import ./sketch { Sketch }
+import ./stance { Phase, Stance }
 import ./vector { Vector }
 
 // A joint that's within this many centimeters of the drawing needs no cord.
@@ -38,6 +39,10 @@ pub type Tent {
   // The fabric goes on when the first rigging ends, and then stays on.
   pub readonly has_fabric: Bool = false,
   pub readonly hand: Hand? = none,
+  // Whether it has been snipped, tugged or blown on.
+  pub readonly is_played_with: Bool = false,
+  // Any cord with a lower id was brought back, and not tied on.
+  pub readonly first_new_id: Int = 1,
   motion: Motion,
   ticks_of_wind: Int = 0,
   ticks_to_wait: Int = wait_for_first_cord,
@@ -50,7 +55,7 @@ pub type Tent {
 
 pub fn Tent.new(sketch: Sketch) -> Tent {
   claim identical(result.sketch, sketch) and identical(result.poles.places, sketch.places())
-  claim result.cords.tied.is_empty() and result.is_rigging
+  claim result.cords.tied.is_empty() and result.is_rigging and not result.is_played_with
 
   door = door_in(panels_of(sketch), sketch.places())
   Tent { sketch, poles: Poles(sketch.joints), door, motion: Motion(sketch) }
@@ -66,7 +71,45 @@ pub fn Tent.set_dye(edit self, dye: Dye) {
 
 pub fn Tent.is_at_rest(self) -> Bool { not @is_rigging and @ticks_still >= wait_for_rest }
 
-// Moves everything on by one tick. This is the only way that a tent gains a cord.
+pub fn Tent.stance(self) -> Stance {
+  claim identical(result.cords, @cords) and identical(result.places, @simulated_places())
+  claim (result.phase is :pitching | :rigging) == @is_rigging
+  claim (result.phase == :resting) == @is_at_rest()
+
+  Stance { phase: @phase(), cords: @cords, places: @motion.places, is_played_with: @is_played_with }
+}
+
+fn Tent.phase(self) -> Phase {
+  if @is_rigging {
+    return if @has_fabric { :rigging } else { :pitching }
+  }
+
+  if @is_at_rest() { :resting } else { :swinging }
+}
+
+// Stands the tent as it once stood, with its poles still, and no hand or wind on them.
+pub fn Tent.bring_back(edit self, stance: Stance) {
+  claim identical(@stance(), stance)
+  claim if @is_at_rest() { @has_fabric }
+  claim @hand is none and not @is_in_gust()
+  claim identical(@sketch, old @sketch) and identical(@door, old @door)
+
+  @poles.bend_toward(stance.places)
+  self = Tent {
+    sketch: @sketch,
+    poles: @poles,
+    door: @door,
+    cords: stance.cords,
+    is_rigging: stance.phase is :pitching | :rigging,
+    has_fabric: stance.phase != :pitching,
+    is_played_with: stance.is_played_with,
+    first_new_id: stance.cords.next_id,
+    motion: Motion { ..Motion(@sketch), places: stance.places },
+    ticks_still: if stance.phase == :resting { wait_for_rest } else { 0 },
+  }
+}
+
+// Moves everything on by one tick. This is the only way that a tent gains a new cord.
 pub fn Tent.advance(edit self) {
   spec had = (old @cords).tied.size
 
@@ -91,6 +134,7 @@ pub fn Tent.advance(edit self) {
   // The older cords stay where they were tied, and the drawing stays as it was.
   claim @cords.keeps_ties_of(old @cords)
   claim identical(@sketch, old @sketch) and identical(@door, old @door)
+  claim @is_played_with == old @is_played_with
 
   @move_poles()
   if @is_rigging { @go_on_rigging() }
@@ -140,9 +184,10 @@ pub fn Tent.snip(edit self, id: Int) -> Cord? {
   claim @cords.in_bag == (old @cords).in_bag + if result is none { 0 } else { 1 }
   claim identical(@cords.tied, (old @cords).tied.filter(cord => cord.id != id))
   claim identical(@sketch, old @sketch)
-  claim if result is none { identical(self, old self) } else { not @is_rigging }
+  claim if result is none { identical(self, old self) } else { not @is_rigging and @is_played_with }
 
   cord = try @cords.snip(id)
+  @is_played_with = true
   @finish_rigging()
   @ticks_still = 0
   cord
@@ -162,17 +207,24 @@ pub fn Tent.rig_again(edit self) {
 
 // A tug stops the rigging too, or the whole bag would be spent on fighting the hand.
 pub fn Tent.set_hand(edit self, hand: Hand?) {
-  claim not @is_rigging and identical(@hand, hand)
+  claim not @is_rigging and identical(@hand, hand) and @is_played_with
   claim identical(@cords, old @cords) and identical(@sketch, old @sketch)
 
   @finish_rigging()
   @hand = hand
+  @is_played_with = true
   @ticks_still = 0
 }
 
 pub fn Tent.blow(edit self) {
-  claim identical(self, Tent { ..old self, ticks_of_wind: @ticks_of_wind, ticks_still: 0 })
+  claim identical(self, Tent {
+    ..old self,
+    ticks_of_wind: @ticks_of_wind,
+    ticks_still: 0,
+    is_played_with: true,
+  })
 
+  @is_played_with = true
   @ticks_of_wind = gust_ticks
   @ticks_still = 0
 }

@@ -362,3 +362,52 @@ test "any doodle survives any play, and can then be rigged again" (doodle: Doodl
   settle(edit tent, sketch)
   expect_rigged(tent)
 }
+
+fn brought_back(kept: Tent) -> Tent {
+  var tent = Tent(kept.sketch)
+  tent.bring_back(kept.stance())
+  tent
+}
+
+fn worst_gap(tent: Tent, other: Tent) -> F64 {
+  gaps = List.filled_by(tent.poles.places.size, i => {
+    tent.poles.places[i].distance_to(other.poles.places[i])
+  })
+
+  gaps.max() else 0.0
+}
+
+test "a tent that's brought back at rest would stay where it stood" {
+  var kept = pitched(Sample.all[each(0..6)].sketch())
+  _ = kept.snip(2)
+  settle(edit kept, kept.sketch)
+  var tent = brought_back(kept)
+  expect tent.is_at_rest() and tent.has_fabric and tent.is_played_with
+  expect tent.cords == kept.cords and tent.poles == kept.poles
+  watch(edit tent, kept.sketch, ticks: 120)
+  expect worst_gap(tent, kept) < 2.0
+}
+
+test "a tent that's brought back from a tug and a gust settles without them, and gains no cord" {
+  sketch = sketch_of([[(400, 520), (400, 220)]])
+  var kept = pitched(sketch)
+  kept.blow()
+  kept.set_hand(Hand { joint: 15, place: Vector(550.0, 270.0) })
+  watch(edit kept, sketch, ticks: 100)
+  var tent = brought_back(kept)
+  expect tent.poles.worst_stray() > 100.0 and not tent.is_at_rest()
+  settle(edit tent, sketch)
+  expect tent.poles.worst_stray() < 3.0 and tent.cords.tied.is_empty()
+}
+
+test "a tent that's brought back half rigged keeps those cords, and gets the rest" {
+  sketch = Sample.all[each(0..6)].sketch()
+  var kept = Tent(sketch)
+  watch(edit kept, sketch, ticks: 145)
+  var tent = brought_back(kept)
+  expect tent.cords == kept.cords and tent.cords.tied.size == 3
+  expect not tent.has_fabric and not tent.is_played_with
+  settle(edit tent, sketch)
+  expect tent.has_fabric and tent.is_in_shape()
+  expect tent.cords.tied[..4].map(cord => cord.id) == [1, 2, 3, 4]
+}
