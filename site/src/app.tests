@@ -1,5 +1,5 @@
 import test_tabs { BrowserTab, css, open_tab, wait }
-import ./page_helpers { cords_add_up, cords_in, points_in, shown_joints }
+import ./page_helpers { cords_add_up, cords_in, line_of_cord, points_in, shown_joints }
 import ./segment { Segment }
 import ./stroke { link_lengths }
 import ./vector { Vector }
@@ -134,9 +134,6 @@ test "no cord of the next tent lights up for one that was snipped from the bag" 
   wait(600ms)
   expect tab.count(css(".cord")) == 1 and tab.count(css(".aimed-at")) == 0
 }
-
-// The cords are the groups that follow the frame.
-fn line_of_cord(position: Int) -> Text { ".frame{" + .cord".repeat(position + 1)} .cord-line" }
 
 fn thickness_of_cord(tab: BrowserTab, position: Int) -> F64? {
   tab.attribute(css(line_of_cord(position)), "stroke-width")?.to_float()

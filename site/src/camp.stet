@@ -2,7 +2,6 @@
 import router
 import extra/undo
 import widgets/toasts
-import ./album { album_size }
 import ./code { code_of, sketch_from }
 import ./dye { Dye }
 import ./fabric { panels_of }
@@ -11,6 +10,7 @@ import ./motion { Hand, tick }
 import ./samples { Sample }
 import ./sketch { Sketch }
 import ./sound
+import ./stance { Stance }
 import ./tent { Tent }
 import ./twang { Twang }
 import ./vector { Vector }
@@ -18,8 +18,16 @@ import ./vector { Vector }
 // A hidden tab gets no frames, and a slow device can't catch up, so a longer gap counts as this.
 const longest_frame = 0.05
 
+// A tent that Undo or Redo can bring back. The drawing is a code, since finding the clips of a
+// hundred sketches would hold up the page. One from the album has no stance beside its code.
+pub data Memory { code: Text, stance: Stance? = none, follows_color: Bool = false }
+
 pub var tent = Tent(own_sketch())
 pub var history = history_of(keeping.earlier_codes())
+
+// Whether the step that led to this tent was a change of color, or a sweep that's still going.
+var follows_color = false
+var is_sweeping = false
 
 // The snips that are still ringing.
 pub var twangs: List<Twang> = []
@@ -34,11 +42,21 @@ pub live tightest = @tent.tightest_cord()?.id
 
 fn own_sketch() -> Sketch { keeping.saved_sketch() else Sample.whale.sketch() }
 
-// The steps are codes, since finding the clips of a hundred sketches would hold up the page.
-fn history_of(codes: [Text]) -> undo.History<Text> {
-  var steps = undo.History<Text>.new(max_steps: album_size)
-  for code in codes { steps.record(code) }
+// It has no limit, or enough snips would push the drawings out of it.
+fn history_of(codes: [Text]) -> undo.History<Memory> {
+  var steps = undo.History<Memory>.new(max_steps: Size.largest())
+  for code in codes { steps.record(Memory { code }) }
   steps
+}
+
+fn present() -> Memory {
+  Memory { code: code_of(@sketch), stance: @tent.stance(), follows_color: @follows_color }
+}
+
+fn begin_step() {
+  @history.record(present())
+  @follows_color = false
+  @is_sweeping = false
 }
 
 pub fn draw(stroke: [Vector]) {
@@ -54,7 +72,7 @@ pub fn pitch(take new_sketch: Sketch) {
 
 // Any change to the poles puts every cord back in the bag, since the old ones may not be needed.
 fn switch_to(take new_sketch: Sketch) {
-  if new_sketch != @sketch { @history.record(code_of(@sketch)) }
+  if new_sketch != @sketch or @tent.is_played_with { begin_step() }
   @tent = Tent(new_sketch)
 }
 
@@ -90,33 +108,55 @@ fn open_address() -> Bool {
 
 pub fn choose_dye(dye: Dye) {
   if dye == @sketch.dye { return }
-  @history.record(code_of(@sketch))
+  begin_step()
+  @follows_color = true
   @tent.set_dye(dye)
   keeping.save(@sketch)
 }
 
 pub fn go_back() {
-  var code = code_of(@sketch)
-  if @history.undo(edit code) { restore(code) }
+  var memory = present()
+  if @history.undo(edit memory) { restore(memory, is_color_step: @follows_color) }
 }
 
 pub fn go_forward() {
-  var code = code_of(@sketch)
-  if @history.redo(edit code) { restore(code) }
+  var memory = present()
+  if @history.redo(edit memory) { restore(memory, is_color_step: memory.follows_color) }
 }
 
-fn restore(code: Str) {
-  restored = sketch_from(code) else {
+fn restore(memory: Memory, is_color_step: Bool) {
+  @follows_color = memory.follows_color
+  @is_sweeping = false
+  restored = sketch_from(memory.code) else {
     toasts.show("That drawing is damaged, so it can't be brought back.", kind: :warning)
     return
   }
 
   if restored.lines == @sketch.lines { @tent.set_dye(restored.dye) } else { @tent = Tent(restored) }
+  if not is_color_step and memory.stance is some(stance) { @tent.bring_back(stance) }
   keeping.save(@sketch)
 }
 
 pub fn snip(id: Int) {
-  cord = @tent.snip(id) else return
+  if not is_tied(id) { return }
+  begin_step()
+  cut(id)
+}
+
+pub fn begin_sweep() { @is_sweeping = false }
+
+// All that a sweep cuts is one step, unless another step or an Undo comes in the middle of it.
+pub fn sweep_through(id: Int) {
+  if not is_tied(id) { return }
+  if not @is_sweeping { begin_step() }
+  @is_sweeping = true
+  cut(id)
+}
+
+fn is_tied(id: Int) -> Bool { @tent.cords.tied.any(cord => cord.id == id) }
+
+fn cut(id: Int) {
+  cord = @tent.snip(id) else panic("the cord isn't on the tent")
   (from, to) = (@tent.poles.places[cord.joint], cord.anchor.place(@tent.poles.places))
   @snips += 1
   ring(Twang { id: @snips, from, to, stretch: @tent.stretch_of(cord) })
@@ -138,6 +178,7 @@ pub fn snip_tightest() {
 // The hand lets go, or the whole bag would be spent on fighting it.
 pub fn rig_again() {
   let_go()
+  begin_step()
   @tent.rig_again()
 }
 

@@ -26,7 +26,7 @@ pub view Frame(sketch: Sketch, places: [Vector]) {
   }
 }
 
-pub view CordLine(course: Course, stretch: F64, is_aimed_at: Bool) {
+pub view CordLine(course: Course, stretch: F64, is_new: Bool, is_aimed_at: Bool) {
   live from = course.points[0]
   live to = course.points[course.points.size - 1]
   live points = pairs(course.points)
@@ -38,7 +38,7 @@ pub view CordLine(course: Course, stretch: F64, is_aimed_at: Bool) {
     }
     <polyline class="cord-edge" points={@points} stroke-width={@thickness + 1.6}/>
     <polyline class="cord-line" points={@points} stroke-width={@thickness}/>
-    <circle class="ripple" cx={@from.x} cy={@from.y} r="26"/>
+    if is_new { <circle class="ripple" cx={@from.x} cy={@from.y} r="26"/> }
     <circle class="knot" cx={@from.x} cy={@from.y} r="3.5"/>
     <circle class="knot" cx={@to.x} cy={@to.y} r="3.5"/>
   </g>

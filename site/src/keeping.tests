@@ -58,15 +58,13 @@ test "Back returns from a friend's tent to your own, and Forward goes to theirs 
   expect tab.count(css(".pole")) == 1 and open_tab("/").count(css(".pole")) == 3
 }
 
-test "Back and Forward leave the tent as it is if they come to the same drawing" {
+test "Back and Forward leave the tent as it is if they come to the same tent" {
   tab = open_tab("/")
   tab.visit("/#{code_of(Sample.whale.sketch())}")
-  tab.click("Sound")
   wait(1500ms)
-  tab.click("Snip cord 2")
   for is_back in [true, false] {
     if is_back { tab.back() } else { tab.forward() }
-    expect tab.count(css(".cord")) == 2 and tab.is_disabled("Undo")
+    expect tab.count(css(".cord")) == 3 and tab.is_disabled("Undo")
   }
 }
 
@@ -240,24 +238,29 @@ test "each change to the drawing is one step, and one that's only of color leave
   var steps = shuffled_steps(edit rng).filter(step => step is not (:reload | :wander))
   steps.extend(List.filled(8, Step.undo) + List.filled(8, Step.redo))
 
-  // The model is a row of drawings, and a place in it.
+  // The model is a row of drawings, and a place in it. Each has the cords that it was left with.
   var drawings: List<(Text, Text?)> = [drawing_in(tab)], at = 0
+  var left_with: List<Int> = [0], is_color: List<Bool> = [false]
   for step in steps {
     wait(500ms)
     (before, cords) = (drawing_in(tab), tab.count(css(".cord")))
     take_step(tab, step)
-    after = drawing_in(tab)
+    (after, was_at) = (drawing_in(tab), at)
+    left_with[at] = cords
     if step is :undo | :redo {
       at = (at + if step is :undo { -1 } else { 1 }).clamp(0, drawings.size - 1)
     } else if after != before {
       at += 1
       drawings = drawings[..at] + [after]
+      left_with = left_with[..at] + [0]
+      is_color = is_color[..at] + [step is :recolor(_)]
     }
 
     expect after == drawings[at]
     expect tab.is_enabled("Undo") == (at > 0) and tab.is_enabled("Redo") == (at < drawings.size - 1)
     if step is :recolor(_) | :undo | :redo {
-      expect tab.count(css(".cord")) == if after.0 == before.0 { cords } else { 0 }
+      expect tab.count(css(".cord"))
+        == if is_color[max(at, was_at)] { cords } else { left_with[at] }
     }
   }
 }

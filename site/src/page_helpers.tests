@@ -1,5 +1,5 @@
 // Draws on the picture and reads it back, in its own centimeters.
-import test_tabs { BrowserTab, css, open_tab }
+import test_tabs { BrowserTab, becomes_true, css, open_tab }
 import ./keeping { Copier }
 import ./vector { Vector }
 
@@ -9,6 +9,28 @@ pub data LockedCopier {}
 
 pub LockedCopier is Copier {
   fn write(self, _text: Str) -> Copier.write { :refused }
+}
+
+// It's muted, since a twang can only be played in Chromium, which is much slower to test in.
+pub fn quiet_tab(address: Str = "/", browser: Str = "tab") -> BrowserTab {
+  tab = open_tab(address, browser: browser)
+  tab.set_frame_rate(20)
+  tab.click("Sound")
+  tab
+}
+
+pub fn come_to_rest(tab: BrowserTab) {
+  expect becomes_true(60s, () => {
+    not ["springing out", "arguing…"].any(words => tab.has_text(css(".news"), words))
+  })
+}
+
+// Clicks each control in turn, and lets the tent come to rest after each.
+pub fn play(tab: BrowserTab, labels: [Str]) {
+  for label in labels {
+    tab.click(label)
+    come_to_rest(tab)
+  }
 }
 
 pub fn empty_tab() -> BrowserTab {
@@ -57,4 +79,37 @@ pub fn cords_in(tab: BrowserTab) -> List<Int> {
 pub fn cords_add_up(tab: BrowserTab) -> Bool {
   (tied, coiled) = (tab.count(css(".cord")), tab.count(css(".coil")))
   tied + coiled == 24 and tab.texts(css(".tally")) == ["{tied} in use + {coiled} in the bag"]
+}
+
+// The cords are the groups that follow the frame.
+pub fn line_of_cord(position: Int) -> Text { ".frame{" + .cord".repeat(position + 1)} .cord-line" }
+
+// A tent as it's shown. The points are every pole's joints, and then both ends of each cord.
+pub data Sight { news: List<Text>, cords: List<Int>, panels: Int, points: List<Vector> }
+
+pub fn sight_of(tab: BrowserTab) -> Sight {
+  var points = List<Vector>()
+  for i in 0..tab.count(css(".pole")) {
+    path = points_in(tab, ".frame > .pole:nth-child({2 * i + 1})", "d")
+    points.extend(path.chunks(3).map(chunk => chunk[0]))
+  }
+
+  for i in 0..tab.count(css(".cord")) {
+    line = points_in(tab, line_of_cord(i), "points")
+    points.extend([line[0], line[line.size - 1]])
+  }
+
+  Sight {
+    news: tab.texts(css(".news")),
+    cords: cords_in(tab),
+    panels: tab.count(css(".cloth")),
+    points,
+  }
+}
+
+pub fn expect_to_show(tab: BrowserTab, kept: Sight) {
+  shown = sight_of(tab)
+  expect (shown.news, shown.cords, shown.panels) == (kept.news, kept.cords, kept.panels)
+  expect shown.points.size == kept.points.size and cords_add_up(tab)
+  for i, point in kept.points { expect shown.points[i].distance_to(point) < 2.0 }
 }

@@ -66,6 +66,7 @@ view StandingTent() {
     <CordLine
       course={course}
       stretch={camp.tent.stretch_of(course.cord)}
+      is_new={course.cord.id >= camp.tent.first_new_id}
       is_aimed_at={pointer.target == course.cord.id}
     />
   }

@@ -41,6 +41,7 @@ pub fn aim_at(cord: Int?) {
 pub fn press(event: PointerEvent) {
   if event.button != 0 or (@gesture is some(held) and held.pointer != event.id) { return }
   @gesture = Gesture { pointer: event.id, track: [place_of(event)] }
+  camp.begin_sweep()
   if joint_to_grab(event) is some(joint) { camp.grab(joint, place_of(event)) }
   @target = cord_under(event)
 }
@@ -60,7 +61,7 @@ fn follow(event: PointerEvent) {
   }
 
   if @tool == :scissors {
-    for id in cords_across(moved, courses_of(camp.tent)) { camp.snip(id) }
+    for id in cords_across(moved, courses_of(camp.tent)) { camp.sweep_through(id) }
   }
 
   camp.tug_toward(moved.to)
@@ -72,7 +73,7 @@ pub fn release(event: PointerEvent) {
   if @stroke is some(stroke) {
     camp.draw(stroke) catch refusal { toasts.show(refusal.message) }
   } else if @target is some(cord) {
-    camp.snip(cord)
+    camp.sweep_through(cord)
   }
 
   cancel()
