@@ -26,7 +26,7 @@ main > header p { margin: 0; color: var(--muted-foreground); }
 h1 { margin: 0; font-size: 1.7rem; font-weight: 800; }
 h1 em { display: inline-block; color: var(--cord); font-style: normal; rotate: -4deg; }
 
-.play { position: relative; display: grid; gap: 0.6rem; }
+.play { container-type: inline-size; position: relative; display: grid; gap: 0.6rem; }
 .toolbar { display: flex; flex-wrap: wrap; justify-content: space-between; gap: 0.4rem; }
 .group { display: flex; gap: 0.25rem; }
 .options { grid-column: 1 / -1; }
@@ -46,9 +46,13 @@ aside h2 { margin: 0 0 0.5rem; font-size: 1rem; font-weight: 700; }
   aside { grid-template-columns: repeat(auto-fit, minmax(15rem, 1fr)); padding: 0.5rem; }
 }
 
-@media (max-width: 46rem) {
+@container (max-width: 54rem) {
   .toolbar button { padding-inline: 0.45rem; gap: 0.25rem; font-size: 0.82rem; }
-  .toolbar .mischief { order: 1; width: 100%; justify-content: space-around; }
+}
+
+@media (max-width: 46rem) {
+  .toolbar .mischief { order: 1; width: 100%; flex-wrap: wrap; gap: 0; justify-content: space-around; }
+  .toolbar .mischief button { padding-inline: 0.25rem; }
   .toolbar .primary svg { display: none; }
 }
 

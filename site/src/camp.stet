@@ -182,6 +182,8 @@ pub fn rig_again() {
   @tent.rig_again()
 }
 
+pub fn pitch_afresh() { switch_to(@sketch) }
+
 pub fn grab(joint: Int, place: Vector) { @tent.set_hand(Hand { joint, place }) }
 
 pub fn tug_toward(place: Vector) {

@@ -277,3 +277,30 @@ test "more than a hundred steps of play don't push a drawing out of Undo" {
   tab.click("Undo")
   expect tab.count(css(".pole")) == 6
 }
+
+test "pitching afresh, or borrowing the same tent, is a step only if it had been played with" {
+  set_time_limit(2m)
+  tab = quiet_tab()
+  tab.click("Heart")
+  as_drawn = shown_joints(tab)
+  wait(1s)
+  is_borrowed = each(true, false)
+  tab.click(each("Snip tightest", "Gust"))
+  played = sight_of(tab)
+  for _ in 0..2 {
+    if is_borrowed { tab.click("Heart") } else { tab.press("p") }
+    expect shown_joints(tab) == as_drawn and tab.count(css(".coil")) == 24
+    wait(600ms)
+    expect cords_in(tab) == [1]
+  }
+
+  tab.click("Undo")
+  expect_to_show(tab, played)
+}
+
+test "Pitch afresh is off in an empty picture" {
+  tab = open_tab("/")
+  expect tab.is_enabled("Pitch afresh")
+  tab.click("New tent")
+  expect tab.is_disabled("Pitch afresh")
+}

@@ -12,6 +12,7 @@ pub table Command | label: Str      | keys: Str {
   hand            | "Tug"           | "t"
   snip_tightest   | "Snip tightest" | "x"
   rig_again       | "Rig again"     | "r"
+  pitch_afresh    | "Pitch afresh"  | "p"
   gust            | "Gust"          | "g"
   undo            | "Undo"          | "mod+z"
   redo            | "Redo"          | "mod+shift+z"
@@ -32,7 +33,7 @@ pub fn is_possible(command: Command) -> Bool {
     :rig_again => camp.tent.can_rig_again()
     :undo => camp.history.can_undo()
     :redo => camp.history.can_redo()
-    :new_tent | :copy_link => not camp.sketch.lines.is_empty()
+    :pitch_afresh | :new_tent | :copy_link => not camp.sketch.lines.is_empty()
   }
 }
 
@@ -44,6 +45,7 @@ pub fn perform(command: Command) {
     :scissors => pointer.choose(:scissors)
     :snip_tightest => camp.snip_tightest()
     :rig_again => camp.rig_again()
+    :pitch_afresh => camp.pitch_afresh()
     :hand => pointer.choose(:hand)
     :gust => camp.blow()
     :copy_link => keeping.copy_link(camp.sketch)

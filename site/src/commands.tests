@@ -5,7 +5,7 @@ import ./keeping { Copier }
 with test_tabs
 
 // A command that's added later is taken to leave the tent alone, unless it's listed here.
-const about_cords: List<Command> = [:snip_tightest, :rig_again]
+const about_cords: List<Command> = [:snip_tightest, :rig_again, :pitch_afresh]
 const about_drawing: List<Command> = [:undo, :redo, :new_tent]
 const tools: List<Command> = [:pencil, :scissors, :hand]
 
