@@ -4,7 +4,7 @@
 // other: the drawn shape suits them all. A good anchor is then one that the joint has moved away
 // from, since a cord to it will pull the joint back.
 import ./campsite { bough, ground, left_tree, right_tree }
-import ./cord { Anchor }
+import ./cord { Anchor, Cord }
 import ./fabric { Door }
 import ./poles { Poles }
 import ./vector { Vector }
@@ -26,6 +26,11 @@ pub fn best_anchor(poles: Poles, joint: Int, door: Door?) -> Anchor {
   })
 
   best else panic("there's always the ground")
+}
+
+// Whether this is a cord that `best_anchor` might have chosen.
+pub fn can_tie(cord: Cord, drawn: [Vector], door: Door?) -> Bool {
+  cord.span(drawn) >= shortest_cord and not is_in_doorway(cord.anchor, door)
 }
 
 pub fn is_in_doorway(anchor: Anchor, door: Door?) -> Bool {

@@ -21,6 +21,11 @@ pub fn confine(point: Vector) -> Vector {
   )
 }
 
+// Whether a pole can swing to `point`.
+pub fn is_in_clearing(point: Vector) -> Bool {
+  left_tree <= point.x <= right_tree and bough <= point.y <= ground
+}
+
 pub fn height_of(point: Vector) -> F64 { ground - point.y }
 
 pub fn ground_below(point: Vector) -> Vector { Vector(point.x, ground) }
