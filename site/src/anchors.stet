@@ -44,7 +44,8 @@ table appeal(anchor: Anchor) -> F64 {
   :tree(_)  => 0.45
 }
 
-fn fixed_anchors() -> List<Anchor> {
+// Links and saved tents name these by their positions, so any new ones have to go at the end.
+pub fn fixed_anchors() -> List<Anchor> {
   var anchors = List<Anchor>()
   for i in 1..36 {
     x = left_tree + (right_tree - left_tree) * F64(i) / 36.0

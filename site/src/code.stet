@@ -19,7 +19,15 @@ pub fn code_of(sketch: Sketch) -> Text {
 
 fn two_digits(coordinate: F64) -> Text {
   number = coordinate.to_int(0, 1023) else panic("a joint is outside the picture")
-  "{Char(digits[number / 32])}{Char(digits[number % 32])}"
+  in_base_32(number, 2)
+}
+
+pub fn in_base_32(number: Int, size: Int) -> Text {
+  require 1 <= size <= 4, 0 <= number < 1 << (5 * size)
+
+  var text = ""
+  for place in reverse 0..size { text.push(digits[(number >> (5 * place)) % 32]) }
+  text
 }
 
 // A code may come from anywhere, so its lines have to pass the same checks as a stroke's.

@@ -27,6 +27,20 @@ pub fn Cords.new() -> Cords {
   Cords { tied: [], in_bag: supply }
 }
 
+// Returns none unless there are enough cords for these, and their ids go up.
+pub fn Cords.with_tied(tied: [Cord]) -> Cords? {
+  claim if result is some(cords) { identical(cords.tied, tied) }
+
+  var cords = Cords()
+  for cord in tied {
+    if cords.in_bag == 0 or cord.id < cords.next_id { return none }
+    cords.next_id = cord.id
+    cords.tie(cord.joint, cord.anchor, cord.length, cord.final_length)
+  }
+
+  cords
+}
+
 pub fn Cords.tie(edit self, joint: Int, anchor: Anchor, length: F64, final_length: F64) {
   proved require @in_bag > 0 and anchor != :joint(joint)
   claim @in_bag == old @in_bag - 1

@@ -38,7 +38,9 @@ pub view CordLine(course: Course, stretch: F64, is_new: Bool, is_aimed_at: Bool)
     }
     <polyline class="cord-edge" points={@points} stroke-width={@thickness + 1.6}/>
     <polyline class="cord-line" points={@points} stroke-width={@thickness}/>
-    if is_new { <circle class="ripple" cx={@from.x} cy={@from.y} r="26"/> }
+    if is_new {
+      <circle class="ripple" cx={@from.x} cy={@from.y} r="26"/>
+    }
     <circle class="knot" cx={@from.x} cy={@from.y} r="3.5"/>
     <circle class="knot" cx={@to.x} cy={@to.y} r="3.5"/>
   </g>

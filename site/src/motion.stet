@@ -90,6 +90,24 @@ pub fn Motion.new(sketch: Sketch) -> Motion {
   }
 }
 
+// The poles held still at `places`. A bead that's against the ground or a tree starts out pressed
+// there, or a heavily loaded one would jolt.
+pub fn Motion.still_at(sketch: Sketch, places: [Vector]) -> Motion {
+  claim identical(result.places, places)
+
+  var motion = Motion(sketch)
+  for i, edit bead in motion.beads {
+    (place, margin) = (places[i], bead.clearance + 0.001)
+    if min(place.x - campsite.left_tree, campsite.right_tree - place.x) < margin {
+      bead.freedom.x = 0.0
+    }
+
+    if min(place.y - campsite.bough, campsite.ground - place.y) < margin { bead.freedom.y = 0.0 }
+  }
+
+  Motion { ..motion, places }
+}
+
 fn beads_of(sketch: Sketch) -> List<Bead> {
   joints = sketch.joints
   List.filled_by(joints.size, i => {

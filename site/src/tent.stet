@@ -24,6 +24,11 @@ const gust_ticks = 300
 // The poles count as still below this speed, in centimeters a second.
 const resting_speed = 3.0
 
+// Poles that are in balance move less than this many centimeters in this many ticks, and a falling
+// one moves more. It's brief, since a tent can come to rest just before a straight pole buckles.
+const balanced_drift = 1.0
+const balance_ticks = 8
+
 // The camper steadies the poles while tying a cord, and otherwise they swing freely.
 const steadied_drag = 14.0
 const free_drag = 1.6
@@ -104,9 +109,17 @@ pub fn Tent.bring_back(edit self, stance: Stance) {
     has_fabric: stance.phase != :pitching,
     is_played_with: stance.is_played_with,
     first_new_id: stance.cords.next_id,
-    motion: Motion { ..Motion(@sketch), places: stance.places },
+    motion: Motion.still_at(@sketch, stance.places),
     ticks_still: if stance.phase == :resting { wait_for_rest } else { 0 },
   }
+}
+
+pub fn Tent.is_in_balance(self) -> Bool {
+  var later = copy self
+  for _ in 0..balance_ticks { later.move_poles() }
+  List
+    .filled_by(@poles.places.size, i => @poles.places[i].distance_to(later.poles.places[i]))
+    .all(distance => distance < balanced_drift)
 }
 
 // Moves everything on by one tick. This is the only way that a tent gains a new cord.

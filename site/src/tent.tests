@@ -1,6 +1,7 @@
 import ./code { sketch_from }
 import ./helpers { Doodle, doodled, points, ridged_tents, sketch_of }
 import ./samples { Sample }
+import ./tent_code { tent_code_of, tent_from }
 import ./vector { Vector }
 
 // The poles are drawn 6 cm thick, so none of these gaps would show.
@@ -151,9 +152,11 @@ fn pitch_twice(sketch: Sketch) -> Tent {
   expect_rigged(tent)
   snip_all(edit tent)
   settle(edit tent, sketch)
+  expect_to_read_back(tent)
   tent.rig_again()
   settle(edit tent, sketch)
   expect_rigged(tent)
+  expect_to_read_back(tent)
   tent
 }
 
@@ -289,6 +292,10 @@ test "a loop of three links between two close pegs comes to rest, however it lea
   }
 }
 
+test "a tent that came to rest on the point of buckling comes back at rest" {
+  _ = pitch_twice(sketch_of([[(540, 450), (400, 450), (470, 450)]]))
+}
+
 test "a clip holds a hairpin shut" {
   _ = pitch_twice(sketch_of([[(770, 370), (170, 140), (890, 390)]]))
 }
@@ -355,12 +362,27 @@ test "any doodle survives any play, and can then be rigged again" (doodle: Doodl
   for (move, ticks) in play {
     make_move(edit tent, move)
     watch(edit tent, sketch, ticks: Int(ticks))
+    expect_to_read_back(tent)
   }
 
   tent.set_hand(none)
   tent.rig_again()
   settle(edit tent, sketch)
   expect_rigged(tent)
+  expect_to_read_back(tent)
+}
+
+// No real tent is ever taken for an impossible one.
+fn expect_to_read_back(kept: Tent) {
+  if not kept.is_played_with { return }
+  read = tent_from(tent_code_of(kept)) else panic("the drawing is damaged")
+  expect read.flaw is none and read.tent.sketch == kept.sketch and worst_gap(read.tent, kept) < 0.1
+  expect read.tent.stance().phase == kept.stance().phase and read.tent.has_fabric == kept.has_fabric
+  expect read.tent.cords.in_bag == kept.cords.in_bag
+  for i, cord in read.tent.cords.tied {
+    expect Cord { ..kept.cords.tied[i], length: cord.length } == cord
+    expect cord.length.is_near(kept.cords.tied[i].length, 0.001)
+  }
 }
 
 fn brought_back(kept: Tent) -> Tent {

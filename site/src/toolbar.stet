@@ -19,7 +19,9 @@ pub view Toolbar() {
     <div class="group mischief">
       <CommandButton command={:snip_tightest} class="ghost"><Icon name={icons.zap}/></CommandButton>
       <CommandButton command={:rig_again} class="ghost"><Icon name={icons.cable}/></CommandButton>
-      <CommandButton command={:pitch_afresh} class="ghost"><Icon name={icons.refresh_cw}/></CommandButton>
+      <CommandButton command={:pitch_afresh} class="ghost">
+        <Icon name={icons.refresh_cw}/>
+      </CommandButton>
       <CommandButton command={:gust} class="ghost"><Icon name={icons.wind}/></CommandButton>
     </div>
     <div class="group">
