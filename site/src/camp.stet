@@ -1,4 +1,5 @@
 // The page's state: the tent, which holds the sketch that it's pitched from.
+import browser
 import router
 import extra/undo
 import widgets/toasts
@@ -12,6 +13,7 @@ import ./sketch { Sketch }
 import ./sound
 import ./stance { Stance }
 import ./tent { Tent }
+import ./tent_code { Opened, tent_code_of, tent_from }
 import ./twang { Twang }
 import ./vector { Vector }
 
@@ -80,30 +82,39 @@ fn switch_to(take new_sketch: Sketch) {
 // doesn't hear an address that the page writes itself, which is only there to be copied.
 task follow_address {
   loop {
-    if not open_address() {
-      toasts.show("That link is damaged, so its tent can't be pitched.", kind: :warning)
-    }
-
+    open_address()
     await Window.wait_for(["popstate"])
   }
 }
 
-// Back from another site may wake the page just as it was left, without loading it.
+// Back from another site may wake the page just as it was left, without loading it. A page that's
+// loaded is also shown, and by then its tent may have swung away from the one in the address.
 task follow_return {
-  loop {
-    await Window.wait_for(["pageshow"])
-    _ = open_address()
-  }
+  window.on_pageshow(event => if event.persisted { open_address() })
+  await until false
 }
 
-// Returns false if the address has a damaged link. This saves nothing, so a tent from a link
-// doesn't replace your own until you change it.
-fn open_address() -> Bool {
+// This saves nothing, so a tent from a link doesn't replace your own until you change it.
+fn open_address() {
   keeping.read_again()
-  shared_sketch = sketch_from(router.fragment())
-  wanted = shared_sketch else own_sketch()
-  if wanted != @sketch { switch_to(wanted) }
-  shared_sketch is not none or router.fragment().is_empty()
+  link = router.fragment()
+  friends = tent_from(link)
+  if friends is none and not link.is_empty() {
+    toasts.show("That link is damaged, so its tent can't be pitched.", kind: :warning)
+  }
+
+  wanted = friends else Opened { tent: Tent(own_sketch()) }
+  is_showing = tent_code_of(wanted.tent) == tent_code_of(@tent)
+  if not is_showing { begin_step() }
+  if not is_showing or wanted.flaw is not none { show(wanted) }
+}
+
+fn show(take opened: Opened) {
+  if opened.flaw is some(flaw) {
+    toasts.show("That tent is pitched afresh, since {flaw.reason}.", kind: :warning)
+  }
+
+  @tent = opened.tent
 }
 
 pub fn choose_dye(dye: Dye) {

@@ -5,6 +5,7 @@ import ./keeping
 import ./pointer
 import ./sketch { Sketch }
 import ./sound
+import ./tent_code { tent_code_of }
 
 pub table Command | label: Str      | keys: Str {
   pencil          | "Draw"          | "d"
@@ -48,7 +49,7 @@ pub fn perform(command: Command) {
     :pitch_afresh => camp.pitch_afresh()
     :hand => pointer.choose(:hand)
     :gust => camp.blow()
-    :copy_link => keeping.copy_link(camp.sketch)
+    :copy_link => keeping.copy_link(tent_code_of(camp.tent))
     :sound => sound.toggle()
     :night => @is_night = not @is_night
     :undo => camp.go_back()

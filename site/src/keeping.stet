@@ -40,14 +40,14 @@ pub BrowserCopier is Copier {
   }
 }
 
-pub action copy_link(sketch: Sketch) {
+pub action copy_link(code: Text) {
   skip if running
 
   (page, _) = window.location.href.cut('#')
-  if await Copier.write("{page}#{code_of(sketch)}") is :copied {
+  if await Copier.write("{page}#{code}") is :copied {
     toasts.show("A link to this tent is ready to paste.", kind: :success)
   } else {
-    router.replace("/#{code_of(sketch)}")
+    router.replace("/#{code}")
     toasts.show("This browser wouldn't copy the link, so it's in the address bar.")
   }
 }

@@ -2,7 +2,9 @@ import random
 import test_tabs { BrowserTab, css, open_blank_tab, open_tab, role, wait }
 import ./code { code_of }
 import ./dye { Dye }
-import ./page_helpers { LockedCopier }
+import ./page_helpers {
+  LockedCopier, come_to_rest, cords_add_up, cords_in, expect_to_show, play, quiet_tab, sight_of,
+}
 import ./samples { Sample }
 
 with test_tabs
@@ -262,5 +264,94 @@ test "each change to the drawing is one step, and one that's only of color leave
       expect tab.count(css(".cord"))
         == if is_color[max(at, was_at)] { cords } else { left_with[at] }
     }
+  }
+}
+
+fn link_from(tab: BrowserTab) -> Text {
+  tab.click("Copy link")
+  "/#{(tab.copied() else "").cut('#').1 else ""}"
+}
+
+test "a link shows a snipped tent as it stands, and any other goes up afresh" {
+  set_time_limit(2m)
+  tab = quiet_tab()
+  play(tab, ["Whale"])
+  plain = link_from(tab)
+  expect plain == "/#{code_of(Sample.whale.sketch())}"
+  play(tab, ["Snip tightest"])
+  flattened = sight_of(tab)
+  friend = quiet_tab(link_from(tab), browser: "friend")
+  expect_to_show(friend, flattened)
+  wait(10s)
+  expect_to_show(friend, flattened)
+
+  tab.click("Pitch afresh")
+  expect tab.count(css(".coil")) == 24 and link_from(tab) == plain
+  tab.click("Undo")
+  expect_to_show(tab, flattened)
+  tab.click("Undo")
+  expect link_from(tab) == plain
+}
+
+test "a link that's copied in a gust settles from that shape, with no wind" {
+  set_time_limit(2m)
+  tab = quiet_tab()
+  play(tab, ["Heart"])
+  tab.click("Gust")
+  wait(1200ms)
+  blown = sight_of(tab)
+  friend = quiet_tab(link_from(tab), browser: "friend")
+  expect_to_show(friend, blown)
+  expect friend.count(css(".wind")) == 0
+  come_to_rest(friend)
+  expect cords_in(friend) == blown.cords and friend.has_text(css(".news"), "Pitched!")
+}
+
+test "a pasted link, Back and Forward show their own tents, even if only the cords differ" {
+  set_time_limit(2m)
+  tab = quiet_tab()
+  play(tab, ["Heart", "Snip tightest"])
+  (first, first_link) = (sight_of(tab), link_from(tab))
+  play(tab, ["Snip tightest"])
+  (second, second_link) = (sight_of(tab), link_from(tab))
+
+  friend = quiet_tab(first_link, browser: "friend")
+  friend.visit(second_link)
+  expect_to_show(friend, second)
+  friend.back()
+  expect_to_show(friend, first)
+  friend.click("Snip tightest")
+  friend.forward()
+  expect_to_show(friend, second)
+  friend.click("Undo")
+  expect cords_in(friend).size == 3 and cords_in(friend).all(id => first.cords.has(id))
+}
+
+// Each is a way to spoil the code of a snipped Heart, and what the page then says.
+fn spoiled(code: Str) -> List<(Text, Text)> {
+  [heart, phase, cords, shape] = code.split('-').list() else panic("it hasn't been played with")
+  many = List.filled_by(25, i => "{cords.first_bytes(8)}{i + 1}").join(".")
+
+  // The first pole is pegged at x = 520, and this is 620.
+  moved = "jc00{shape.strip_prefix("g800") else panic("the peg has moved")}"
+  [
+    ("{heart}-{phase}-{many}-{shape}", "more than 24 cords"),
+    ("{heart}-{phase}-{cords}.90h2000099-{shape}", "tied to thin air"),
+    ("{heart}-{phase}-{cords}-{moved}", "off its peg"),
+  ]
+}
+
+test "a link with impossible cords or shape is pitched afresh, says why, and saves nothing" {
+  set_time_limit(2m)
+  tab = quiet_tab(link_to_mast)
+  expect tab.count(css(".pole")) == 1 and tab.count(css(".toast")) == 0
+  play(tab, ["Heart", "Snip tightest"])
+  stored = stored_in(tab)
+  for (link, reason) in spoiled(link_from(tab)) {
+    tab.visit(link)
+    expect tab.texts(css(".toast")).count(toast => toast.contains(reason)) == 1
+    expect tab.count(css(".pole")) == 3 and tab.count(css(".coil")) == 24
+    come_to_rest(tab)
+    expect cords_in(tab) == [1, 2, 3, 4, 5] and cords_add_up(tab) and stored_in(tab) == stored
   }
 }
