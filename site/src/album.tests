@@ -5,11 +5,14 @@ fn after_save(codes: List<Text>, replaced: Str, saved: Str) -> List<Text> {
 }
 
 test after_save {
-  [], "", "cat"                  => []  // Nothing was saved before.
-  ["cat"], "pod", "pod"          => ["cat"]
-  ["cat"], "pod", "heart"        => ["cat", "pod"]
-  ["cat", "pod"], "heart", "cat" => ["pod", "heart"]
-  ["cat", "pod"], "cat", "heart" => ["pod", "cat"]
+  [], "", "cat"                      => []  // Nothing was saved before.
+  ["cat"], "pod", "pod"              => ["cat"]
+  ["cat"], "pod", "heart"            => ["cat", "pod"]
+  ["cat", "pod"], "heart", "cat"     => ["pod", "heart"]
+  ["cat", "pod"], "cat", "heart"     => ["pod", "cat"]
+  ["cat"], "pod-a", "pod-b"          => ["cat"]  // What follows a dash is how the tent stands.
+  ["cat-a", "pod"], "cat-b", "heart" => ["pod", "cat-b"]
+  ["cat-a"], "pod-a", "cat-b"        => ["pod-a"]
 }
 
 test "a full album forgets its oldest drawing for a new one, and none for an Undo" {

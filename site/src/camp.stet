@@ -3,7 +3,7 @@ import browser
 import router
 import extra/undo
 import widgets/toasts
-import ./code { code_of, sketch_from }
+import ./code { code_of }
 import ./dye { Dye }
 import ./fabric { panels_of }
 import ./keeping
@@ -22,10 +22,15 @@ const longest_frame = 0.05
 
 // A tent that Undo or Redo can bring back. The drawing is a code, since finding the clips of a
 // hundred sketches would hold up the page. One from the album has no stance beside its code.
-pub data Memory { code: Text, stance: Stance? = none, follows_color: Bool = false }
+pub data Memory { code: Text, stance: Stance? = none, friends_link: Text? = none, follows_color: Bool = false }
 
-pub var tent = Tent(own_sketch())
+pub var tent = own_tent().tent
 pub var history = history_of(keeping.earlier_codes())
+
+// The link that this tent came from, until you change its drawing or color. That adopts it, along
+// with the steps that you had already taken on it.
+var friends_link: Text? = none
+var adopted = Set<Text>()
 
 // Whether the step that led to this tent was a change of color, or a sweep that's still going.
 var follows_color = false
@@ -42,7 +47,9 @@ pub live panels = panels_of(@sketch)
 // The id of the cord that's marked, which is the one that Snip tightest cuts.
 pub live tightest = @tent.tightest_cord()?.id
 
-fn own_sketch() -> Sketch { keeping.saved_sketch() else Sample.whale.sketch() }
+fn own_tent() -> Opened {
+  tent_from(keeping.saved_code()) else Opened { tent: Tent(Sample.whale.sketch()) }
+}
 
 // It has no limit, or enough snips would push the drawings out of it.
 fn history_of(codes: [Text]) -> undo.History<Memory> {
@@ -52,7 +59,7 @@ fn history_of(codes: [Text]) -> undo.History<Memory> {
 }
 
 fn present() -> Memory {
-  Memory { code: code_of(@sketch), stance: @tent.stance(), follows_color: @follows_color }
+  Memory { code: code_of(@sketch), stance: @tent.stance(), friends_link: @friends_link, follows_color: @follows_color }
 }
 
 fn begin_step() {
@@ -64,12 +71,31 @@ fn begin_step() {
 pub fn draw(stroke: [Vector]) {
   var larger = copy @sketch
   larger.add_stroke(stroke)
+  adopt()
   pitch(larger)
 }
 
 pub fn pitch(take new_sketch: Sketch) {
   switch_to(new_sketch)
-  keeping.save(@sketch)
+  save()
+}
+
+fn adopt() {
+  if @friends_link is some(link) { @adopted.add(link) }
+}
+
+// For a change of drawing or color, after which the tent is your own.
+fn save() {
+  @friends_link = none
+  keeping.save(tent_code_of(@tent))
+  keeping.set_address(none)
+}
+
+// For any other change.
+fn save_play() {
+  if @friends_link is not none { return }
+  keeping.save_play(tent_code_of(@tent))
+  keeping.set_address(none)
 }
 
 // Any change to the poles puts every cord back in the bag, since the old ones may not be needed.
@@ -103,10 +129,12 @@ fn open_address() {
     toasts.show("That link is damaged, so its tent can't be pitched.", kind: :warning)
   }
 
-  wanted = friends else Opened { tent: Tent(own_sketch()) }
+  wanted = friends else own_tent()
   is_showing = tent_code_of(wanted.tent) == tent_code_of(@tent)
   if not is_showing { begin_step() }
   if not is_showing or wanted.flaw is not none { show(wanted) }
+  @friends_link = if friends is none { none } else { link }
+  _ = @adopted.swap_remove(link)
 }
 
 fn show(take opened: Opened) {
@@ -121,8 +149,13 @@ pub fn choose_dye(dye: Dye) {
   if dye == @sketch.dye { return }
   begin_step()
   @follows_color = true
+  recolor(dye)
+}
+
+fn recolor(dye: Dye) {
   @tent.set_dye(dye)
-  keeping.save(@sketch)
+  adopt()
+  save()
 }
 
 pub fn go_back() {
@@ -138,14 +171,31 @@ pub fn go_forward() {
 fn restore(memory: Memory, is_color_step: Bool) {
   @follows_color = memory.follows_color
   @is_sweeping = false
-  restored = sketch_from(memory.code) else {
+  var opened = tent_from(memory.code) else {
     toasts.show("That drawing is damaged, so it can't be brought back.", kind: :warning)
     return
   }
 
-  if restored.lines == @sketch.lines { @tent.set_dye(restored.dye) } else { @tent = Tent(restored) }
-  if not is_color_step and memory.stance is some(stance) { @tent.bring_back(stance) }
-  keeping.save(@sketch)
+  restored = copy opened.tent.sketch
+  is_play = restored == @sketch and @friends_link is none
+
+  // The album doesn't say which of its steps were colors.
+  is_plain = memory.stance is none and memory.code == code_of(restored) and not @tent.is_played_with
+  if is_color_step or (is_plain and restored.lines == @sketch.lines) {
+    recolor(restored.dye)
+    return
+  }
+
+  if memory.stance is some(stance) { opened.tent.bring_back(stance) }
+  show(opened)
+  @friends_link = if memory.friends_link is some(link) and not @adopted.has(link) { link } else { none }
+  if @friends_link is not none {
+    keeping.set_address(@friends_link)
+  } else if is_play {
+    save_play()
+  } else {
+    save()
+  }
 }
 
 pub fn snip(id: Int) {
@@ -171,6 +221,7 @@ fn cut(id: Int) {
   (from, to) = (@tent.poles.places[cord.joint], cord.anchor.place(@tent.poles.places))
   @snips += 1
   ring(Twang { id: @snips, from, to, stretch: @tent.stretch_of(cord) })
+  save_play()
 }
 
 action ring(twang: Twang) {
@@ -191,11 +242,19 @@ pub fn rig_again() {
   let_go()
   begin_step()
   @tent.rig_again()
+  save_play()
 }
 
-pub fn pitch_afresh() { switch_to(@sketch) }
+pub fn pitch_afresh() {
+  is_step = @tent.is_played_with
+  switch_to(@sketch)
+  if is_step { save_play() }
+}
 
-pub fn grab(joint: Int, place: Vector) { @tent.set_hand(Hand { joint, place }) }
+pub fn grab(joint: Int, place: Vector) {
+  @tent.set_hand(Hand { joint, place })
+  save_play()
+}
 
 pub fn tug_toward(place: Vector) {
   if @tent.hand is some(hand) { @tent.set_hand(Hand { ..hand, place }) }
@@ -205,7 +264,10 @@ pub fn let_go() {
   if @tent.hand is not none { @tent.set_hand(none) }
 }
 
-pub fn blow() { @tent.blow() }
+pub fn blow() {
+  @tent.blow()
+  save_play()
+}
 
 task simulate {
   run while not @tent.is_at_rest()
@@ -218,6 +280,11 @@ task simulate {
     while seconds_owed >= tick and not @tent.is_at_rest() {
       @tent.advance()
       seconds_owed -= tick
+    }
+
+    // This leaves the address alone, since it may have a link that's waiting to be copied.
+    if @tent.is_at_rest() and @tent.is_played_with and @friends_link is none {
+      keeping.save_play(tent_code_of(@tent))
     }
   }
 }

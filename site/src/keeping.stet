@@ -1,16 +1,14 @@
-// Keeps a sketch beyond this visit, in the browser or in a link.
+// Keeps a tent beyond this visit, in the browser or in a link.
 import browser
 import router
 import storage
 import widgets/toasts
-import ./album { Album }
-import ./code { code_of, sketch_from }
-import ./sketch { Sketch }
+import ./album { Album, save_play_in }
 
 live saved = storage.slot("tent", "")
 live album = storage.slot("album", Album())
 
-pub fn saved_sketch() -> Sketch? { sketch_from(@saved.value) }
+pub fn saved_code() -> Text { @saved.value }
 
 // The slot misses what's saved while the page sleeps.
 pub fn read_again() { @saved.read_again() }
@@ -18,13 +16,17 @@ pub fn read_again() { @saved.read_again() }
 pub fn earlier_codes() -> List<Text> { @album.value.codes }
 
 // What this replaces goes in the album, since it may be another tab's, or outlast this one's Undo.
-pub fn save(sketch: Sketch) {
-  code = code_of(sketch)
+pub fn save(code: Str) {
   replaced = @saved.change(it => replace(edit it, code))
   @album.change(it => it.note_save(replaced, code))
+}
 
-  // Otherwise a reload would bring back the tent from the link.
-  if not router.fragment().is_empty() { router.replace("/") }
+pub fn save_play(code: Str) { @saved.change(it => save_play_in(edit it, code)) }
+
+// A reload shows the link that's in the address, or else the saved tent.
+pub fn set_address(link: Text?) {
+  if router.fragment() == (link else "") { return }
+  if link is some(code) { router.replace("/#{code}") } else { router.replace("/") }
 }
 
 // A test's browser always lets the page copy, so a refusal has to be faked here.
@@ -47,7 +49,7 @@ pub action copy_link(code: Text) {
   if await Copier.write("{page}#{code}") is :copied {
     toasts.show("A link to this tent is ready to paste.", kind: :success)
   } else {
-    router.replace("/#{code}")
+    set_address(code)
     toasts.show("This browser wouldn't copy the link, so it's in the address bar.")
   }
 }

@@ -3,7 +3,8 @@ import test_tabs { BrowserTab, css, open_blank_tab, open_tab, role, wait }
 import ./code { code_of }
 import ./dye { Dye }
 import ./page_helpers {
-  LockedCopier, come_to_rest, cords_add_up, cords_in, expect_to_show, play, quiet_tab, sight_of,
+  LockedCopier, come_to_rest, cords_add_up, cords_in, drag, expect_to_show, play, quiet_tab,
+  sight_of,
 }
 import ./samples { Sample }
 
@@ -147,14 +148,23 @@ test "with no room to save, the page says so, and Undo still works" {
   expect tab.count(css(".pole")) == 3
 }
 
-type Step = borrow(Sample) | recolor(Dye) | clear | undo | redo | follow_link | reload | wander
+type Step =
+  | borrow(Sample)
+  | recolor(Dye)
+  | clear
+  | undo
+  | redo
+  | follow_link
+  | reload
+  | wander
+  | play
 
 // Each kind of step comes twice. A page is slow to load, so just a few such sessions are tried.
 fn shuffled_steps(edit rng: random.Rng) -> List<Step> {
   var steps = List<Step>()
   for _ in 0..2 {
     steps.extend([:borrow(Sample.all[rng.below(6)]), :recolor(Dye.all[rng.below(6)])])
-    steps.extend([:clear, :undo, :redo, :follow_link, :reload, :wander])
+    steps.extend([:clear, :undo, :redo, :follow_link, :reload, :wander, :play])
   }
 
   rng.shuffle(edit steps)
@@ -175,6 +185,7 @@ fn take_step(tab: BrowserTab, step: Step) {
     :redo => tab.press("ctrl+shift+z")
     :follow_link => tab.visit(link_to_mast)
     :reload => tab.reload()
+    :play => for key in ["g", "p", "g"] { tab.press(key) }
     :wander => {
       tab.visit("/#heather.a0g8a0fk")
       tab.back()
@@ -237,7 +248,7 @@ test "each change to the drawing is one step, and one that's only of color leave
   tab = open_tab("/")
   tab.set_frame_rate(20)
   var rng = random.new(each(0..4))
-  var steps = shuffled_steps(edit rng).filter(step => step is not (:reload | :wander))
+  var steps = shuffled_steps(edit rng).filter(step => step is not (:reload | :wander | :play))
   steps.extend(List.filled(8, Step.undo) + List.filled(8, Step.redo))
 
   // The model is a row of drawings, and a place in it. Each has the cords that it was left with.
@@ -272,7 +283,7 @@ fn link_from(tab: BrowserTab) -> Text {
   "/#{(tab.copied() else "").cut('#').1 else ""}"
 }
 
-test "a link shows a snipped tent as it stands, and any other goes up afresh" {
+test "a reload or a link shows a snipped tent as it stands, and any other goes up afresh" {
   set_time_limit(2m)
   tab = quiet_tab()
   play(tab, ["Whale"])
@@ -280,17 +291,29 @@ test "a link shows a snipped tent as it stands, and any other goes up afresh" {
   expect plain == "/#{code_of(Sample.whale.sketch())}"
   play(tab, ["Snip tightest"])
   flattened = sight_of(tab)
+  tab.reload()
   friend = quiet_tab(link_from(tab), browser: "friend")
-  expect_to_show(friend, flattened)
-  wait(10s)
-  expect_to_show(friend, flattened)
+  for _ in 0..2 {
+    expect_to_show(tab, flattened)
+    expect_to_show(friend, flattened)
+    wait(10s)
+  }
 
   tab.click("Pitch afresh")
   expect tab.count(css(".coil")) == 24 and link_from(tab) == plain
   tab.click("Undo")
   expect_to_show(tab, flattened)
+}
+
+test "Undo of the only snip saves the tent as one that hasn't been played with" {
+  tab = quiet_tab()
+  tab.click("Heart")
+  (plain, stored) = (link_from(tab), stored_in(tab))
+  wait(1s)
+  tab.click("Snip tightest")
+  expect link_from(tab) != plain and stored_in(tab) != stored
   tab.click("Undo")
-  expect link_from(tab) == plain
+  expect link_from(tab) == plain and stored_in(tab) == stored
 }
 
 test "a link that's copied in a gust settles from that shape, with no wind" {
@@ -354,4 +377,153 @@ test "a link with impossible cords or shape is pitched afresh, says why, and sav
     come_to_rest(tab)
     expect cords_in(tab) == [1, 2, 3, 4, 5] and cords_add_up(tab) and stored_in(tab) == stored
   }
+}
+
+test "a saved tent with impossible cords or shape is pitched afresh, and says why" {
+  set_time_limit(2m)
+  tab = quiet_tab()
+  play(tab, ["Heart", "Snip tightest"])
+  codes = spoiled(link_from(tab)[2..])
+  for (code, reason) in codes {
+    tab.store(:local, "tent", "\"{code}\"")
+    tab.reload()
+    expect tab.count(css(".toast")) == 1 and tab.has_text(css(".toast"), reason)
+    expect tab.count(css(".pole")) == 3 and tab.count(css(".coil")) == 24
+  }
+
+  // So is one from the album.
+  tab.click("Cat")
+  tab.reload()
+  tab.click("Undo")
+  expect tab.has_text(css(".toast"), "off its peg") and tab.count(css(".pole")) == 3
+}
+
+test "a gust or a tug is saved once it starts, and so is a rigging, which goes on after a reload" {
+  set_time_limit(2m)
+  tab = quiet_tab()
+  play(tab, ["Heart"])
+  if each(true, false) {
+    tab.click("Gust")
+  } else {
+    tab.click("Tug")
+    drag(tab, [(230, 370), (200, 400)])
+  }
+
+  tab.reload()
+  tab.click("Sound")
+  expect cords_in(tab) == [1, 2, 3, 4, 5]
+  for _ in 0..5 { tab.click("Snip tightest") }
+  tab.click("Rig again")
+  tab.reload()
+  expect cords_in(tab) == [] and tab.count(css(".cloth")) == 3
+  wait(1s)
+  expect cords_in(tab) != []
+}
+
+test "after a reload, Undo goes through drawings as they were last saved, and not through snips" {
+  set_time_limit(2m)
+  tab = quiet_tab()
+  play(tab, ["Tree pod", "Snip tightest"])
+  pod = sight_of(tab)
+  play(tab, ["Cat", "Heart"])
+  for _ in 0..3 { tab.click("Snip tightest") }
+  tab.reload()
+  expect tab.count(css(".cord")) == 2
+  tab.click("Undo")
+  expect tab.count(css(".pole")) == 6 and tab.count(css(".cord")) == 0
+  tab.click("Undo")
+  expect_to_show(tab, pod)
+  expect tab.is_disabled("Undo")
+}
+
+test "after a reload, Undo of a color leaves the cords on a tent that hasn't been played with" {
+  tab = quiet_tab()
+  tab.click("Heart")
+  tab.click("Lime")
+  tab.reload()
+  wait(1s)
+  tab.click("Undo")
+  expect tab.attribute("Rose", "aria-pressed") == "true" and cords_in(tab) == [1, 2]
+}
+
+fn link_to_bare_heart() -> Text {
+  friend = quiet_tab(browser: "friend")
+  friend.click("Heart")
+  wait(600ms)
+  play(friend, ["Snip tightest"])
+  link = link_from(friend)
+  friend.close()
+  link
+}
+
+test "playing saves nothing over your own cords from a friend's, or over another tab's drawing" {
+  set_time_limit(3m)
+  link = link_to_bare_heart()
+  tab = quiet_tab()
+  play(tab, ["Heart", "Snip tightest"])
+  (own, stored) = (sight_of(tab), stored_in(tab))
+  tab.visit(link)
+  expect cords_in(tab) == []
+  for label in ["Rig again", "Undo", "Pitch afresh", "Undo"] {
+    play(tab, [label])
+    expect stored_in(tab) == stored and tab.address() == link
+  }
+
+  expect_to_show(open_tab("/"), own)
+  tab.back()
+  expect_to_show(tab, own)
+
+  open_tab("/").click("Cat")
+  with_cat = stored_in(tab)
+  for label in ["Snip tightest", "Undo", "Redo", "Pitch afresh"] {
+    play(tab, [label])
+    expect stored_in(tab) == with_cat
+  }
+
+  expect open_tab("/").count(css(".pole")) == 6
+}
+
+test "a friend's tent is still theirs after Undo and Redo, until you change it" {
+  set_time_limit(2m)
+  link = link_to_bare_heart()
+  tab = quiet_tab()
+  tab.click("Cat")
+  stored = stored_in(tab)
+  tab.visit(link)
+  tab.click("Undo")
+  expect tab.count(css(".pole")) == 6 and tab.address() == "/"
+  tab.click("Redo")
+  tab.click("Rig again")
+  wait(600ms)
+  expect tab.address() == link and stored_in(tab) == stored
+
+  tab.click("Lime")
+  expect tab.address() == "/" and open_tab("/").count(css(".cord")) == 1
+  tab.click("Undo")
+  tab.click("Undo")
+  expect tab.address() == "/" and tab.stored(:local, "tent") == "\"{link[2..]}\""
+}
+
+test "a tent that only goes up saves nothing over another tab's snips" {
+  set_time_limit(2m)
+  idle = quiet_tab()
+  tab = quiet_tab()
+  wait(600ms)
+  tab.click("Snip tightest")
+  tab.close()
+  stored = stored_in(idle)
+  come_to_rest(idle)
+  play(idle, ["Pitch afresh"])
+  expect stored[0] is not none and stored_in(idle) == stored
+}
+
+test "Undo saves your own tent again, even if it comes by way of a friend's that looks the same" {
+  set_time_limit(2m)
+  link = link_to_bare_heart()
+  tab = quiet_tab()
+  tab.click("Heart")
+  own = tab.stored(:local, "tent")
+  tab.visit(link)
+  for label in ["New tent", "Undo", "Undo"] { tab.click(label) }
+  expect tab.stored(:local, "tent") == own and tab.address() == "/"
 }
