@@ -21,7 +21,16 @@ pub fn save(code: Str) {
   @album.change(it => it.note_save(replaced, code))
 }
 
-pub fn save_play(code: Str) { @saved.change(it => save_play_in(edit it, code)) }
+pub fn save_play(code: Str) {
+  // If there was no room for this drawing, the browser still has the one before. That has to be
+  // safe in the album first.
+  if @album.has_failed {
+    @album.change(_ => {})
+  }
+
+  if @album.has_failed and @saved.has_failed { return }
+  @saved.change(it => save_play_in(edit it, code))
+}
 
 // A reload shows the link that's in the address, or else the saved tent.
 pub fn set_address(link: Text?) {

@@ -527,3 +527,18 @@ test "Undo saves your own tent again, even if it comes by way of a friend's that
   for label in ["New tent", "Undo", "Undo"] { tab.click(label) }
   expect tab.stored(:local, "tent") == own and tab.address() == "/"
 }
+
+test "a snip doesn't save over a drawing that there was no room to put in the album" {
+  tab = quiet_tab()
+  tab.click("Heart")
+  tab.set_storage_full(true)
+  tab.click("Snail")
+  wait(1s)
+  tab.click("Snip tightest")
+  tab.set_storage_full(false)
+  tab.click("Snip tightest")
+  tab.reload()
+  expect tab.count(css(".pole")) == 5 and tab.is_enabled("Undo")
+  tab.click("Undo")
+  expect tab.count(css(".pole")) == 3
+}
