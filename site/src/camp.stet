@@ -22,7 +22,12 @@ const longest_frame = 0.05
 
 // A tent that Undo or Redo can bring back. The drawing is a code, since finding the clips of a
 // hundred sketches would hold up the page. One from the album has no stance beside its code.
-pub data Memory { code: Text, stance: Stance? = none, friends_link: Text? = none, follows_color: Bool = false }
+pub data Memory {
+  code: Text,
+  stance: Stance? = none,
+  friends_link: Text? = none,
+  follows_color: Bool = false,
+}
 
 pub var tent = own_tent().tent
 pub var history = history_of(keeping.earlier_codes())
@@ -59,7 +64,12 @@ fn history_of(codes: [Text]) -> undo.History<Memory> {
 }
 
 fn present() -> Memory {
-  Memory { code: code_of(@sketch), stance: @tent.stance(), friends_link: @friends_link, follows_color: @follows_color }
+  Memory {
+    code: code_of(@sketch),
+    stance: @tent.stance(),
+    friends_link: @friends_link,
+    follows_color: @follows_color,
+  }
 }
 
 fn begin_step() {
@@ -188,7 +198,12 @@ fn restore(memory: Memory, is_color_step: Bool) {
 
   if memory.stance is some(stance) { opened.tent.bring_back(stance) }
   show(opened)
-  @friends_link = if memory.friends_link is some(link) and not @adopted.has(link) { link } else { none }
+  @friends_link = if memory.friends_link is some(link) and not @adopted.has(link) {
+    link
+  } else {
+    none
+  }
+
   if @friends_link is not none {
     keeping.set_address(@friends_link)
   } else if is_play {

@@ -1,5 +1,5 @@
 // What's impossible in a tent that comes from a link, or from the browser's storage.
-import ./anchors { can_tie }
+import ./anchors { can_tie, is_in_doorway }
 import ./campsite
 import ./poles { Poles }
 import ./stance { Stance }
@@ -28,6 +28,9 @@ const most_stretch = 150.0
 // Fails unless a tent of this drawing could stand so. Every cord has to be on joints that it has.
 pub fn check_stance(stance: Stance, tent: Tent) fails Flaw {
   require stance.places.size == tent.sketch.joints.size
+  claim if succeeds {
+    every cord in stance.cords.tied { not is_in_doorway(cord.anchor, tent.door) }
+  }
 
   check_shape(stance.places, tent)
   drawn = tent.sketch.places()

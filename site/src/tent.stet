@@ -94,7 +94,7 @@ fn Tent.phase(self) -> Phase {
 
 // Stands the tent as it once stood, with its poles still, and no hand or wind on them.
 pub fn Tent.bring_back(edit self, stance: Stance) {
-  claim identical(@stance(), stance)
+  claim identical(@stance(), stance) and identical(@cords, stance.cords)
   claim if @is_at_rest() { @has_fabric }
   claim @hand is none and not @is_in_gust()
   claim identical(@sketch, old @sketch) and identical(@door, old @door)

@@ -1,7 +1,7 @@
 // A tent as a text, to save or to put in a link. That's just its sketch's code, until it has been
 // played with. Then its phase, its cords and its shape follow, each after a dash. The shape comes
 // last, so that a link which is cut short can't pass for one with fewer cords.
-import ./anchors { fixed_anchors }
+import ./anchors { fixed_anchors, is_in_doorway }
 import ./code { code_of, in_base_32, sketch_from }
 import ./cord { Anchor, Cord }
 import ./cords { Cords, supply }
@@ -49,6 +49,21 @@ pub data Opened { tent: Tent, flaw: Flaw? = none }
 
 // Returns none if the drawing itself is damaged.
 pub fn tent_from(code: Str) -> Opened? {
+  // Nothing that follows a sound drawing can get it refused.
+  claim (result is none) == (sketch_from(drawing_in(code)) is none)
+
+  // Nothing of an impossible tent is used.
+  claim if result is some(Opened { tent, flaw: some(_) }) {
+    tent.cords.tied.is_empty()
+      and tent.is_rigging
+      and identical(tent.poles.places, tent.sketch.places())
+  }
+
+  // Whatever the code holds, no stake is in the doorway.
+  claim if result is some(Opened { tent, .. }) {
+    every cord in tent.cords.tied { not is_in_doorway(cord.anchor, tent.door) }
+  }
+
   (drawing, rest) = code.cut('-')
   var tent = Tent(try sketch_from(drawing))
   stance_code = rest else return Opened { tent }
@@ -65,6 +80,10 @@ pub fn tent_from(code: Str) -> Opened? {
 }
 
 fn stance_from(code: Str, tent: Tent) -> Stance fails Flaw {
+  claim if succeeds {
+    every cord in result.cords.tied { not is_in_doorway(cord.anchor, tent.door) }
+  }
+
   [phase_name, cord_codes, shape] = code.split('-').list() else fail Flaw.garbled
   phase = Phase.from_name(phase_name) else fail Flaw.garbled
   drawn = tent.sketch.places()
