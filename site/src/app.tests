@@ -153,8 +153,8 @@ test "the picture and the bag show how hard each cord pulls, and mark the one th
   ]
   expect [0, 1, 2, 3].filter_map(i => thickness_of_cord(tab, i)) == [1.3, 1.63, 3.27, 1.7]
   expect tab.count(css(".slack")) == 1
-  for i, height in ["0%", "5.5%", "32.8%", "6.7%"] {
-    expect (tab.attribute(css(".tied:nth-child({i + 1}) .gauge"), "style") else "").contains(height)
+  for i, height in ["0", "0.06", "0.33", "0.07"] {
+    expect tab.attribute(css(".tied:nth-child({i + 1}) .gauge"), "style") == "scale: 1 {height};"
   }
 
   // The marks keep up while the poles swing.

@@ -25,7 +25,9 @@
   color: #6e1703;
 }
 
-.gauge { position: absolute; inset: auto 0 0; z-index: -1; background: #f58a5c; }
+/* It changes in every frame, and scaling it spares the page a layout and a repaint. */
+.gauge { position: absolute; inset: 0; z-index: -1; background: #f58a5c; transform-origin: bottom; will-change: scale; }
+
 .tightest { box-shadow: 0 0 0 2px #ffd046; }
 .tightest svg { fill: #ffd046; }
 

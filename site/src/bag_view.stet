@@ -39,7 +39,7 @@ view TiedCord(id: Int, stretch: F64) {
     on.focus={pointer.aim_at(id)}
     on.blur={pointer.aim_at(none)}
   >
-    <span class="gauge" style.height="{(100.0 * tautness_of(stretch)).round_to(1)}%"></span>
+    <span class="gauge" style.scale="1 {tautness_of(stretch).round_to(2)}"></span>
     if @is_tightest { <Icon name={icons.zap}/> } else { <Icon name={icons.scissors}/> }
   </button>
 }
