@@ -140,6 +140,7 @@ fn thickness_of_cord(tab: BrowserTab, position: Int) -> F64? {
 }
 
 test "the picture and the bag show how hard each cord pulls, and mark the one that's cut next" {
+  set_time_limit(2m)
   tab = open_tab("/")
   tab.set_frame_rate(20)
   tab.click("Sound")

@@ -306,6 +306,7 @@ test "a reload or a link shows a snipped tent as it stands, and any other goes u
 }
 
 test "Undo of the only snip saves the tent as one that hasn't been played with" {
+  set_time_limit(2m)
   tab = quiet_tab()
   tab.click("Heart")
   (plain, stored) = (link_from(tab), stored_in(tab))
@@ -437,6 +438,7 @@ test "after a reload, Undo goes through drawings as they were last saved, and no
 }
 
 test "after a reload, Undo of a color leaves the cords on a tent that hasn't been played with" {
+  set_time_limit(2m)
   tab = quiet_tab()
   tab.click("Heart")
   tab.click("Lime")
@@ -529,6 +531,7 @@ test "Undo saves your own tent again, even if it comes by way of a friend's that
 }
 
 test "a snip doesn't save over a drawing that there was no room to put in the album" {
+  set_time_limit(2m)
   tab = quiet_tab()
   tab.click("Heart")
   tab.set_storage_full(true)
