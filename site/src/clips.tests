@@ -78,6 +78,15 @@ test "poles that touch are accepted when no clip is left for them" {
   expect sketch_from(code_of(sketch)) == sketch
 }
 
+test "a touch that went without a clip gets one when a line is taken out" {
+  var sketch = sketch_of([[(700, 520), (700, 300)], bracket(10)])
+  for y in 200..400 by 25 { sketch.add_stroke(points([(175, y), (450, y)])) }
+  for x in 200..450 by 25 { sketch.add_stroke(points([(x, 175), (x, 400)])) }
+  expect sketch.clips.size == 80 and not sketch.clips.any(clip => clip.is_touch)
+  clips = sketch.without_line(2).clips
+  expect clips.size == 71 and clips[70].is_touch and clips[70].gap == 10.0
+}
+
 // A bracket whose long side is `gap` to the right of x = 700, and whose ends are far from there.
 fn bracket(gap: Int) -> List<(Int, Int)> {
   [(780, 470), (700 + gap, 440), (700 + gap, 380), (780, 350)]

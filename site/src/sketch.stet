@@ -63,6 +63,21 @@ pub fn Sketch.add_line(edit self, line: Line) fails Refusal {
   @clips = clips + touches
 }
 
+// The other lines are drawn again by themselves, since a touch may get a clip that's now spare.
+pub fn Sketch.without_line(self, pole: Int) -> Sketch {
+  require 0 <= pole < @lines.size
+
+  // Every other line stays exactly as it was drawn, and so does the color.
+  claim identical(result.lines, @lines[..pole] + @lines[pole + 1..]) and result.dye == @dye
+
+  var rest = Sketch { dye: @dye }
+  for line in @lines[..pole] + @lines[pole + 1..] {
+    rest.add_line(line) catch _ { panic("fewer lines need more pole or more clips") }
+  }
+
+  rest
+}
+
 pub fn Sketch.places(self) -> List<Vector> { @joints.map(joint => joint.drawn) }
 
 // The numbers of the joints that are pegged.

@@ -1,4 +1,5 @@
-import ./helpers { points, sketch_of }
+import ./code { code_of, sketch_from }
+import ./helpers { Doodle, Huddle, doodled, huddled, points, sketch_of }
 
 fn clip_places(sketch: Sketch) -> List<Vector> {
   sketch.clips.map(clip => clip.second.place(sketch.places()).rounded())
@@ -54,4 +55,48 @@ test "a stroke is refused if it's tiny, endless or hopelessly tangled" {
   warp = List.filled_by(11, i => (200 + i % 2 * 240, 230 + i * 18))
   var woven = sketch_of([warp])
   expect woven.add_stroke(points(warp.map(((x, y)) => (y, x)))) fails Refusal.too_tangled
+}
+
+test "a line that's taken out takes its pegs and clips, and leaves the others and the color" {
+  strokes: List<List<(Int, Int)>> = [
+    [(200, 520), (500, 120)],
+    [(500, 520), (200, 120)],
+    [(150, 440), (550, 440)],
+  ]
+  var sketch = sketch_of(strokes)
+  sketch.dye = :lime
+  rest = sketch.without_line(1)
+  expect rest.lines == [sketch.lines[0], sketch.lines[2]] and rest.dye == :lime
+  expect clip_places(rest) == points([(260, 440)]) and rest.pegs() == [0]
+  expect rest.pole_length() == 900.0
+}
+
+test "the length of a line that's taken out can be drawn again" {
+  long = List.filled_by(7, i => (100 + i % 2 * 700, 100 + i * 30))
+  var sketch = sketch_of([long])
+  expect sketch.add_stroke(points(long)) fails Refusal.out_of_pole
+  sketch = sketch.without_line(0)
+  sketch.add_stroke(points(long))
+}
+
+test "any line can be taken out, which leaves what a link without it would give" (
+  doodle: Doodle,
+  huddle: Huddle,
+) {
+  set_time_limit(2m)
+  for sketch in [doodled(doodle), huddled(huddle)] {
+    for pole in 0..sketch.lines.size {
+      var parts = code_of(sketch).split('.').list()
+      _ = parts.remove(pole + 1)
+      rest = sketch.without_line(pole)
+      expect sketch_from(parts.join(".")) == rest
+
+      // It's never refused, since the other poles need just the clips that they did.
+      needed = clips_of(sketch.joints).count(clip => {
+        [clip.first, clip.second].all(spot => sketch.joints[spot.joint].pole != pole)
+      })
+
+      expect clips_of(rest.joints).size == needed
+    }
+  }
 }
