@@ -1,4 +1,5 @@
 // One cord, and how hard it pulls.
+import ./run { Run }
 import ./vector { Vector }
 
 // The force for each centimeter by which a cord is stretched.
@@ -21,6 +22,18 @@ pub data Cord { key id: Int, joint: Int, anchor: Anchor, length: F64, final_leng
 // Whether these are one cord, tied in the same way. Only the length may differ.
 pub spec fn Cord.is_tied_like(self, other: Cord) -> Bool {
   identical(self, Cord { ..other, length: @length })
+}
+
+pub fn Cord.is_tied_to(self, pole: Run) -> Bool {
+  pole.has(@joint) or (@anchor is :joint(far) and pole.has(far))
+}
+
+// The same cord, once a pole that it isn't tied to has gone.
+pub fn Cord.renumbered(self, gone: Run) -> Cord {
+  require not @is_tied_to(gone)
+
+  anchor = if @anchor is :joint(far) { Anchor.joint(gone.renumber(far)) } else { @anchor }
+  Cord { ..self, joint: gone.renumber(@joint), anchor }
 }
 
 // The distance between the cord's ends.

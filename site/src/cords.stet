@@ -1,5 +1,8 @@
 // The camper's supply of cords. Each is either tied to the tent or in the bag.
+import ./anchors { is_in_doorway }
 import ./cord { Anchor, Cord }
+import ./fabric { Door }
+import ./run { Run }
 
 pub const supply = 24
 
@@ -71,6 +74,14 @@ pub fn Cords.snip(edit self, id: Int) -> Cord? {
   position = try @tied.find_where(cord => cord.id == id)
   @in_bag += 1
   @tied.remove(position)
+}
+
+// The cords that were tied to a pole go back in the bag. So does any that's staked in the doorway,
+// since the door may have moved.
+pub fn Cords.without_pole(self, gone: Run, door: Door?) -> Cords {
+  kept = @tied.filter(cord => not cord.is_tied_to(gone) and not is_in_doorway(cord.anchor, door))
+  tied = kept.map(cord => cord.renumbered(gone))
+  Cords { tied, in_bag: supply - tied.size, next_id: @next_id }
 }
 
 pub fn Cords.haul_in(edit self, seconds: F64) {

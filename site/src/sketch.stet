@@ -2,6 +2,7 @@
 import ./clips { Clip, clips_of, max_clips }
 import ./dye { Dye }
 import ./poles { Joint }
+import ./run { Run }
 import ./stroke { Line, line_along, link_lengths }
 import ./touches { touches_of }
 import ./vector { Vector }
@@ -76,6 +77,11 @@ pub fn Sketch.without_line(self, pole: Int) -> Sketch {
   }
 
   rest
+}
+
+pub fn Sketch.run_of(self, pole: Int) -> Run {
+  start = @lines[..pole].sum(line => line.size)
+  Run { start, end: start + @lines[pole].size }
 }
 
 pub fn Sketch.places(self) -> List<Vector> { @joints.map(joint => joint.drawn) }

@@ -44,7 +44,7 @@ pub type Tent {
   // The fabric goes on when the first rigging ends, and then stays on.
   pub readonly has_fabric: Bool = false,
   pub readonly hand: Hand? = none,
-  // Whether it has been snipped, tugged or blown on.
+  // Whether it has been snipped, tugged or blown on, or has had a pole rubbed out.
   pub readonly is_played_with: Bool = false,
   // Any cord with a lower id was brought back, and not tied on.
   pub readonly first_new_id: Int = 1,
@@ -204,6 +204,20 @@ pub fn Tent.snip(edit self, id: Int) -> Cord? {
   @finish_rigging()
   @ticks_still = 0
   cord
+}
+
+// The other poles go on from where they are, as they do after a snip.
+pub fn Tent.rub_out(edit self, pole: Int) {
+  require 0 <= pole < @sketch.lines.size
+
+  gone = @sketch.run_of(pole)
+  var rest = Tent(@sketch.without_line(pole))
+  cords = @cords.without_pole(gone, rest.door)
+  places = gone.cut_from(@motion.places)
+  rest.bring_back(Stance { phase: :swinging, cords, places, is_played_with: true })
+  rest.motion.velocities = gone.cut_from(@motion.velocities)
+  rest.ticks_of_wind = @ticks_of_wind
+  self = rest
 }
 
 pub fn Tent.is_in_shape(self) -> Bool { @poles.worst_stray() <= close_enough }

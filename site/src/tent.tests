@@ -331,7 +331,14 @@ test "each sample survives being wrenched about in a gale" {
   settle(edit tent, sketch)
 }
 
-type Move = snip(u8) | strip | rig_again | blow | tug(joint: u8, x: u8, y: u8) | let_go
+type Move =
+  | snip(u8)
+  | strip
+  | rig_again
+  | blow
+  | tug(joint: u8, x: u8, y: u8)
+  | let_go
+  | rub_out(u8)
 
 // Each move is followed by a wait of so many ticks, so most of them catch the poles in mid-swing.
 type Play = List<(Move, u8)> where it.size <= 8
@@ -343,6 +350,7 @@ fn make_move(edit tent: Tent, move: Move) {
     :rig_again => tent.rig_again()
     :blow => tent.blow()
     :let_go => tent.set_hand(none)
+    :rub_out(pole) => rub_out_and_compare(edit tent, Int(pole) % tent.sketch.lines.size)
     :tug(joint, x, y) => {
       // A pointer can be dragged right off the picture.
       place = Vector(F64(Int(x) * 370 % 1400 - 200), F64(Int(y) * 230 % 1000 - 200))
@@ -361,13 +369,14 @@ test "any doodle survives any play, and can then be rigged again" (doodle: Doodl
   watch(edit tent, sketch, ticks: 300)
   for (move, ticks) in play {
     make_move(edit tent, move)
-    watch(edit tent, sketch, ticks: Int(ticks))
+    watch(edit tent, copy tent.sketch, ticks: Int(ticks))
     expect_to_read_back(tent)
+    if tent.sketch.lines.is_empty() { break }
   }
 
   tent.set_hand(none)
   tent.rig_again()
-  settle(edit tent, sketch)
+  settle(edit tent, copy tent.sketch)
   expect_rigged(tent)
   expect_to_read_back(tent)
 }
@@ -432,4 +441,68 @@ test "a tent that's brought back half rigged keeps those cords, and gets the res
   settle(edit tent, sketch)
   expect tent.has_fabric and tent.is_in_shape()
   expect tent.cords.tied[..4].map(cord => cord.id) == [1, 2, 3, 4]
+}
+
+// A cord as it's seen, whatever numbers its joints have.
+fn seen(cord: Cord, tent: Tent) -> (Int, List<Vector>, F64, F64) {
+  (shown, drawn) = (tent.poles.places, tent.sketch.places())
+  ends = [shown[cord.joint], cord.anchor.place(shown), drawn[cord.joint], cord.anchor.place(drawn)]
+  (cord.id, ends, cord.length, cord.final_length)
+}
+
+// This goes by the pole that each joint says it's part of, and does no sums on their numbers.
+fn rub_out_and_compare(edit tent: Tent, pole: Int) {
+  before = copy tent
+  tent.rub_out(pole)
+  var shown = before.sketch.split_by_pole(before.poles.places)
+  _ = shown.remove(pole)
+  expect tent.sketch.split_by_pole(tent.poles.places) == shown
+
+  joints = before.sketch.joints
+  kept = before.cords.tied.filter(cord => {
+    joints[cord.joint].pole != pole and match cord.anchor {
+      :joint(far) => joints[far].pole != pole
+      :stake(place) => not (tent.door is some(door) and door.is_blocked_by(place))
+      :tree(_) => true
+    }
+  })
+
+  expect tent.cords.tied.map(cord => seen(cord, tent)) == kept.map(cord => seen(cord, before))
+  expect_clear_doorway(tent)
+  expect_to_read_back(tent)
+}
+
+test "any pole of a sample can be rubbed out, and the rest settles with the cords that are left" {
+  set_time_limit(5m)
+  whole = pitched(Sample.all[each(0..6)].sketch())
+  for pole in 0..whole.sketch.lines.size {
+    var tent = copy whole
+    rub_out_and_compare(edit tent, pole)
+    left = tent.cords.tied.map(cord => cord.id)
+    settle(edit tent, copy tent.sketch)
+    expect tent.cords.tied.map(cord => cord.id) == left
+    expect_to_read_back(tent)
+  }
+}
+
+test "a cord goes back in the bag if rubbing out a pole moves the door onto its stake" {
+  var tent = pitched(Sample.onion.sketch())
+  expect tent.door?.sill == Vector(685.0, 520.0) and tent.cords.tied.size == 5
+  expect tent.cords.tied.all(cord => not cord.is_tied_to(tent.sketch.run_of(3)))
+  rub_out_and_compare(edit tent, 3)
+  expect tent.door?.sill == Vector(530.0, 520.0)
+  expect tent.cords.tied.map(cord => cord.id) == [1, 3, 4, 5] and tent.cords.in_bag == 20
+}
+
+test "a mast swings on in the wind when another is rubbed out" {
+  var tent = pitched(sketch_of([[(200, 520), (200, 320)], [(600, 520), (600, 220)]]))
+  tent.blow()
+  watch(edit tent, copy tent.sketch, ticks: 100)
+  var whole = copy tent
+  tent.rub_out(0)
+  for _ in 0..60 {
+    tent.advance()
+    whole.advance()
+    expect tent.poles.places[15].distance_to(whole.poles.places[26]) < 0.01
+  }
 }
