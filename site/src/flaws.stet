@@ -2,7 +2,7 @@
 import ./anchors { can_tie, is_in_doorway }
 import ./campsite
 import ./poles { Poles }
-import ./stance { Stance }
+import ./stance { Phase, Stance }
 import ./tent { Tent }
 import ./vector { Vector }
 
@@ -32,7 +32,7 @@ pub fn check_stance(stance: Stance, tent: Tent) fails Flaw {
     every cord in stance.cords.tied { not is_in_doorway(cord.anchor, tent.door) }
   }
 
-  check_shape(stance.places, tent)
+  check_shape(stance.places, stance.phase, tent)
   drawn = tent.sketch.places()
   for cord in stance.cords.tied {
     if not can_tie(cord, drawn, tent.door) { fail Flaw.badly_tied }
@@ -40,7 +40,7 @@ pub fn check_stance(stance: Stance, tent: Tent) fails Flaw {
   }
 }
 
-fn check_shape(places: [Vector], tent: Tent) fails Flaw {
+fn check_shape(places: [Vector], phase: Phase, tent: Tent) fails Flaw {
   joints = tent.sketch.joints
   if tent.sketch.pegs().any(peg => places[peg] != joints[peg].drawn) { fail Flaw.off_peg }
   if not places.all(campsite.is_in_clearing) { fail Flaw.out_of_bounds }
@@ -57,6 +57,8 @@ fn check_shape(places: [Vector], tent: Tent) fails Flaw {
   }
 
   for clip in tent.sketch.clips {
+    // A touch that got its clip when a pole was rubbed out may still be being drawn shut.
+    if clip.is_touch and phase != :resting { continue }
     gap = clip.first.place(places).distance_to(clip.second.place(places))
     if gap > clip.gap + most_clip_opening { fail Flaw.open_clip }
   }

@@ -58,6 +58,16 @@ test "poles have to be in their clips" {
   expect flaw_in(tent, (i, place) => if i > 10 { place + Vector(slid, 0.0) } else { place }) == flaw
 }
 
+test "a touch's clip may still be being drawn shut, but not in a tent that's at rest" {
+  tent =
+    Tent(sketch_of([[(700, 520), (700, 300)], [(780, 470), (710, 440), (710, 380), (780, 350)]]))
+  expect tent.sketch.clips.map(clip => clip.is_touch) == [true]
+  places = tent.sketch.joints.map(joint => joint.drawn + Vector(100.0 * F64(joint.pole), 0.0))
+  stance = Stance { ..tent.stance(), places }
+  check_stance(Stance { ..stance, phase: each(Phase.swinging, Phase.rigging) }, tent)
+  expect check_stance(Stance { ..stance, phase: :resting }, tent) fails Flaw.open_clip
+}
+
 test "a cord has to be one that the page could have tied" {
   flaw_of = [
     Anchor.joint(22), :joint(23), :stake(Vector(100.0, 520.0)), :stake(Vector(350.0, 520.0)),

@@ -30,6 +30,10 @@ const ground_friction = 25.0
 const touch_stiffness = 8e7
 const touch_friction = 1500.0
 
+// A touch's clip that starts over this many centimeters out is drawn shut, at this many a second.
+const snug_fit = 1.0
+const closing_speed = 200.0
+
 // A link leaves about this share of its stretch for the next step. Without that, one between two
 // pegs could have any tension at all.
 const link_give = 1e-3
@@ -77,6 +81,7 @@ pub data Motion {
   forces: List<Vector>,
   beads: List<Bead>,
   clips: List<Clip>,
+  openings: List<F64>,  // How much each clip has still to be drawn shut by.
 }
 
 pub fn Motion.new(sketch: Sketch) -> Motion {
@@ -87,6 +92,7 @@ pub fn Motion.new(sketch: Sketch) -> Motion {
     forces: zeros,
     beads: beads_of(sketch),
     clips: sketch.clips,
+    openings: List.filled(sketch.clips.size, 0.0),
   }
 }
 
@@ -106,6 +112,15 @@ pub fn Motion.still_at(sketch: Sketch, places: [Vector]) -> Motion {
   }
 
   Motion { ..motion, places }
+}
+
+// A touch that had no clip may get one when a pole is rubbed out, though its sides have swung far
+// apart. Snapping that shut would wreck the tent, so it starts as wide as it is, and is drawn shut.
+pub fn Motion.ease_clips(edit self) {
+  @openings = @clips.map(clip => {
+    opening = clip.first.place(@places).distance_to(clip.second.place(@places)) - clip.gap
+    if clip.is_touch and opening.abs() > snug_fit { opening } else { 0.0 }
+  })
 }
 
 fn beads_of(sketch: Sketch) -> List<Bead> {
@@ -162,7 +177,11 @@ fn Motion.advance(edit self, cords: [Cord], around: Surroundings) {
   var strains = List.filled(@beads.size, Strain {})
   for _ in 0..steps_per_tick {
     @add_pole_forces(edit strains)
-    for i in 0..@clips.size { @add_clip_force(@clips[i]) }
+    for i in 0..@clips.size {
+      @openings[i] -= @openings[i].clamp(-closing_speed * step, closing_speed * step)
+      @add_clip_force(@clips[i], @clips[i].gap + @openings[i])
+    }
+
     for cord in cords { cord.add_forces(@places, edit @forces) }
     if around.hand is some(hand) { @add_hand_force(hand) }
     @accelerate_beads(around)
@@ -203,10 +222,10 @@ fn bend_between(behind: Vector, ahead: Vector) -> F64 {
   if behind.cross(ahead) < 0.0 { -bend } else { bend }
 }
 
-fn Motion.add_clip_force(edit self, clip: Clip) {
+fn Motion.add_clip_force(edit self, clip: Clip, gap: F64) {
   apart = clip.second.place(@places) - clip.first.place(@places)
-  var grip = pull(apart, clip.gap, stiffness_of(clip))
-  if clip.is_touch { grip += prop(apart, clip.gap) }
+  var grip = pull(apart, gap, stiffness_of(clip))
+  if clip.is_touch { grip += prop(apart, gap) }
 
   // Without friction, a pole could rattle in its clip forever.
   slip = clip.second.place(@velocities) - clip.first.place(@velocities)

@@ -112,6 +112,9 @@ pub fn Tent.bring_back(edit self, stance: Stance) {
     motion: Motion.still_at(@sketch, stance.places),
     ticks_still: if stance.phase == :resting { wait_for_rest } else { 0 },
   }
+
+  // In a tent at rest, a clip is only out by as much as it takes to bear its load.
+  if stance.phase != :resting { @motion.ease_clips() }
 }
 
 pub fn Tent.is_in_balance(self) -> Bool {

@@ -506,3 +506,31 @@ test "a mast swings on in the wind when another is rubbed out" {
     expect tent.poles.places[15].distance_to(whole.poles.places[26]) < 0.01
   }
 }
+
+// When this clip snapped shut, the poles were flung apart and never came to rest.
+test "a touch that gets its clip when a pole is rubbed out is drawn shut, however far it has fallen" {
+  set_time_limit(2m)
+  var sketch =
+    sketch_of([[(700, 520), (700, 100)], [(780, 270), (710, 240), (710, 180), (780, 150)]])
+  for y in 200..400 by 25 { sketch.add_stroke(points([(175, y), (450, y)])) }
+  for x in 200..450 by 25 { sketch.add_stroke(points([(x, 175), (x, 400)])) }
+  var tent = Tent(sketch)
+  tent.set_hand(none)
+  settle(edit tent, sketch)
+  rub_out_and_compare(edit tent, 2)
+  rest = copy tent.sketch
+  touch = rest.clips[70]
+  expect touch.first.place(tent.poles.places).distance_to(touch.second.place(tent.poles.places))
+    > 200.0
+
+  // It closes just as well after a Redo or a reload.
+  if each(true, false) { tent = brought_back(tent) }
+  for _ in 0..240 {
+    before = copy tent
+    tent.advance()
+    expect worst_gap(tent, before) < 20.0
+  }
+
+  settle(edit tent, rest)
+  expect_to_read_back(tent)
+}
