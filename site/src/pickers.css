@@ -1,4 +1,4 @@
-.swatches { display: flex; gap: 0.75rem; }
+.swatches { display: flex; justify-content: space-between; max-width: 16.35rem; }
 .swatches button { width: 2.1rem; height: 2.1rem; min-height: 0; border-radius: 50%; }
 .swatches [aria-pressed="true"] { box-shadow: 0 0 0 2px var(--paper), 0 0 0 4px var(--foreground); }
 
