@@ -46,8 +46,13 @@ aside h2 { margin: 0 0 0.5rem; font-size: 1rem; font-weight: 700; }
   aside { grid-template-columns: repeat(auto-fit, minmax(15rem, 1fr)); padding: 0.5rem; }
 }
 
-@container (max-width: 54rem) {
+@container (max-width: 59rem) {
   .toolbar button { padding-inline: 0.45rem; gap: 0.25rem; font-size: 0.82rem; }
+}
+
+/* At these widths, the tools' icons would push Undo onto a row of its own. */
+@container (width < 25rem) or (45rem < width < 49rem) {
+  .toolbar .segmented svg { display: none; }
 }
 
 @media (max-width: 46rem) {

@@ -85,6 +85,13 @@ pub fn draw(stroke: [Vector]) {
   pitch(larger)
 }
 
+pub fn rub_out(pole: Int) {
+  adopt()
+  begin_step()
+  @tent.rub_out(pole)
+  save()
+}
+
 pub fn pitch(take new_sketch: Sketch) {
   switch_to(new_sketch)
   save()
@@ -108,7 +115,7 @@ fn save_play() {
   keeping.set_address(none)
 }
 
-// Any change to the poles puts every cord back in the bag, since the old ones may not be needed.
+// A new drawing puts every cord back in the bag, since the old ones may not be needed.
 fn switch_to(take new_sketch: Sketch) {
   if new_sketch != @sketch or @tent.is_played_with { begin_step() }
   @tent = Tent(new_sketch)

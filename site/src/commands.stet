@@ -9,6 +9,7 @@ import ./tent_code { tent_code_of }
 
 pub table Command | label: Str      | keys: Str {
   pencil          | "Draw"          | "d"
+  eraser          | "Rub out"       | "e"
   scissors        | "Snip"          | "s"
   hand            | "Tug"           | "t"
   snip_tightest   | "Snip tightest" | "x"
@@ -28,7 +29,7 @@ var listener = shortcuts.Listener()
 
 pub fn is_possible(command: Command) -> Bool {
   match command {
-    :pencil | :scissors | :hand | :sound | :night => true
+    :pencil | :eraser | :scissors | :hand | :sound | :night => true
     :gust => not camp.tent.is_in_gust()
     :snip_tightest => not camp.tent.cords.tied.is_empty()
     :rig_again => camp.tent.can_rig_again()
@@ -40,9 +41,10 @@ pub fn is_possible(command: Command) -> Bool {
 
 pub fn perform(command: Command) {
   // A drag would go on with the wrong tool.
-  if command is :pencil | :scissors | :hand | :new_tent { pointer.cancel() }
+  if command is :pencil | :eraser | :scissors | :hand | :new_tent { pointer.cancel() }
   match command {
     :pencil => pointer.choose(:pencil)
+    :eraser => pointer.choose(:eraser)
     :scissors => pointer.choose(:scissors)
     :snip_tightest => camp.snip_tightest()
     :rig_again => camp.rig_again()

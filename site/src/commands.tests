@@ -7,7 +7,7 @@ with test_tabs
 // A command that's added later is taken to leave the tent alone, unless it's listed here.
 const about_cords: List<Command> = [:snip_tightest, :rig_again, :pitch_afresh]
 const about_drawing: List<Command> = [:undo, :redo, :new_tent]
-const tools: List<Command> = [:pencil, :scissors, :hand]
+const tools: List<Command> = [:pencil, :eraser, :scissors, :hand]
 
 test "only a change of tool or of drawing drops a line that's half drawn" {
   set_time_limit(2m)

@@ -2,6 +2,7 @@ path, polyline { fill: none; stroke-linecap: round; stroke-linejoin: round; }
 
 .outline { stroke: var(--outline); stroke-width: 2.5; stroke-dasharray: 0 7; }
 .pole { stroke: var(--pole); stroke-width: 6; }
+.pole.aimed-at { stroke: #fff; stroke-width: 12; filter: drop-shadow(0 0 2px var(--ink)) drop-shadow(0 0 1px var(--ink)); }
 .ferrules { stroke: var(--ferrules); stroke-width: 3; stroke-dasharray: 5 55; stroke-dashoffset: 30; }
 .peg { fill: #dfe5ea; stroke: var(--ink); stroke-width: 2; }
 .clip { stroke: var(--ink); stroke-width: 13; }

@@ -9,10 +9,10 @@ pub view Outline(sketch: Sketch) {
   for i, line in sketch.lines key i { <path class="outline" d={curve_through(line)}/> }
 }
 
-pub view Frame(sketch: Sketch, places: [Vector]) {
+pub view Frame(sketch: Sketch, places: [Vector], aimed_at: Int? = none) {
   for i, pole in sketch.split_by_pole(places) key i {
     path = curve_through(pole)
-    <path class="pole" d={path}/>
+    <path class="pole" class.aimed-at={aimed_at == i} d={path}/>
     <path class="ferrules" d={path}/>
   }
   for joint in sketch.pegs() {

@@ -53,6 +53,11 @@ pub fn drag(tab: BrowserTab, track: [(Int, Int)]) {
   tab.pointer_up()
 }
 
+pub fn rub_out_at(tab: BrowserTab, x: Int, y: Int) {
+  tab.press("e")
+  drag(tab, [(x, y)])
+}
+
 // Every "x,y" in an attribute of the one element that matches.
 pub fn points_in(tab: BrowserTab, selector: Str, attribute: Str) -> List<Vector> {
   text = tab.attribute(css(selector), attribute) else panic("the attribute is missing")

@@ -1,4 +1,5 @@
 .pencil { cursor: crosshair; }
+.eraser { cursor: url(./eraser.svg) 7 21, pointer; }
 .scissors, .aiming { cursor: url(./scissors.svg) 14 14, pointer; }
 
 .hand { cursor: grab; }

@@ -22,7 +22,7 @@ pub view Picture() {
     on.pointerdown={pointer.press(event)}
     on.pointermove={pointer.move(event)}
     on.pointerup={pointer.release(event)}
-    on.pointerleave={pointer.aim_at(none)}
+    on.pointerleave={pointer.leave()}
     on.pointercancel={pointer.interrupt(event)}
   >
     <Scenery/>
@@ -61,7 +61,9 @@ view StandingTent() {
     <Fabric panels={camp.panels} dye={camp.sketch.dye} door={camp.tent.door} places={@places}/>
   }
   <Outline sketch={camp.sketch}/>
-  <g class="frame"><Frame sketch={camp.sketch} places={@places}/></g>
+  <g class="frame">
+    <Frame sketch={camp.sketch} places={@places} aimed_at={pointer.target_pole}/>
+  </g>
   for course in @courses key course.cord.id {
     <CordLine
       course={course}

@@ -11,18 +11,31 @@ const click_slop = 7.0
 const mouse_reach = 10.0
 const finger_reach = 20.0
 
-pub type Tool = pencil | scissors | hand
+pub type Tool = pencil | eraser | scissors | hand
 
-data Gesture { pointer: Int, track: List<Vector>, is_drag: Bool = false }
+// `pole` is the one that the eraser was pressed on.
+data Gesture { pointer: Int, track: List<Vector>, pole: Int?, is_drag: Bool = false }
+
+data Hover { place: Vector, reach: F64 }
 
 pub var tool = Tool.pencil
 var gesture: Gesture? = none
+var hover: Hover? = none
 
 // The cord that a click would snip.
 pub var target: Int? = none
 
 // Only a cord that's on the tent is ever aimed at.
 tested claim if @target is some(id) { camp.tent.cords.tied.any(cord => cord.id == id) }
+
+// The pole that a click would rub out. It keeps up with poles that swing past a still pointer.
+pub live target_pole: Int? = if @gesture is some(held) {
+  if held.is_drag { none } else { held.pole }
+} else if @hover is some(over) {
+  pole_to_rub_out(over.place, over.reach)
+} else {
+  none
+}
 
 // The line that's being drawn, if there is one.
 pub live stroke: List<Vector>? = if @tool == :pencil and @gesture is some(held) and held.is_drag {
@@ -40,15 +53,22 @@ pub fn aim_at(cord: Int?) {
 
 pub fn press(event: PointerEvent) {
   if event.button != 0 or (@gesture is some(held) and held.pointer != event.id) { return }
-  @gesture = Gesture { pointer: event.id, track: [place_of(event)] }
+  pole = pole_to_rub_out(place_of(event), reach_of(event))
+  @gesture = Gesture { pointer: event.id, track: [place_of(event)], pole }
   camp.begin_sweep()
   if joint_to_grab(event) is some(joint) { camp.grab(joint, place_of(event)) }
   @target = cord_under(event)
 }
 
 pub fn move(event: PointerEvent) {
+  @hover = if event.touch { none } else { Hover { place: place_of(event), reach: reach_of(event) } }
   if @gesture is none { @target = cord_under(event) }
   if @gesture?.pointer == event.id { follow(event) }
+}
+
+pub fn leave() {
+  @hover = none
+  aim_at(none)
 }
 
 fn follow(event: PointerEvent) {
@@ -72,6 +92,9 @@ pub fn release(event: PointerEvent) {
   if @gesture?.pointer != event.id { return }
   if @stroke is some(stroke) {
     camp.draw(stroke) catch refusal { toasts.show(refusal.message) }
+  } else if @target_pole is some(pole) {
+    camp.rub_out(pole)
+    if camp.sketch.lines.is_empty() { @tool = :pencil }
   } else if @target is some(cord) {
     camp.sweep_through(cord)
   }
@@ -118,8 +141,12 @@ fn joint_to_grab(event: PointerEvent) -> Int? {
   camp.tent.poles.joint_near(place_of(event), 3.0 * reach_of(event))
 }
 
+fn pole_to_rub_out(place: Vector, reach: F64) -> Int? {
+  if @tool == :eraser { camp.tent.poles.pole_near(place, reach) } else { none }
+}
+
 fn cord_under(event: PointerEvent) -> Int? {
-  if joint_to_grab(event) is not none { return none }
+  if @tool == :eraser or joint_to_grab(event) is not none { return none }
   cord_near(place_of(event), reach_of(event), courses_of(camp.tent))
 }
 

@@ -1,7 +1,11 @@
 // The poles as they stand. Each is a chain of short, stiff links, and bends at the joints between
 // them. The joints of all the poles are numbered in one list, a pole at a time.
 import ./campsite
+import ./segment { Segment }
 import ./vector { Vector }
+
+// Poles are shown to a millimeter, so one that's no more than this much farther looks just as near.
+const as_near = 0.1
 
 // `pole` is the number of the pole that the joint is part of.
 pub data Joint { pole: Int, drawn: Vector } where drawn.is_in_range()
@@ -55,6 +59,19 @@ pub fn Poles.drawn_places(self) -> List<Vector> { @joints.map(joint => joint.dra
 pub fn Poles.joint_near(self, point: Vector, reach: F64) -> Int? {
   nearest = try @places.min_by(place => place.distance_to(point))
   if nearest.distance_to(point) <= reach { @places.find(nearest) } else { none }
+}
+
+// The nearest pole that's within reach, or the newest of them if there's a tie.
+pub fn Poles.pole_near(self, point: Vector, reach: F64) -> Int? {
+  var in_reach = List<(Int, F64)>()
+  for i in 1..@joints.size {
+    if @joints[i - 1].pole != @joints[i].pole { continue }
+    distance = Segment { from: @places[i - 1], to: @places[i] }.distance_to(point)
+    if distance <= reach { in_reach.push((@joints[i].pole, distance)) }
+  }
+
+  nearest = try in_reach.map(((_, distance)) => distance).min()
+  in_reach.last_where(((_, distance)) => distance <= nearest + as_near)?.0
 }
 
 // How far a joint is from where it was drawn.

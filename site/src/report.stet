@@ -1,13 +1,16 @@
 // Tells the camper how the tent is doing.
 import ./camp
 import ./campsite { height_of }
+import ./pointer
 import ./tent { Tent }
 
 pub view Status() {
-  <p class="news" role="status">{news_of(camp.tent, not camp.panels.is_empty())}</p>
+  <p class="news" role="status">
+    {news_of(camp.tent, not camp.panels.is_empty(), is_rubbing_out: pointer.tool == :eraser)}
+  </p>
 }
 
-fn news_of(tent: Tent, encloses_space: Bool) -> Text {
+fn news_of(tent: Tent, encloses_space: Bool, is_rubbing_out: Bool = false) -> Text {
   if tent.poles.joints.is_empty() {
     "Draw a line from the ground, up and over, and back down."
   } else if tent.is_rigging {
@@ -22,6 +25,8 @@ fn news_of(tent: Tent, encloses_space: Bool) -> Text {
     "It stands. Close off a space with another pole, and it'll get fabric."
   } else if tent.cords.tied.is_empty() {
     "Pitched, with no cords at all. Try something curvier."
+  } else if is_rubbing_out {
+    "Pitched! Click a pole to rub it out."
   } else {
     "Pitched! Click a cord to snip it, or draw another pole."
   }

@@ -9,6 +9,9 @@ pub view Toolbar() {
       <CommandButton command={:pencil} aria-pressed={pointer.tool == :pencil}>
         <Icon name={icons.pencil}/>
       </CommandButton>
+      <CommandButton command={:eraser} aria-pressed={pointer.tool == :eraser}>
+        <Icon name={icons.eraser}/>
+      </CommandButton>
       <CommandButton command={:scissors} aria-pressed={pointer.tool == :scissors}>
         <Icon name={icons.scissors}/>
       </CommandButton>
