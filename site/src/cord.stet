@@ -24,6 +24,14 @@ pub spec fn Cord.is_tied_like(self, other: Cord) -> Bool {
   identical(self, Cord { ..other, length: @length })
 }
 
+// Where the cord's two ends are.
+pub spec fn Cord.ends(self, places: [Vector]) -> (Vector?, Vector?) {
+  match @anchor {
+    :stake(place) | :tree(place) => (places.get(@joint), some(place))
+    :joint(far) => (places.get(@joint), places.get(far))
+  }
+}
+
 pub fn Cord.is_tied_to(self, pole: Run) -> Bool {
   pole.has(@joint) or (@anchor is :joint(far) and pole.has(far))
 }

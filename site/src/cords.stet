@@ -79,6 +79,9 @@ pub fn Cords.snip(edit self, id: Int) -> Cord? {
 // The cords that were tied to a pole go back in the bag. So does any that's staked in the doorway,
 // since the door may have moved.
 pub fn Cords.without_pole(self, gone: Run, door: Door?) -> Cords {
+  claim result.next_id == @next_id
+  claim every cord in result.tied { not is_in_doorway(cord.anchor, door) }
+
   kept = @tied.filter(cord => not cord.is_tied_to(gone) and not is_in_doorway(cord.anchor, door))
   tied = kept.map(cord => cord.renumbered(gone))
   Cords { tied, in_bag: supply - tied.size, next_id: @next_id }

@@ -212,6 +212,36 @@ pub fn Tent.snip(edit self, id: Int) -> Cord? {
 // The other poles go on from where they are, as they do after a snip.
 pub fn Tent.rub_out(edit self, pole: Int) {
   require 0 <= pole < @sketch.lines.size
+  spec lines = (old @sketch).lines
+  spec run = (old @sketch).run_of(pole)
+  spec stood = old @simulated_places()
+
+  // Every other line stays exactly as it was drawn, and its pole stays where it stood.
+  claim identical(@sketch.lines, lines[..pole] + lines[pole + 1..])
+    and @sketch.dye == (old @sketch).dye
+  claim identical(@simulated_places(), stood[..run.start] + stood[run.end..])
+  claim not @is_rigging and not @is_at_rest() and @has_fabric and @is_played_with
+
+  // A cord stays on just if neither end was on that pole, and it isn't staked in the doorway.
+  claim every cord in (old @cords).tied {
+    is_on_pole = any joint in run.start..run.end {
+      cord.joint == joint or cord.anchor == :joint(joint)
+    }
+
+    @cords.tied.any(kept => kept.id == cord.id)
+      == not (is_on_pole or is_in_doorway(cord.anchor, @door))
+  }
+
+  // No cord is added, or jumps to another place, or changes its length.
+  claim every kept in @cords.tied {
+    any cord in (old @cords).tied {
+      kept.id == cord.id
+        and identical((kept.length, kept.final_length), (cord.length, cord.final_length))
+        and identical(kept.ends(@simulated_places()), cord.ends(stood))
+    }
+  }
+
+  claim every cord in @cords.tied { not is_in_doorway(cord.anchor, @door) }
 
   gone = @sketch.run_of(pole)
   var rest = Tent(@sketch.without_line(pole))
