@@ -83,8 +83,6 @@ pub fn Sketch.run_of(self, pole: Int) -> Run {
   require 0 <= pole < @lines.size
   claim result.end <= @joints.size and identical(@places()[result.start..result.end], @lines[pole])
 
-  proof flat_map_join(@lines[..pole + 1], @lines[pole + 1..], line => line)
-  prove identical(@lines[..pole + 1] + @lines[pole + 1..], @lines)
   start = @lines[..pole].flat_map(line => line).size
   Run { start, end: start + @lines[pole].size }
 }
