@@ -55,3 +55,51 @@ Each of these was seen. They may be deliberate, but could hurt a user.
    tail, borrow Cat, and reload. Undo finds the Cat with no tail, but the snipped Cat is gone.
 5. **Should a tab say when its play isn't being saved?** Borrow Cat in one tab and Heart in another.
    Snip the Cat, and reload its tab. It shows the Heart, and Undo gives the Cat without the snip.
+
+## 2027-01-08, a second look, at dbc0fae
+
+The code is the same as above, so those two bugs and five questions still stand.
+
+### What was tried
+
+- **In Chromium, on the release build:** the ticket's case 5; the sound's signal, and muting it; keys
+  after a button loses the focus, with Caps Lock, and held down; fingers, a pen and two mouse
+  buttons; blocked storage; Back from another site to a sleeping page, after another tab had saved;
+  and dark mode, reduced motion and high contrast. Touch and the pen were emulated.
+- **16 everyday drawings there,** such as a house, an igloo and a spiral, and strokes along each edge.
+- **1,500 generated drawings there,** full of overlaps and shared corners, compared with a flood
+  fill. Each enclosed space had its fabric, none lay outside, and each crossing had a clip.
+- **The six ready-made tents, a tick at a time,** pitched, rigged again and rigged in a gust. All 158
+  new cords went to the farthest point that was shown.
+- **768 generated tents, outside the browser,** 219 of them with all 80 clips. Each had seven turns of
+  stripping, hard tugs, gusts, rubbing out or rigging, chosen at random. All came to rest after each
+  turn, and no link of theirs was taken for impossible.
+
+Other browsers weren't tried, and nobody has listened to the sound.
+
+### Bugs
+
+**3. After a reload, Redo of a color takes off cords and forgets play.** It's a small one.
+- Input: borrow Cat, choose Lime, and reload. Press Ctrl+Z before the first cord goes on, which makes
+  it Marigold. Let it finish going up, and press Ctrl+Shift+Z.
+- Right answer: the Cat turns Lime, and keeps its 10 cords and its fabric. README.md says "Undoing or
+  redoing a color leaves the poles, cords and snips as they are", and without the reload it does.
+- What it did: the Cat turned Lime, lost all 10 cords and its fabric, and began to go up again.
+- Likewise, a gust between that Undo and the Redo is forgotten. The tent no longer counts as played
+  with, so its link holds only the drawing.
+
+### For the owner to decide
+
+Each of these was seen.
+
+6. **Should a pen draw while a palm is resting on the picture?** Touch the soil at (860,570) and stay
+   there. With a pen, draw (120,520) (120,300). Nothing is drawn, and nothing says why. The same
+   stroke works once the palm has gone.
+7. **Should a pinch draw?** On a phone, borrow Heart, snip a cord, and spread two fingers on the
+   picture to see it closer. It doesn't zoom. The first finger draws a pole, which pitches the tent
+   afresh and is saved. Undo takes it back.
+8. **Should the swatches keep their colors in high contrast?** With forced colors on, the five that
+   aren't chosen are identical white circles, and the gauges in the bag don't show.
+9. **Should a ridge that's drawn 5 cm over a tip be clipped?** README.md names this gap. Draw
+   (360,520) (480,210) (600,520), and then (380,205) (580,205). The ridge gets no clip. That happened
+   with 8 of the 20 tips that were tried, and never with a ridge that was drawn right on the tip.
