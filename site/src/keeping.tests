@@ -176,18 +176,18 @@ fn drawing_in(tab: BrowserTab) -> (Text, Text?) {
   (tab.texts(css("dd"))[1], tab.attribute(css(".swatches [aria-pressed=true]"), "aria-label"))
 }
 
-fn take_step(tab: BrowserTab, step: Step) {
+fn take_step(tab: BrowserTab, step: Step, page: Str = "/") {
   match step {
     :borrow(sample) => tab.click(sample.label)
     :recolor(dye) => tab.click(dye.label)
     :clear => tab.press("n")
     :undo => tab.press("ctrl+z")
     :redo => tab.press("ctrl+shift+z")
-    :follow_link => tab.visit(link_to_mast)
+    :follow_link => tab.visit(page + link_to_mast[1..])
     :reload => tab.reload()
     :play => for key in ["g", "p", "g"] { tab.press(key) }
     :wander => {
-      tab.visit("/#heather.a0g8a0fk")
+      tab.visit("{page}#heather.a0g8a0fk")
       tab.back()
       tab.forward()
       tab.back()
@@ -214,6 +214,36 @@ test "whatever two tabs do, all that was made in them can be found by Undo" {
   }
 
   expect made.filter(drawing => not found.has(drawing)) == []
+}
+
+test "whatever is done, the address and a copied link only ever change from the # on" {
+  set_time_limit(3m)
+  (seed, page) = each((0, "/tent"), (1, "/index.html?from=a%20friend&x=%2F"), (2, "/?tent"))
+  tab = open_tab(page + link_to_mast[1..])
+  var rng = random.new(seed)
+  for step in shuffled_steps(edit rng) {
+    take_step(tab, step, page: page)
+    expect (step, tab.address().cut('#').0) == (step, page)
+    tab.press("c")
+    expect tab.copied() is none or (tab.copied() else "").contains(".test{page}#")
+  }
+
+  expect tab.copied() is not none
+}
+
+test "a link that's put in the address keeps the rest of it, and opens the tent"
+    with Copier = LockedCopier {} {
+  page = each("/tent", "/index.html?from=a%20friend&x=%2F")
+  link = page + link_to_mast[1..]
+  tab = open_tab(link)
+  tab.click("Heart")
+  expect tab.address() == page
+  tab.click("Undo")
+  expect tab.address() == link
+  tab.click("Snail")
+  tab.click("Copy link")
+  expect tab.address() == "{page}#{code_of(Sample.snail.sketch())}"
+  expect open_tab(tab.address(), browser: "friend").count(css(".pole")) == 5
 }
 
 fn stored_in(tab: BrowserTab) -> List<Text?> {
