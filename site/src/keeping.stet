@@ -32,10 +32,18 @@ pub fn save_play(code: Str) {
   @saved.change(it => save_play_in(edit it, code))
 }
 
+// All of the address before its #, which is never changed, since the page may be served anywhere.
+fn page_address() -> Text { window.location.href.cut('#').0 }
+
 // A reload shows the link that's in the address, or else the saved tent.
 pub fn set_address(link: Text?) {
   if router.fragment() == (link else "") { return }
-  if link is some(code) { router.replace("/#{code}") } else { router.replace("/") }
+  router.replace("#{link else ""}")
+
+  // The router can't drop the # itself without being given a path.
+  if link is none {
+    window.history.replace_state(window.history.state, "", page_address())
+  }
 }
 
 // A test's browser always lets the page copy, so a refusal has to be faked here.
@@ -54,8 +62,7 @@ pub BrowserCopier is Copier {
 pub action copy_link(code: Text) {
   skip if running
 
-  (page, _) = window.location.href.cut('#')
-  if await Copier.write("{page}#{code}") is :copied {
+  if await Copier.write("{page_address()}#{code}") is :copied {
     toasts.show("A link to this tent is ready to paste.", kind: :success)
   } else {
     set_address(code)

@@ -233,7 +233,7 @@ test "whatever is done, the address and a copied link only ever change from the 
 
 test "a link that's put in the address keeps the rest of it, and opens the tent"
     with Copier = LockedCopier {} {
-  page = each("/tent", "/index.html?from=a%20friend&x=%2F")
+  page = each("/tent", "/index.html?from=a%20friend&x=%2F", `/?from=a\b`)
   link = page + link_to_mast[1..]
   tab = open_tab(link)
   tab.click("Heart")
