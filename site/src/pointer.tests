@@ -1,7 +1,7 @@
 import test_tabs { BrowserTab, becomes_true, css, open_tab, wait }
 import ./page_helpers {
-  clearing, come_to_rest, cords_add_up, cords_in, drag, empty_tab, hold, play, points_in, quiet_tab,
-  rub_out_at, shown_joints,
+  clearing, come_to_rest, cords_add_up, cords_in, drag, empty_tab, expect_to_show, hold, play,
+  points_in, quiet_tab, rub_out_at, shown_joints, sight_of,
 }
 
 with test_tabs
@@ -73,17 +73,42 @@ test "a half-drawn stroke outlasts the Undo of a color, but not of a pole" {
   expect tab.count(css(".wet-ink")) == 0 and tab.count(css(".pole")) == 0
 }
 
-test "a second finger doesn't disturb the first one's stroke" {
+test "a second finger drops the first one's stroke" {
   set_time_limit(2m)
   tab = empty_tab()
   tab.finger_down(clearing, 300.0, 520.0)
+  tab.finger_move(clearing, 300.0, 420.0)
+  expect tab.count(css(".wet-ink")) == 1
   tab.finger_down(clearing, 600.0, 400.0, finger: 2)
-  tab.finger_move(clearing, 700.0, 200.0, finger: 2)
+  expect tab.count(css(".wet-ink")) == 0
   tab.finger_up(finger: 2)
   tab.finger_move(clearing, 300.0, 320.0)
   tab.finger_up()
-  expect tab.count(css(".pole")) == 1
-  expect shown_joints(tab).all(joint => joint.x.is_near(300.0, 2.0))
+  expect tab.count(css(".pole")) == 0
+}
+
+test "a pinch on a phone leaves a snipped Heart as it is, and one finger then draws" {
+  set_time_limit(2m)
+  tab = quiet_tab()
+  tab.resize(390, 800)
+  play(tab, ["Heart", "Snip tightest"])
+  snipped = sight_of(tab)
+  expect snipped.cords.size == 4
+  tab.finger_down(clearing, 440.0, 300.0)
+  tab.finger_down(clearing, 520.0, 300.0, finger: 2)
+  tab.finger_move(clearing, 290.0, 300.0)
+  tab.finger_move(clearing, 670.0, 300.0, finger: 2)
+  for finger in each([1, 2], [2, 1]) { tab.finger_up(finger: finger) }
+  expect_to_show(tab, snipped)
+  expect_to_show(open_tab("/"), snipped)
+
+  // The last step is still the snip.
+  tab.click("Undo")
+  expect cords_in(tab) == [1, 2, 3, 4, 5]
+  tab.finger_down(clearing, 120.0, 520.0)
+  tab.finger_move(clearing, 120.0, 300.0)
+  tab.finger_up()
+  expect tab.count(css(".pole")) == 4
 }
 
 test "a stroke goes on when the browser cancels another pointer, or the sound is muted" {
