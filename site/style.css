@@ -34,7 +34,10 @@ h1 em { display: inline-block; color: var(--cord); font-style: normal; rotate: -
 .terse span { display: none; }
 
 .stage { overflow: hidden; border-radius: 16px; }
-#campsite { display: block; width: 100%; touch-action: none; user-select: none; }
+#campsite { display: block; width: 100%; touch-action: pinch-zoom; user-select: none; }
+
+/* A zoom would move the picture from under a pen or a mouse that's dragging on it. */
+#campsite.held { touch-action: none; }
 
 aside { display: grid; gap: 1.4rem; }
 aside h2 { margin: 0 0 0.5rem; font-size: 1rem; font-weight: 700; }

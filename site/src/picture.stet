@@ -19,6 +19,7 @@ pub view Picture() {
     role="group"
     aria-label="The campsite"
     class={if pointer.target is not none { "aiming" } else { pointer.tool.name }}
+    class.held={pointer.is_held_by_pen_or_mouse}
     on.pointerdown={pointer.press(event)}
     on.pointermove={pointer.move(event)}
     on.pointerup={pointer.release(event)}

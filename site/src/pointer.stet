@@ -22,6 +22,11 @@ pub var tool = Tool.pencil
 var gesture: Gesture? = none
 var hover: Hover? = none
 
+// The pointers that are fingers on the picture. Two of them are a pinch, which is the browser's.
+var fingers = Set<Int>()
+
+pub live is_held_by_pen_or_mouse = @gesture is some(held) and not @fingers.has(held.pointer)
+
 // The cord that a click would snip.
 pub var target: Int? = none
 
@@ -52,6 +57,12 @@ pub fn aim_at(cord: Int?) {
 }
 
 pub fn press(event: PointerEvent) {
+  if event.touch { @fingers.add(event.id) }
+  if event.touch and @fingers.size > 1 {
+    if not @is_held_by_pen_or_mouse { cancel() }
+    return
+  }
+
   if event.button != 0 or (@gesture is some(held) and held.pointer != event.id) { return }
   pole = pole_to_rub_out(place_of(event), reach_of(event))
   @gesture = Gesture { pointer: event.id, track: [place_of(event)], pole }
@@ -62,7 +73,7 @@ pub fn press(event: PointerEvent) {
 
 pub fn move(event: PointerEvent) {
   @hover = if event.touch { none } else { Hover { place: place_of(event), reach: reach_of(event) } }
-  if @gesture is none { @target = cord_under(event) }
+  if @gesture is none and not event.touch { @target = cord_under(event) }
   if @gesture?.pointer == event.id { follow(event) }
 }
 
@@ -89,6 +100,7 @@ fn follow(event: PointerEvent) {
 }
 
 pub fn release(event: PointerEvent) {
+  _ = @fingers.swap_remove(event.id)
   if @gesture?.pointer != event.id { return }
   if @stroke is some(stroke) {
     camp.draw(stroke) catch refusal { toasts.show(refusal.message) }
@@ -104,6 +116,7 @@ pub fn release(event: PointerEvent) {
 
 // A tablet cancels a palm's touch while the pen is still drawing.
 pub fn interrupt(event: PointerEvent) {
+  _ = @fingers.swap_remove(event.id)
   if @gesture?.pointer == event.id { cancel() }
 }
 
@@ -131,6 +144,7 @@ task cancel_on_new_poles {
 task cancel_on_leaving {
   loop {
     await Window.wait_for(["blur"])
+    @fingers.clear()
     cancel()
   }
 }
