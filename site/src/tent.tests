@@ -30,9 +30,28 @@ fn watch(edit tent: Tent, sketch: Sketch, ticks: Int = 1) {
   }
 }
 
+// A pole that no peg, clip or cord holds lies flat, unless it leans on a tree.
+fn expect_loose_poles_down(tent: Tent) {
+  joints = tent.sketch.joints
+  var held = tent.sketch.pegs()
+  for clip in tent.sketch.clips { held.extend([clip.first.joint, clip.second.joint]) }
+  for cord in tent.cords.tied.filter(cord => tent.stretch_of(cord) > -1.0) {
+    held.push(cord.joint)
+    if cord.anchor is :joint(far) { held.push(far) }
+  }
+
+  for pole, places in tent.sketch.split_by_pole(tent.poles.places) {
+    if held.any(joint => joints[joint].pole == pole) { continue }
+    raised = places.filter(place => place.y < 515.0)
+    leans = raised.any(place => place.x < 23.0 or place.x > 937.0 or place.y < 35.0)
+    is_wedged = places.any(place => place.x < 23.0) and places.any(place => place.x > 937.0)
+    expect raised.is_empty() or leans or is_wedged
+  }
+}
+
 fn settle(edit tent: Tent, sketch: Sketch) {
   for _ in 0..120 * 60 {
-    if tent.is_at_rest() { return }
+    if tent.is_at_rest() { return expect_loose_poles_down(tent) }
     watch(edit tent, sketch)
   }
 
@@ -87,9 +106,10 @@ test "a knot that's drawn in midair needs cords, and drops when they're snipped"
 }
 
 test "each sample is held in shape, with cords to spare" {
-  tent = pitched(Sample.all[each(0..6)].sketch())
+  sample = each(0..6)
+  tent = pitched(Sample.all[sample].sketch())
   expect tent.poles.worst_stray() <= 10.0
-  expect 0 < tent.cords.in_bag < 24
+  expect tent.cords.tied.size == [5, 10, 10, 14, 5, 4][sample]
   expect_clear_doorway(tent)
 }
 
@@ -165,6 +185,74 @@ test "any doodle stays in one piece while it's pitched, stripped and rigged agai
 ) {
   set_time_limit(5m)
   _ = pitch_twice(doodled(doodle))
+}
+
+// It hangs straight down from its last cord, and so lands on its end.
+fn dropped(sketch: Sketch, is_oldest_first: Bool) -> Tent {
+  var tent = pitched(sketch)
+  ids = tent.cords.tied.map(cord => cord.id)
+  for id in if is_oldest_first { ids } else { ids.reversed() } {
+    _ = tent.snip(id)
+    settle(edit tent, sketch)
+    expect_to_read_back(tent)
+  }
+
+  tent
+}
+
+test "any straight pole ends up lying down, when its cords are snipped one at a time" (
+  from: (u8, u8),
+  to: (u8, u8),
+  is_oldest_first: Bool,
+) {
+  set_time_limit(5m)
+  ends = [from, to].map(((x, y)) => (300 + Int(x) * 70 % 400, 100 + Int(y) * 53 % 380))
+  var sketch = Sketch()
+  sketch.add_stroke(points(ends)) catch _ { return }
+  _ = dropped(sketch, is_oldest_first)
+}
+
+test "a pole with a hook that's clipped to itself doesn't stay on its tip either" {
+  sketch = sketch_of([[(500, 400), (500, 140), (500, 200)]])
+  expect not sketch.clips.is_empty()
+  expect dropped(sketch, true).poles.places.all(place => place.y > 490.0)
+}
+
+// A loose pole that's said to be at rest, with its foot on the ground and its top `lean` to the
+// right.
+fn stood(length: Int, foot: F64, lean: F64) -> Tent {
+  var tent = Tent(sketch_of([[(100, 200), (100 + length, 200)]]))
+  top = Vector(lean, -(F64(length * length) - lean * lean).sqrt())
+  places = tent.sketch.places().map(drawn => {
+    Vector(foot, 520.0) + top * ((drawn.x - 100.0) / F64(length))
+  })
+
+  tent.bring_back(Stance { phase: :resting, cords: Cords(), places, is_played_with: true })
+  read = tent_from(tent_code_of(tent)) else panic("the drawing is damaged")
+  expect read.flaw is none and worst_gap(read.tent, tent) < 0.1
+  read.tent
+}
+
+test "a pole that a link has left standing on its tip topples, however long and upright it is" {
+  var tent = stood(each(40, 60, 200, 480), each(500.0, 930.0), each(0.0, -0.8))
+  settle(edit tent, copy tent.sketch)
+  expect tent.poles.places.all(place => place.y >= 515.0)
+}
+
+test "a pole that topples against a tree comes to rest" {
+  var tent = stood(200, each(937.0, 900.0, 800.0), 0.5)
+  settle(edit tent, copy tent.sketch)
+  expect_to_read_back(tent)
+}
+
+test "a slack cord doesn't keep a pole on its tip" {
+  var tent = stood(200, 300.0, 0.0)
+  stance = tent.stance()
+  var cords = Cords()
+  cords.tie(10, :stake(Vector(100.0, 520.0)), 500.0, 500.0)
+  tent.bring_back(Stance { ..stance, phase: :swinging, cords })
+  settle(edit tent, copy tent.sketch)
+  expect tent.poles.places.all(place => place.y >= 515.0)
 }
 
 test "a ridge stays on both tips when every cord is snipped" {
