@@ -26,6 +26,11 @@ pub fn is_in_clearing(point: Vector) -> Bool {
   left_tree <= point.x <= right_tree and bough <= point.y <= ground
 }
 
+// How far a point in the clearing is from the ground or the nearest tree.
+pub fn room_around(point: Vector) -> F64 {
+  min(min(point.x - left_tree, right_tree - point.x), min(point.y - bough, ground - point.y))
+}
+
 pub fn height_of(point: Vector) -> F64 { ground - point.y }
 
 pub fn ground_below(point: Vector) -> Vector { Vector(point.x, ground) }

@@ -117,9 +117,13 @@ pub fn Tent.bring_back(edit self, stance: Stance) {
   if stance.phase != :resting { @motion.ease_clips() }
 }
 
+// Whether some pole stands on one tip, with nothing to hold it up.
+pub fn Tent.is_teetering(self) -> Bool { not @motion.teetering_poles(@cords.tied).is_empty() }
+
 pub fn Tent.is_in_balance(self) -> Bool {
   var later = copy self
   for _ in 0..balance_ticks { later.move_poles() }
+  if later.is_teetering() { return false }
   List
     .filled_by(@poles.places.size, i => @poles.places[i].distance_to(later.poles.places[i]))
     .all(distance => distance < balanced_drift)
@@ -147,6 +151,9 @@ pub fn Tent.advance(edit self) {
     }
   }
 
+  // A loose pole never comes to rest balanced on its tip.
+  claim if @is_at_rest() { not @is_teetering() }
+
   // The older cords stay where they were tied, and the drawing stays as it was.
   claim @cords.keeps_ties_of(old @cords)
   claim identical(@sketch, old @sketch) and identical(@door, old @door)
@@ -163,7 +170,10 @@ fn Tent.move_poles(edit self) {
   @motion = advanced(@motion, @cords.tied, around)
   @poles.bend_toward(@motion.places)
 
-  is_still = @hand is none and not @is_in_gust() and @motion.top_speed() < resting_speed
+  is_still = @hand is none
+    and not @is_in_gust()
+    and @motion.top_speed() < resting_speed
+    and not @is_teetering()
   @ticks_still = if is_still { @ticks_still + 1 } else { 0 }
   if @is_in_gust() { @ticks_of_wind -= 1 }
 }

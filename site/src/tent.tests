@@ -1,6 +1,7 @@
 import ./code { sketch_from }
 import ./helpers { Doodle, doodled, points, ridged_tents, sketch_of }
 import ./samples { Sample }
+import ./stroke { link_lengths }
 import ./tent_code { tent_code_of, tent_from }
 import ./vector { Vector }
 
@@ -30,7 +31,8 @@ fn watch(edit tent: Tent, sketch: Sketch, ticks: Int = 1) {
   }
 }
 
-// A pole that no peg, clip or cord holds lies flat, unless it leans on a tree.
+// A pole that no peg, clip or cord holds lies flat, unless it leans on a tree or is too long to lie
+// between the two.
 fn expect_loose_poles_down(tent: Tent) {
   joints = tent.sketch.joints
   var held = tent.sketch.pegs()
@@ -44,8 +46,7 @@ fn expect_loose_poles_down(tent: Tent) {
     if held.any(joint => joints[joint].pole == pole) { continue }
     raised = places.filter(place => place.y < 515.0)
     leans = raised.any(place => place.x < 23.0 or place.x > 937.0 or place.y < 35.0)
-    is_wedged = places.any(place => place.x < 23.0) and places.any(place => place.x > 937.0)
-    expect raised.is_empty() or leans or is_wedged
+    expect raised.is_empty() or leans or link_lengths(places).sum() > 938.0 - 22.0
   }
 }
 
