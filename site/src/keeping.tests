@@ -621,3 +621,31 @@ test "rubbing out a pole makes a friend's tent your own, and is saved at once" {
   tab.click("Undo")
   expect tab.address() == "/" and open_tab("/").count(css(".pole")) == 3
 }
+
+// Chromium keeps 5 Mi characters for a site, counting the keys. Stet takes just under 110 of them
+// for a key of its own, which a test can't see.
+const quota = 5 * 1024 * 1024 - 110
+
+// Fills the site's storage until just `room` more characters fit. A shorter text can still replace
+// a longer one, which `set_storage_full` doesn't allow.
+fn leave_room(tab: BrowserTab, room: Int) {
+  // Only Chromium has the limit, and measuring something moves the test there.
+  _ = tab.bounding_box(css("main"))
+  bulk = quota - 200_000
+  if not tab.stored_keys(:local).has("bulk") { tab.store(:local, "bulk", "x".repeat(bulk - 4)) }
+  others = tab.stored_keys(:local).filter(key => key != "bulk" and key != "rest")
+  used = others.sum(key => key.size + (tab.stored(:local, key) else "").size)
+  tab.store(:local, "rest", "x".repeat(quota - bulk - used - room - 4))
+}
+
+test "with no room to keep a drawing, it isn't saved over, and the page says so" {
+  set_time_limit(2m)
+  tab = quiet_tab()
+  tab.click("Cat")
+  drag(tab, [(120, 520), (120, 300)])
+  leave_room(tab, 0)
+  tab.press("n")
+  expect tab.count(css(".pole")) == 0 and tab.has_text(role(:alert), "couldn't be saved")
+  tab.reload()
+  expect tab.count(css(".pole")) == 7 and drawing_in(tab).0 == "22.6 m"
+}
