@@ -1,6 +1,7 @@
+import json
 import random
 import test_tabs { BrowserTab, css, open_blank_tab, open_tab, role, wait }
-import ./code { code_of }
+import ./code { code_of, in_base_32 }
 import ./dye { Dye }
 import ./page_helpers {
   LockedCopier, come_to_rest, cords_add_up, cords_in, drag, expect_to_show, play, quiet_tab,
@@ -648,4 +649,71 @@ test "with no room to keep a drawing, it isn't saved over, and the page says so"
   expect tab.count(css(".pole")) == 0 and tab.has_text(role(:alert), "couldn't be saved")
   tab.reload()
   expect tab.count(css(".pole")) == 7 and drawing_in(tab).0 == "22.6 m"
+}
+
+// Every drawing that a reload could find. The saved one comes first.
+fn drawings_kept(tab: BrowserTab) -> List<Text> {
+  saved_tent = json.decode<Text>(tab.stored(:local, "tent") else `""`)
+  saved_album = json.decode<Album>(tab.stored(:local, "album") else `{"codes":[]}`)
+  ([saved_tent] + saved_album.codes).map(code => code.cut('-').0)
+}
+
+test "however little room there is, two tabs lose no saved drawing, and say when they can't save" {
+  set_time_limit(5m)
+  tabs = [quiet_tab(), quiet_tab()]
+  for label in ["Cat", "Heart", "Snail"] { tabs[0].click(label) }
+  var rng = random.new(each(0..4))
+  for step in shuffled_steps(edit rng) + [:borrow(:onion), :recolor(:heather)] {
+    tab = tabs[rng.below(2)]
+    room = [0, 0, 100, 450, 600, 50_000][rng.below(6)]
+    leave_room(tab, room)
+    (kept, before) = (drawings_kept(tab), drawing_in(tab))
+    take_step(tab, step)
+    now_kept = drawings_kept(tab)
+    expect kept.filter(drawing => not now_kept.has(drawing)) == []
+    expect Set.of(now_kept).size == now_kept.size
+
+    if step is :borrow(_) | :recolor(_) | :clear and drawing_in(tab) != before {
+      fresh = open_tab("/")
+      is_saved = drawing_in(fresh) == drawing_in(tab)
+      fresh.close()
+      expect is_saved or (room < 50_000 and tab.has_text(role(:alert), "couldn't be saved"))
+    }
+  }
+}
+
+test "a full album loses nothing to a drawing that there's no room for" {
+  set_time_limit(2m)
+  tab = open_blank_tab()
+  codes = List.filled_by(100, i => "rose.a0g8a0fk.{in_base_32(400 + i, 2)}g8e0f0")
+  tab.store(:local, "album", "\{\"codes\":{json.encode(codes)}}")
+  tab.store(:local, "tent", `"rose.a0g8a0fka0f0"`)
+  tab.visit("/")
+  leave_room(tab, each(0, 100))
+  kept = drawings_kept(tab)
+  tab.click("Whale")
+  expect drawings_kept(tab) == kept and tab.has_text(role(:alert), "couldn't be saved")
+}
+
+test "a drawing that had no room is saved by later play, unless another tab has saved since" {
+  set_time_limit(2m)
+  (tab, other) = (quiet_tab(), quiet_tab())
+  tab.click("Heart")
+
+  // With the larger room, the Heart fits in the album, but the Snail doesn't fit in its place.
+  leave_room(tab, each(0, 450))
+  tab.click("Snail")
+  expect tab.has_text(role(:alert), "couldn't be saved")
+  leave_room(tab, 50_000)
+  is_overtaken = each(false, true)
+  if is_overtaken { other.click("Cat") }
+  tab.click("Gust")
+  if is_overtaken {
+    expect drawings_kept(tab) == [Sample.cat, :heart].map(sample => code_of(sample.sketch()))
+    tab.click("Lagoon")
+  }
+
+  expect not tab.has_text(css("body"), "couldn't be saved")
+  expect drawing_in(open_tab("/")) == drawing_in(tab)
+  expect drawings_kept(tab).size == if is_overtaken { 3 } else { 2 }
 }
