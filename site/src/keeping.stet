@@ -1,35 +1,66 @@
 // Keeps a tent beyond this visit, in the browser or in a link.
 import browser
+import json
 import router
 import storage
 import widgets/toasts
 import ./album { Album, save_play_in }
+import ./tent_code { is_same_drawing }
 
 live saved = storage.slot("tent", "")
 live album = storage.slot("album", Album())
 
-pub fn saved_code() -> Text { @saved.value }
+// This tab's latest tent, if there was no room to save it, and the one that's still saved instead.
+data Unsaved { code: Text, in_place_of: Text }
+
+var unsaved: Unsaved? = none
+
+pub fn saved_code() -> Text { @unsaved?.code else @saved.value }
 
 // The slot misses what's saved while the page sleeps.
 pub fn read_again() { @saved.read_again() }
 
 pub fn earlier_codes() -> List<Text> { @album.value.codes }
 
+// What the browser really has. A slot's value also has any change that it failed to save.
+fn stored_code() -> Text {
+  json.try_decode<Text>(Storage.get(:local, "tent") else "") else ""
+}
+
+fn stored_album() -> Album {
+  json.try_decode<Album>(Storage.get(:local, "album") else "") else Album()
+}
+
 // What this replaces goes in the album, since it may be another tab's, or outlast this one's Undo.
+// Any write may find no room, so nothing leaves one slot until it's safe in the other.
 pub fn save(code: Str) {
-  replaced = @saved.change(it => replace(edit it, code))
-  @album.change(it => it.note_save(replaced, code))
+  replaced = stored_code()
+  @unsaved = Unsaved { code, in_place_of: replaced }
+  var earlier = stored_album()
+  if replaced != "" and not is_same_drawing(replaced, code) {
+    @album.set(earlier.with_newest(replaced))
+    if @album.has_failed { return }
+  }
+
+  @saved.set(code)
+  if not @saved.has_failed {
+    @unsaved = none
+    earlier.note_save(replaced, code)
+  }
+
+  @album.set(earlier)
 }
 
 pub fn save_play(code: Str) {
-  // If there was no room for this drawing, the browser still has the one before. That has to be
-  // safe in the album first.
-  if @album.has_failed {
-    @album.change(_ => {})
+  if @unsaved is some(waiting) {
+    // By now there may be room, but play never saves over another tab's drawing.
+    in_browser = stored_code()
+    if is_same_drawing(in_browser, waiting.in_place_of) or is_same_drawing(in_browser, code) {
+      save(code)
+    }
+  } else {
+    @saved.change(it => save_play_in(edit it, code))
   }
-
-  if @album.has_failed and @saved.has_failed { return }
-  @saved.change(it => save_play_in(edit it, code))
 }
 
 // All of the address before its #, which is never changed, since the page may be served anywhere.

@@ -44,6 +44,8 @@ fn measure_code(centimeters: F64) -> Text {
 // The part of a tent's code that is its sketch's.
 pub fn drawing_in(code: Str) -> Str { code.cut('-').0 }
 
+pub fn is_same_drawing(code: Str, other: Str) -> Bool { drawing_in(code) == drawing_in(other) }
+
 // If there's a flaw, the tent has been pitched afresh.
 pub data Opened { tent: Tent, flaw: Flaw? = none }
 
