@@ -717,3 +717,21 @@ test "a drawing that had no room is saved by later play, unless another tab has 
   expect drawing_in(open_tab("/")) == drawing_in(tab)
   expect drawings_kept(tab).size == if is_overtaken { 3 } else { 2 }
 }
+
+test "after a reload, Redo of a color leaves the cords, the fabric and a gust as they are" {
+  set_time_limit(2m)
+  tab = quiet_tab()
+  tab.click("Cat")
+  tab.click("Lime")
+  tab.reload()
+  tab.click("Undo")
+  expect drawing_in(tab).1 == "Marigold" and cords_in(tab) == []
+  come_to_rest(tab)
+  play(tab, ["Gust"])
+  blown = sight_of(tab)
+  expect blown.cords.size == 10 and blown.panels > 0
+  tab.click("Redo")
+  expect drawing_in(tab).1 == "Lime"
+  expect_to_show(tab, blown)
+  expect_to_show(open_tab(link_from(tab), browser: "friend"), blown)
+}
