@@ -735,3 +735,30 @@ test "after a reload, Redo of a color leaves the cords, the fabric and a gust as
   expect_to_show(tab, blown)
   expect_to_show(open_tab(link_from(tab), browser: "friend"), blown)
 }
+
+// The link of the tent that's showing, without its color.
+fn uncolored_link(tab: BrowserTab) -> Text { link_from(tab).cut('.').1 else "" }
+
+test "wherever an Undo only changed the color, so does its Redo, and the next Undo too" {
+  set_time_limit(5m)
+  tab = quiet_tab()
+  is_played = each(false, true)
+  play(tab, if is_played { ["Heart", "Snip tightest"] } else { ["Heart"] })
+  dyes = ["Rose", "Lime", "Lagoon", "Heather"]
+  for dye in dyes[1..] { tab.click(dye) }
+  if each(true, false) { tab.reload() }
+
+  // This goes all the way back first, and then back and forth, with a gust or a wait in between.
+  var at = 3
+  for i, key in "zzzyyzzyyyzy".bytes {
+    (link, shown) = (uncolored_link(tab), sight_of(tab))
+    tab.press(if key == 'z' { "ctrl+z" } else { "ctrl+shift+z" })
+    at += if key == 'z' { -1 } else { 1 }
+    expect (i, drawing_in(tab).1) == (i, some(dyes[at])) and uncolored_link(tab) == link
+    expect_to_show(tab, shown)
+    if i >= 2 {
+      if i % 3 == 0 { tab.press("g") }
+      wait(400ms)
+    }
+  }
+}
