@@ -177,7 +177,22 @@ fn recolor(dye: Dye) {
 
 pub fn go_back() {
   var memory = present()
-  if @history.undo(edit memory) { restore(memory, is_color_step: @follows_color) }
+  if not @history.undo(edit memory) { return }
+  is_color_step = @follows_color or differs_only_in_color(memory)
+
+  // Redo has to know that too, so the step is undone again with that noted.
+  @history.redo(edit memory)
+  memory.follows_color = is_color_step
+  @history.undo(edit memory)
+  restore(memory, is_color_step)
+}
+
+// The album doesn't say which of its steps were colors.
+fn differs_only_in_color(memory: Memory) -> Bool {
+  if memory.stance is not none { return false }
+  var recolored = copy @tent
+  recolored.set_dye(tent_from(memory.code)?.tent.sketch.dye else return false)
+  tent_code_of(recolored) == memory.code
 }
 
 pub fn go_forward() {
@@ -195,10 +210,7 @@ fn restore(memory: Memory, is_color_step: Bool) {
 
   restored = copy opened.tent.sketch
   is_play = restored == @sketch and @friends_link is none
-
-  // The album doesn't say which of its steps were colors.
-  is_plain = memory.stance is none and memory.code == code_of(restored) and not @tent.is_played_with
-  if is_color_step or (is_plain and restored.lines == @sketch.lines) {
+  if is_color_step {
     recolor(restored.dye)
     return
   }
