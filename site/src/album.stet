@@ -10,8 +10,8 @@ pub Album is Json
 
 pub fn Album.new() -> Album { Album {} }
 
-// Holds a drawing while it's being saved over. Even a full album drops nothing for it yet, since that
-// save may fail.
+// Holds a drawing while it's being saved over. Even a full album drops nothing for it yet, since
+// that save may fail.
 pub fn Album.with_newest(self, code: Str) -> Album { Album { codes: @codes + [code] } }
 
 // Notes that `saved` has been saved in place of `replaced`, which is empty the first time.

@@ -27,6 +27,11 @@ fn Spot.links_from(self, other: Spot) -> F64 {
 // touch, and not a crossing or an end, also keeps them from coming any closer.
 pub data Clip { first: Spot, second: Spot, gap: F64 = 0.0, is_touch: Bool = false }
 
+// How much farther apart its two sides are than they were drawn.
+pub fn Clip.opening(self, places: [Vector]) -> F64 {
+  @first.place(places).distance_to(@second.place(places)) - @gap
+}
+
 fn Clip.joins(self, a: Spot, b: Spot, within: F64) -> Bool {
   max(@first.links_from(a), @second.links_from(b)) <= within
     or max(@first.links_from(b), @second.links_from(a)) <= within

@@ -2,7 +2,7 @@
 import ./anchors { can_tie, is_in_doorway }
 import ./campsite
 import ./poles { Poles }
-import ./stance { Phase, Stance }
+import ./stance { Stance }
 import ./tent { Tent }
 import ./vector { Vector }
 
@@ -26,13 +26,27 @@ const most_clip_opening = 20.0
 const most_stretch = 150.0
 
 // Fails unless a tent of this drawing could stand so. Every cord has to be on joints that it has.
-pub fn check_stance(stance: Stance, tent: Tent) fails Flaw {
+// `closing` has the numbers of the clips that are said to be still being drawn shut.
+pub fn check_stance(stance: Stance, tent: Tent, closing: [Int] = []) fails Flaw {
   require stance.places.size == tent.sketch.joints.size
   claim if succeeds {
     every cord in stance.cords.tied { not is_in_doorway(cord.anchor, tent.door) }
   }
 
-  check_shape(stance.places, stance.phase, tent)
+  // No clip is wide open, unless it's a touch's, and is said to be closing in a tent that's moving.
+  claim if succeeds {
+    every i, clip in tent.sketch.clips {
+      not (clip.opening(stance.places) > most_clip_opening)
+        or (clip.is_touch and closing.has(i) and stance.phase != :resting)
+    }
+  }
+
+  check_shape(stance.places, tent)
+  for i, clip in tent.sketch.clips {
+    if clip.is_touch and closing.has(i) and stance.phase != :resting { continue }
+    if clip.opening(stance.places) > most_clip_opening { fail Flaw.open_clip }
+  }
+
   drawn = tent.sketch.places()
   for cord in stance.cords.tied {
     if not can_tie(cord, drawn, tent.door) { fail Flaw.badly_tied }
@@ -40,7 +54,7 @@ pub fn check_stance(stance: Stance, tent: Tent) fails Flaw {
   }
 }
 
-fn check_shape(places: [Vector], phase: Phase, tent: Tent) fails Flaw {
+fn check_shape(places: [Vector], tent: Tent) fails Flaw {
   joints = tent.sketch.joints
   if tent.sketch.pegs().any(peg => places[peg] != joints[peg].drawn) { fail Flaw.off_peg }
   if not places.all(campsite.is_in_clearing) { fail Flaw.out_of_bounds }
@@ -54,12 +68,5 @@ fn check_shape(places: [Vector], phase: Phase, tent: Tent) fails Flaw {
     if error.abs() > most_link_error or shown.places[i].distance_to(places[i]) > most_pole_error {
       fail Flaw.wrong_length
     }
-  }
-
-  for clip in tent.sketch.clips {
-    // A touch that got its clip when a pole was rubbed out may still be being drawn shut.
-    if clip.is_touch and phase != :resting { continue }
-    gap = clip.first.place(places).distance_to(clip.second.place(places))
-    if gap > clip.gap + most_clip_opening { fail Flaw.open_clip }
   }
 }

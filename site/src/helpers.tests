@@ -49,3 +49,18 @@ pub fn huddled(huddle: Huddle) -> Sketch {
 
   sketch
 }
+
+// A mast, and a bracket that touches it. The shape has the bracket 1 m from the mast.
+pub const bracket = "marigold.lsg8lsfklsf0lseclsdolsd4lscglsbs.nofan7f0mmemm9eam6dom9d6mmcqn7cgnoc6"
+
+pub const bracket_adrift = "ls00g800ls00fk00ls00f000ls00ec00ls00do00ls00d400ls00cg00ls00bs00"
+  + "qs00fa00qb00f000pq00em00pd00ea00pa00do00pd00d600pq00cq00qb00cg00qs00c600"
+
+// The same kind of mast and bracket, beside a grid that takes all 80 clips from their touch.
+pub fn bracket_and_grid() -> Sketch {
+  var sketch =
+    sketch_of([[(700, 520), (700, 100)], [(780, 270), (710, 240), (710, 180), (780, 150)]])
+  for y in 200..400 by 25 { sketch.add_stroke(points([(175, y), (450, y)])) }
+  for x in 200..450 by 25 { sketch.add_stroke(points([(x, 175), (x, 400)])) }
+  sketch
+}

@@ -127,7 +127,7 @@ pub fn Motion.still_at(sketch: Sketch, places: [Vector]) -> Motion {
 // apart. Snapping that shut would wreck the tent, so it starts as wide as it is, and is drawn shut.
 pub fn Motion.ease_clips(edit self) {
   @openings = @clips.map(clip => {
-    opening = clip.first.place(@places).distance_to(clip.second.place(@places)) - clip.gap
+    opening = clip.opening(@places)
     if clip.is_touch and opening.abs() > snug_fit { opening } else { 0.0 }
   })
 }

@@ -117,6 +117,11 @@ pub fn Tent.bring_back(edit self, stance: Stance) {
   if stance.phase != :resting { @motion.ease_clips() }
 }
 
+// The numbers of the clips that are still being drawn shut.
+pub fn Tent.closing_clips(self) -> List<Int> {
+  List.filled_by(@motion.openings.size, i => i).filter(i => @motion.openings[i] > 0.0)
+}
+
 // Whether some pole stands on one tip, with nothing to hold it up.
 pub fn Tent.is_teetering(self) -> Bool { not @motion.teetering_poles(@cords.tied).is_empty() }
 

@@ -1,5 +1,5 @@
 import ./code { sketch_from }
-import ./helpers { Doodle, doodled, points, ridged_tents, sketch_of }
+import ./helpers { Doodle, bracket_and_grid, doodled, points, ridged_tents, sketch_of }
 import ./samples { Sample }
 import ./stroke { link_lengths }
 import ./tent_code { tent_code_of, tent_from }
@@ -599,10 +599,7 @@ test "a mast swings on in the wind when another is rubbed out" {
 // When this clip snapped shut, the poles were flung apart and never came to rest.
 test "a touch that gets its clip when a pole is rubbed out is drawn shut, however far it has fallen" {
   set_time_limit(2m)
-  var sketch =
-    sketch_of([[(700, 520), (700, 100)], [(780, 270), (710, 240), (710, 180), (780, 150)]])
-  for y in 200..400 by 25 { sketch.add_stroke(points([(175, y), (450, y)])) }
-  for x in 200..450 by 25 { sketch.add_stroke(points([(x, 175), (x, 400)])) }
+  sketch = bracket_and_grid()
   var tent = Tent(sketch)
   tent.set_hand(none)
   settle(edit tent, sketch)
@@ -614,12 +611,15 @@ test "a touch that gets its clip when a pole is rubbed out is drawn shut, howeve
 
   // It closes just as well after a Redo or a reload.
   if each(true, false) { tent = brought_back(tent) }
-  for _ in 0..240 {
+  expect tent.closing_clips() == [70]
+  for i in 0..240 {
     before = copy tent
     tent.advance()
     expect worst_gap(tent, before) < 20.0
+    if i % 8 == 0 { expect_to_read_back(tent) }
   }
 
+  expect tent.closing_clips() == []
   settle(edit tent, rest)
   expect_to_read_back(tent)
 }

@@ -1,6 +1,8 @@
 // A tent as a text, to save or to put in a link. That's just its sketch's code, until it has been
 // played with. Then its phase, its cords and its shape follow, each after a dash. The shape comes
-// last, so that a link which is cut short can't pass for one with fewer cords.
+// last, so that a link which is cut short can't pass for one with fewer cords. The phase is
+// followed by a dot and a number for each clip that's still being drawn shut, and there's seldom
+// any.
 import ./anchors { fixed_anchors, is_in_doorway }
 import ./code { code_of, in_base_32, sketch_from }
 import ./cord { Anchor, Cord }
@@ -22,7 +24,8 @@ pub fn tent_code_of(tent: Tent) -> Text {
   stance = tent.stance()
   cords = stance.cords.tied.map(cord_code).join(".")
   shape = stance.places.map(place => measure_code(place.x) + measure_code(place.y)).join("")
-  "{code_of(tent.sketch)}-{stance.phase.name}-{cords}-{shape}"
+  closing = tent.closing_clips().map(clip => ".{clip}").join("")
+  "{code_of(tent.sketch)}-{stance.phase.name}{closing}-{cords}-{shape}"
 }
 
 // A cord is its joint, its anchor, the length that's still to be hauled in, and its id.
@@ -86,15 +89,23 @@ fn stance_from(code: Str, tent: Tent) -> Stance fails Flaw {
     every cord in result.cords.tied { not is_in_doorway(cord.anchor, tent.door) }
   }
 
-  [phase_name, cord_codes, shape] = code.split('-').list() else fail Flaw.garbled
-  phase = Phase.from_name(phase_name) else fail Flaw.garbled
+  [phase_code, cord_codes, shape] = code.split('-').list() else fail Flaw.garbled
+  words = phase_code.split('.').list()
+  phase = Phase.from_name(words[0]) else fail Flaw.garbled
+  closing = words[1..].map(word => clip_from(word, tent))
   drawn = tent.sketch.places()
   if shape.size != 8 * drawn.size { fail Flaw.garbled }
   places =
     shape.bytes.chunks(8).map(place => Vector(measure_from(place[..4]), measure_from(place[4..])))
   stance = Stance { phase, cords: cords_from(cord_codes, drawn), places, is_played_with: true }
-  check_stance(stance, tent)
+  check_stance(stance, tent, closing: closing)
   stance
+}
+
+fn clip_from(code: Str, tent: Tent) -> Int fails Flaw {
+  clip = code.parse_digits(10) else fail Flaw.garbled
+  if clip >= tent.sketch.clips.size { fail Flaw.garbled }
+  clip
 }
 
 fn cords_from(code: Str, drawn: [Vector]) -> Cords fails Flaw {

@@ -1,4 +1,4 @@
-import ./helpers { sketch_of }
+import ./helpers { bracket, bracket_adrift, sketch_of }
 import ./samples { Sample }
 
 fn opened(code: Str) -> Opened { tent_from(code) else panic("the drawing is damaged") }
@@ -52,6 +52,26 @@ test flaw_of {
   "-swinging--a000g800a000fk00a000f000-" => some(:garbled)
   "-swinging--d400g800d400fk00d400f000"  => some(:off_peg)
   "-swinging--a000g800a000fk00a000e000"  => some(:wrong_length)
+}
+
+fn flaw_with_bracket_adrift(phase: Str) -> Flaw? {
+  opened("{bracket}-{phase}--{bracket_adrift}").flaw
+}
+
+test flaw_with_bracket_adrift {
+  "swinging"    => some(:open_clip)
+  "rigging"     => some(:open_clip)
+  "swinging.0"  => none
+  "rigging.0"   => none
+  "resting.0"   => some(:open_clip)
+  "swinging.1"  => some(:garbled)  // There's only one clip.
+  "swinging."   => some(:garbled)
+  "swinging.+0" => some(:garbled)
+}
+
+test "a clip that's closing is still said to be, in a link to the tent that was opened" {
+  code = "{bracket}-swinging.0--{bracket_adrift}"
+  expect tent_code_of(opened(code).tent) == code
 }
 
 test flaw_with_cords {
