@@ -5,6 +5,7 @@ import http.server
 import json
 import os
 import shutil
+import signal
 import subprocess
 import tempfile
 import threading
@@ -27,8 +28,6 @@ class Tab:
 
     def __init__(self, chromium):
         self.chromium, self.session = chromium, {}
-        target = self.call("Target.createTarget", url="about:blank")
-        self.session = self.call("Target.attachToTarget", flatten=True, **target)
 
     def call(self, method, **params):
         request = {"id": 1, "method": method, "params": params, **self.session}
@@ -41,10 +40,12 @@ class Tab:
                 assert byte, "Chromium has gone"
                 message += byte
             reply = json.loads(message)
-        return reply["result"]
+        # A call fails if the page is just being loaded, and `wait_for` then asks again.
+        return reply.get("result", {})
 
     def read(self, script):
-        return self.call("Runtime.evaluate", expression=script, returnByValue=True)["result"].get("value")
+        reply = self.call("Runtime.evaluate", expression=script, returnByValue=True)
+        return reply.get("result", {}).get("value")
 
     def wait_for(self, script):
         deadline = time.monotonic() + 90
@@ -53,12 +54,15 @@ class Tab:
             time.sleep(0.1)
 
     def load(self, address):
-        self.call("Page.navigate", url="about:blank")
-        self.call("Page.navigate", url=address)
+        """Opens a new tab, since going to another # in the same one wouldn't load the page."""
+        self.session = {}
+        target = self.call("Target.createTarget", url=address)
+        self.session = self.call("Target.attachToTarget", flatten=True, **target)
         self.wait_for("!!document.querySelector('.pole')")
 
     def press(self, label):
-        self.read(f"[...document.querySelectorAll('button')].find(b => b.textContent == '{label}').click()")
+        buttons = "[...document.querySelectorAll('button')]"
+        self.read(f"{buttons}.find(button => button.textContent == '{label}').click()")
 
     def click_at(self, x, y):
         box = self.read("campsite.getBoundingClientRect().toJSON()")
@@ -98,6 +102,7 @@ def serve():
 
 
 def main():
+    signal.alarm(600)
     page = serve()
     with new_tab() as tab:
         tab.load(page)
