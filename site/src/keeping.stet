@@ -31,9 +31,18 @@ fn stored_album() -> Album {
   json.try_decode<Album>(Storage.get(:local, "album") else "") else Album()
 }
 
+// A slot's own notice comes just once until it can save again, and may have been dismissed.
+pub fn save(code: Str) {
+  was_failing = @saved.has_failed or @album.has_failed
+  try_to_save(code)
+  if was_failing and @unsaved is some(waiting) and waiting.in_place_of != "" {
+    toasts.show("There's still no room, so that change couldn't be saved.", kind: :warning)
+  }
+}
+
 // What this replaces goes in the album, since it may be another tab's, or outlast this one's Undo.
 // Any write may find no room, so nothing leaves one slot until it's safe in the other.
-pub fn save(code: Str) {
+fn try_to_save(code: Str) {
   replaced = stored_code()
   @unsaved = Unsaved { code, in_place_of: replaced }
   var earlier = stored_album()
@@ -56,7 +65,7 @@ pub fn save_play(code: Str) {
     // By now there may be room, but play never saves over another tab's drawing.
     in_browser = stored_code()
     if is_same_drawing(in_browser, waiting.in_place_of) or is_same_drawing(in_browser, code) {
-      save(code)
+      try_to_save(code)
     }
   } else {
     @saved.change(it => save_play_in(edit it, code))

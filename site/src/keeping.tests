@@ -652,6 +652,26 @@ test "with no room to keep a drawing, it isn't saved over, and the page says so"
   expect tab.count(css(".pole")) == 7 and drawing_in(tab).0 == "22.6 m"
 }
 
+test "each drawing that can't be saved says so, even once the notice has been dismissed" {
+  tab = open_tab("/")
+  tab.click("Heart")
+  tab.set_storage_full(true)
+  tab.click("Cat")
+  tab.click("Dismiss")
+  tab.click("Gust")
+  expect not tab.has_text(css("body"), "couldn't be saved")
+  tab.click("Snail")
+  expect tab.has_text(css("body"), "couldn't be saved")
+}
+
+test "a drawing that was saved while the page slept is saved over like any other" {
+  tab = open_tab("/")
+  tab.click("Heart")
+  tab.store(:local, "tent", `"rose.a0g8a0fka0f0"`, is_heard: false)
+  tab.click("Heart")
+  expect drawings_kept(tab) == [code_of(Sample.heart.sketch()), "rose.a0g8a0fka0f0"]
+}
+
 // Every drawing that a reload could find. The saved one comes first.
 fn drawings_kept(tab: BrowserTab) -> List<Text> {
   saved_tent = json.decode<Text>(tab.stored(:local, "tent") else `""`)
