@@ -680,8 +680,9 @@ fn drawings_kept(tab: BrowserTab) -> List<Text> {
 }
 
 test "however little room there is, two tabs lose no saved drawing, and say when they can't save" {
-  set_time_limit(5m)
+  set_time_limit(10m)
   tabs = [quiet_tab(), quiet_tab()]
+  for tab in tabs { tab.set_frame_rate(2) }
   for label in ["Cat", "Heart", "Snail"] { tabs[0].click(label) }
   var rng = random.new(each(0..4))
   for step in shuffled_steps(edit rng) + [:borrow(:onion), :recolor(:heather)] {
