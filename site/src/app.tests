@@ -1,5 +1,5 @@
 import test_tabs { BrowserTab, css, open_tab, wait }
-import ./page_helpers { cords_add_up, cords_in, line_of_cord, points_in, shown_joints }
+import ./page_helpers { cords_add_up, cords_in, joints_of_pole, line_of_cord, points_in, quiet_tab }
 import ./segment { Segment }
 import ./stroke { link_lengths }
 import ./vector { Vector }
@@ -9,9 +9,9 @@ with test_tabs
 test "a pole on the screen bends, and keeps its length" {
   tab = open_tab("/")
   tab.click("Heart")
-  drawn = shown_joints(tab)
+  drawn = joints_of_pole(tab, 0)
   wait(300ms)
-  sprung = shown_joints(tab)
+  sprung = joints_of_pole(tab, 0)
   expect any i in 0..drawn.size { drawn[i].distance_to(sprung[i]) > 15.0 }
   expect link_lengths(sprung).sum().is_near(link_lengths(drawn).sum(), 0.5)
 }
@@ -111,11 +111,11 @@ test "the page survives random clicks and reloads" {
 test "the fabric and the clips go with the poles when a gust bends them" {
   tab = open_tab("/")
   tab.click("Heart")
-  drawn = shown_joints(tab)
+  drawn = joints_of_pole(tab, 0)
   wait(10s)
   tab.click("Gust")
   wait(1200ms)
-  joints = shown_joints(tab)
+  joints = joints_of_pole(tab, 0)
   expect joints[28].distance_to(drawn[28]) > 30.0
   expect points_in(tab, "#panel-0 + .cloth", "points").has(joints[28])
 
@@ -141,9 +141,7 @@ fn thickness_of_cord(tab: BrowserTab, position: Int) -> F64? {
 
 test "the picture and the bag show how hard each cord pulls, and mark the one that's cut next" {
   set_time_limit(2m)
-  tab = open_tab("/")
-  tab.set_frame_rate(20)
-  tab.click("Sound")
+  tab = quiet_tab()
   tab.click("Heart")
   wait(10s)
   expect [1, 2, 3, 4].map(id => tab.attribute("Snip cord {id}", "title") else "") == [

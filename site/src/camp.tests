@@ -1,7 +1,7 @@
 import test_tabs { BrowserTab, becomes_true, css, open_tab, wait }
 import ./page_helpers {
-  clearing, come_to_rest, cords_add_up, cords_in, drag, empty_tab, expect_to_show, hold, play,
-  points_in, quiet_tab, rub_out_at, shown_joints, sight_of,
+  clearing, come_to_rest, cords_add_up, cords_in, drag, dye_in, empty_tab, expect_to_show, hold,
+  joints_of_pole, play, points_in, quiet_tab, rub_out_at, sight_of,
 }
 
 with test_tabs
@@ -16,7 +16,7 @@ fn rod_tab() -> BrowserTab {
 }
 
 fn tip_stray(tab: BrowserTab) -> F64 {
-  (shown_joints(tab).last() else panic("there's no pole")).distance_to(Vector(450.0, 280.0))
+  (joints_of_pole(tab, 0).last() else panic("there's no pole")).distance_to(Vector(450.0, 280.0))
 }
 
 fn middle_of_cord(tab: BrowserTab) -> (Int, Int) {
@@ -28,7 +28,7 @@ fn middle_of_cord(tab: BrowserTab) -> (Int, Int) {
 test "a click snips a cord, the pole springs away, and rigging again brings it back" {
   set_time_limit(2m)
   tab = rod_tab()
-  expect points_in(tab, ".cord-line", "points").first() == shown_joints(tab).last()
+  expect points_in(tab, ".cord-line", "points").first() == joints_of_pole(tab, 0).last()
   expect tip_stray(tab) < 10.0 and tab.is_disabled("Rig again")
 
   drag(tab, [middle_of_cord(tab)])
@@ -82,9 +82,9 @@ test "a gust bends a mast to the right, and then dies away" {
   wait(1s)
   tab.click("Gust")
   wait(1200ms)
-  expect shown_joints(tab)[10].x > 320.0 and tab.is_disabled("Gust")
+  expect joints_of_pole(tab, 0)[10].x > 320.0 and tab.is_disabled("Gust")
   wait(4s)
-  expect shown_joints(tab)[10].x.is_near(300.0, 2.0) and not tab.is_disabled("Gust")
+  expect joints_of_pole(tab, 0)[10].x.is_near(300.0, 2.0) and not tab.is_disabled("Gust")
 }
 
 test "a slow sweep cuts a cord that it starts right beside" {
@@ -104,10 +104,6 @@ test "taking hold of a pole at a knot doesn't snip the cord" {
   expect tab.count(css(".cord")) == 1
 }
 
-fn dye_in(tab: BrowserTab) -> Text? {
-  tab.attribute(css(".swatches [aria-pressed=true]"), "aria-label")
-}
-
 test "Undo takes back a color before it takes back a pole, and a new color ends Redo" {
   set_time_limit(2m)
   tab = empty_tab()
@@ -125,9 +121,7 @@ test "Undo takes back a color before it takes back a pole, and a new color ends 
 
 test "undoing or redoing a color leaves the poles, cords and snips as they are" {
   set_time_limit(2m)
-  tab = open_tab("/")
-  tab.set_frame_rate(20)
-  tab.click("Sound")
+  tab = quiet_tab()
   tab.click("Heart")
   wait(10s)
   tab.click("Snip tightest")
@@ -135,9 +129,9 @@ test "undoing or redoing a color leaves the poles, cords and snips as they are" 
   cords = cords_in(tab)
   expect cords.size == 4
   for (command, dye) in [("Undo", "Rose"), ("Redo", "Lime")] {
-    joints = shown_joints(tab)
+    joints = joints_of_pole(tab, 0)
     tab.click(command)
-    expect dye_in(tab) == dye and shown_joints(tab) == joints
+    expect dye_in(tab) == dye and joints_of_pole(tab, 0) == joints
     wait(2s)
     expect cords_in(tab) == cords
   }
@@ -282,14 +276,14 @@ test "pitching afresh, or borrowing the same tent, is a step only if it had been
   set_time_limit(2m)
   tab = quiet_tab()
   tab.click("Heart")
-  as_drawn = shown_joints(tab)
+  as_drawn = joints_of_pole(tab, 0)
   wait(1s)
   is_borrowed = each(true, false)
   tab.click(each("Snip tightest", "Gust"))
   played = sight_of(tab)
   for _ in 0..2 {
     if is_borrowed { tab.click("Heart") } else { tab.press("p") }
-    expect shown_joints(tab) == as_drawn and tab.count(css(".coil")) == 24
+    expect joints_of_pole(tab, 0) == as_drawn and tab.count(css(".coil")) == 24
     wait(600ms)
     expect cords_in(tab) == [1]
   }
@@ -332,7 +326,7 @@ test "rubbing out a pole stops the rigging, which goes on after Undo" {
   tab.click("Cat")
   expect becomes_true(5s, () => cords_in(tab).size == 3)
   half_rigged = sight_of(tab)
-  tail = points_in(tab, ".frame > .pole:nth-child(11)", "d")[30]
+  tail = joints_of_pole(tab, 5)[10]
   rub_out_at(tab, tail.x.to_int_clamped(), tail.y.to_int_clamped())
   expect tab.count(css(".pole")) == 5 and tab.count(css(".cloth")) == 3 and cords_in(tab) == [3]
   wait(10s)
@@ -374,10 +368,6 @@ test "rubbing out the last pole leaves an empty picture in the same color, with 
   expect tab.count(css(".pole")) == 0 and dye_in(tab) == "Lime" and tab.count(css(".toast")) == 0
 }
 
-fn joints_of_pole(tab: BrowserTab, pole: Int) -> List<Vector> {
-  points_in(tab, ".frame > .pole:nth-child({2 * pole + 1})", "d").chunks(3).map(chunk => chunk[0])
-}
-
 test "a loose pole that's dropped on its end topples, and a pegged one stays up" {
   set_time_limit(2m)
   tab = empty_tab()
@@ -395,7 +385,7 @@ test "a loose pole topples even from exactly upright, and keeps its length" {
   drag(tab, [(500, 200), (500, 400)])
   come_to_rest(tab)
   play(tab, ["Snip cord 1"])
-  joints = shown_joints(tab)
+  joints = joints_of_pole(tab, 0)
   expect joints.all(joint => joint.y >= 515.0) and cords_in(tab) == []
   expect joints[0].distance_to(joints[10]).is_near(200.0, 1.0)
 }

@@ -1,6 +1,6 @@
 import test_tabs { css, open_tab, wait }
-import ./page_helpers { LockedCopier, clearing }
 import ./keeping { Copier }
+import ./page_helpers { LockedCopier, clearing, quiet_tab }
 
 with test_tabs
 
@@ -33,9 +33,7 @@ test "only a change of tool or of drawing drops a line that's half drawn" {
 
 test "no command takes a cord off or puts a snipped one back, unless that's its job"
     with Copier = LockedCopier {} {
-  tab = open_tab("/")
-  tab.set_frame_rate(20)
-  tab.click("Sound")
+  tab = quiet_tab()
   wait(1500ms)
   tab.click("Snip cord 2")
   for command in Command.all.filter(command => not (about_cords + about_drawing).has(command)) {

@@ -5,8 +5,8 @@ import ./code { code_of, in_base_32 }
 import ./dye { Dye }
 import ./helpers { bracket, bracket_adrift, bracket_and_grid }
 import ./page_helpers {
-  LockedCopier, points_in, come_to_rest, cords_add_up, cords_in, drag, expect_to_show, play,
-  quiet_tab, rub_out_at, sight_of,
+  LockedCopier, come_to_rest, cords_add_up, cords_in, drag, dye_in, expect_to_show, joints_of_pole,
+  length_and_dye, link_from, play, points_in, quiet_tab, rub_out_at, sight_of, stored_in,
 }
 import ./samples { Sample }
 
@@ -173,11 +173,6 @@ fn shuffled_steps(edit rng: random.Rng) -> List<Step> {
   steps
 }
 
-// The length of its poles and its color are enough to tell these drawings apart.
-fn drawing_in(tab: BrowserTab) -> (Text, Text?) {
-  (tab.texts(css("dd"))[1], tab.attribute(css(".swatches [aria-pressed=true]"), "aria-label"))
-}
-
 fn take_step(tab: BrowserTab, step: Step, page: Str = "/") {
   match step {
     :borrow(sample) => tab.click(sample.label)
@@ -203,16 +198,18 @@ test "whatever two tabs do, all that was made in them can be found by Undo" {
   var rng = random.new(each(0..6)), made = List<(Text, Text?)>()
   for step in shuffled_steps(edit rng) {
     tab = tabs[rng.below(2)]
-    before = drawing_in(tab)
+    before = length_and_dye(tab)
     take_step(tab, step)
-    if step is :borrow(_) | :recolor(_) and drawing_in(tab) != before { made.push(drawing_in(tab)) }
+    if step is :borrow(_) | :recolor(_) and length_and_dye(tab) != before {
+      made.push(length_and_dye(tab))
+    }
   }
 
   next_day = open_tab("/")
-  var found: List<(Text, Text?)> = [drawing_in(next_day)]
+  var found: List<(Text, Text?)> = [length_and_dye(next_day)]
   while next_day.is_enabled("Undo") {
     next_day.click("Undo")
-    found.push(drawing_in(next_day))
+    found.push(length_and_dye(next_day))
   }
 
   expect made.filter(drawing => not found.has(drawing)) == []
@@ -248,10 +245,6 @@ test "a link that's put in the address keeps the rest of it, and opens the tent"
   expect open_tab(tab.address(), browser: "friend").count(css(".pole")) == 5
 }
 
-fn stored_in(tab: BrowserTab) -> List<Text?> {
-  ["tent", "album"].map(key => tab.stored(:local, key))
-}
-
 test "at any address, Back and Forward show what a new tab would, and save nothing" {
   set_time_limit(3m)
   (tab, other) = (open_tab("/"), open_tab("/"))
@@ -270,7 +263,7 @@ test "at any address, Back and Forward show what a new tab would, and save nothi
     stored = stored_in(tab)
     if i < links.size { tab.back() } else { tab.forward() }
     fresh = open_tab(tab.address())
-    expect (i, drawing_in(tab)) == (i, drawing_in(fresh)) and stored_in(tab) == stored
+    expect (i, length_and_dye(tab)) == (i, length_and_dye(fresh)) and stored_in(tab) == stored
     fresh.close()
   }
 }
@@ -284,13 +277,13 @@ test "each change to the drawing is one step, and one that's only of color leave
   steps.extend(List.filled(8, Step.undo) + List.filled(8, Step.redo))
 
   // The model is a row of drawings, and a place in it. Each has the cords that it was left with.
-  var drawings: List<(Text, Text?)> = [drawing_in(tab)], at = 0
+  var drawings: List<(Text, Text?)> = [length_and_dye(tab)], at = 0
   var left_with: List<Int> = [0], is_color: List<Bool> = [false]
   for step in steps {
     wait(500ms)
-    (before, cords) = (drawing_in(tab), tab.count(css(".cord")))
+    (before, cords) = (length_and_dye(tab), tab.count(css(".cord")))
     take_step(tab, step)
-    (after, was_at) = (drawing_in(tab), at)
+    (after, was_at) = (length_and_dye(tab), at)
     left_with[at] = cords
     if step is :undo | :redo {
       at = (at + if step is :undo { -1 } else { 1 }).clamp(0, drawings.size - 1)
@@ -308,11 +301,6 @@ test "each change to the drawing is one step, and one that's only of color leave
         == if is_color[max(at, was_at)] { cords } else { left_with[at] }
     }
   }
-}
-
-fn link_from(tab: BrowserTab) -> Text {
-  tab.click("Copy link")
-  "/#{(tab.copied() else "").cut('#').1 else ""}"
 }
 
 test "a reload or a link shows a snipped tent as it stands, and any other goes up afresh" {
@@ -603,7 +591,7 @@ test "a Cat with no tail is saved as it stands, and after a reload one Undo give
   tab.reload()
   expect_to_show(tab, tailless)
   tab.click("Undo")
-  expect tab.count(css(".pole")) == 6 and drawing_in(tab).1 == "Marigold"
+  expect tab.count(css(".pole")) == 6 and dye_in(tab) == "Marigold"
 }
 
 test "rubbing out a pole makes a friend's tent your own, and is saved at once" {
@@ -617,7 +605,7 @@ test "rubbing out a pole makes a friend's tent your own, and is saved at once" {
   fresh = open_tab("/")
   expect fresh.count(css(".pole")) == 2 and cords_in(fresh) == [1, 2, 3, 4, 5]
   fresh.click("Undo")
-  expect fresh.count(css(".pole")) == 6 and drawing_in(fresh).1 == "Marigold"
+  expect fresh.count(css(".pole")) == 6 and dye_in(fresh) == "Marigold"
 
   // As after a stroke, it's still your own once that's undone.
   tab.click("Undo")
@@ -649,7 +637,7 @@ test "with no room to keep a drawing, it isn't saved over, and the page says so"
   tab.press("n")
   expect tab.count(css(".pole")) == 0 and tab.has_text(role(:alert), "couldn't be saved")
   tab.reload()
-  expect tab.count(css(".pole")) == 7 and drawing_in(tab).0 == "22.6 m"
+  expect tab.count(css(".pole")) == 7 and tab.texts(css("dd"))[1] == "22.6 m"
 }
 
 test "each drawing that can't be saved says so, even once the notice has been dismissed" {
@@ -689,15 +677,15 @@ test "however little room there is, two tabs lose no saved drawing, and say when
     tab = tabs[rng.below(2)]
     room = [0, 0, 100, 450, 600, 50_000][rng.below(6)]
     leave_room(tab, room)
-    (kept, before) = (drawings_kept(tab), drawing_in(tab))
+    (kept, before) = (drawings_kept(tab), length_and_dye(tab))
     take_step(tab, step)
     now_kept = drawings_kept(tab)
     expect kept.filter(drawing => not now_kept.has(drawing)) == []
     expect Set.of(now_kept).size == now_kept.size
 
-    if step is :borrow(_) | :recolor(_) | :clear and drawing_in(tab) != before {
+    if step is :borrow(_) | :recolor(_) | :clear and length_and_dye(tab) != before {
       fresh = open_tab("/")
-      is_saved = drawing_in(fresh) == drawing_in(tab)
+      is_saved = length_and_dye(fresh) == length_and_dye(tab)
       fresh.close()
       expect is_saved or (room < 50_000 and tab.has_text(role(:alert), "couldn't be saved"))
     }
@@ -736,7 +724,7 @@ test "a drawing that had no room is saved by later play, unless another tab has 
   }
 
   expect not tab.has_text(css("body"), "couldn't be saved")
-  expect drawing_in(open_tab("/")) == drawing_in(tab)
+  expect length_and_dye(open_tab("/")) == length_and_dye(tab)
   expect drawings_kept(tab).size == if is_overtaken { 3 } else { 2 }
 }
 
@@ -747,13 +735,13 @@ test "after a reload, Redo of a color leaves the cords, the fabric and a gust as
   tab.click("Lime")
   tab.reload()
   tab.click("Undo")
-  expect drawing_in(tab).1 == "Marigold" and cords_in(tab) == []
+  expect dye_in(tab) == "Marigold" and cords_in(tab) == []
   come_to_rest(tab)
   play(tab, ["Gust"])
   blown = sight_of(tab)
   expect blown.cords.size == 10 and blown.panels > 0
   tab.click("Redo")
-  expect drawing_in(tab).1 == "Lime"
+  expect dye_in(tab) == "Lime"
   expect_to_show(tab, blown)
   expect_to_show(open_tab(link_from(tab), browser: "friend"), blown)
 }
@@ -776,7 +764,7 @@ test "wherever an Undo only changed the color, so does its Redo, and the next Un
     (link, shown) = (uncolored_link(tab), sight_of(tab))
     tab.press(if key == 'z' { "ctrl+z" } else { "ctrl+shift+z" })
     at += if key == 'z' { -1 } else { 1 }
-    expect (i, drawing_in(tab).1) == (i, some(dyes[at])) and uncolored_link(tab) == link
+    expect (i, dye_in(tab)) == (i, some(dyes[at])) and uncolored_link(tab) == link
     expect_to_show(tab, shown)
     if i >= 2 {
       if i % 3 == 0 { tab.press("g") }
@@ -805,7 +793,7 @@ test "a link or a reload opens while a spare clip is closing, and goes on to dra
   tab.press("t")
   drag(tab, [(700, 500)])
   wait(1s)
-  top = points_in(tab, ".frame > .pole:nth-child(5)", "d")[0]
+  top = joints_of_pole(tab, 2)[0]
   rub_out_at(tab, top.x.to_int_clamped(), top.y.to_int_clamped())
   expect tab.count(css(".pole")) == 19
   friend = quiet_tab(link_from(tab), browser: "friend")

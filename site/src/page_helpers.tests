@@ -67,10 +67,17 @@ pub fn points_in(tab: BrowserTab, selector: Str, attribute: Str) -> List<Vector>
   })
 }
 
-// The joints of the first pole. The other points of its path only shape the curve.
-pub fn shown_joints(tab: BrowserTab) -> List<Vector> {
-  points_in(tab, ".frame > .pole:first-child", "d").chunks(3).map(chunk => chunk[0])
+// Where a pole's joints are shown. The other points of its path only shape the curve.
+pub fn joints_of_pole(tab: BrowserTab, pole: Int) -> List<Vector> {
+  points_in(tab, ".frame > .pole:nth-child({2 * pole + 1})", "d").chunks(3).map(chunk => chunk[0])
 }
+
+pub fn dye_in(tab: BrowserTab) -> Text? {
+  tab.attribute(css(".swatches [aria-pressed=true]"), "aria-label")
+}
+
+// The length of its poles and its color are enough to tell the tests' drawings apart.
+pub fn length_and_dye(tab: BrowserTab) -> (Text, Text?) { (tab.texts(css("dd"))[1], dye_in(tab)) }
 
 // The ids of the cords that are on, in the order of the bag and of the picture.
 pub fn cords_in(tab: BrowserTab) -> List<Int> {
@@ -94,11 +101,7 @@ pub data Sight { news: List<Text>, cords: List<Int>, panels: Int, points: List<V
 
 pub fn sight_of(tab: BrowserTab) -> Sight {
   var points = List<Vector>()
-  for i in 0..tab.count(css(".pole")) {
-    path = points_in(tab, ".frame > .pole:nth-child({2 * i + 1})", "d")
-    points.extend(path.chunks(3).map(chunk => chunk[0]))
-  }
-
+  for pole in 0..tab.count(css(".pole")) { points.extend(joints_of_pole(tab, pole)) }
   for i in 0..tab.count(css(".cord")) {
     line = points_in(tab, line_of_cord(i), "points")
     points.extend([line[0], line[line.size - 1]])
@@ -117,4 +120,13 @@ pub fn expect_to_show(tab: BrowserTab, kept: Sight) {
   expect (shown.news, shown.cords, shown.panels) == (kept.news, kept.cords, kept.panels)
   expect shown.points.size == kept.points.size and cords_add_up(tab)
   for i, point in kept.points { expect shown.points[i].distance_to(point) < 2.0 }
+}
+
+pub fn link_from(tab: BrowserTab) -> Text {
+  tab.click("Copy link")
+  "/#{(tab.copied() else "").cut('#').1 else ""}"
+}
+
+pub fn stored_in(tab: BrowserTab) -> List<Text?> {
+  ["tent", "album"].map(key => tab.stored(:local, key))
 }

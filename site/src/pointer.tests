@@ -1,8 +1,8 @@
 import random
 import test_tabs { BrowserTab, becomes_true, css, open_tab, wait }
 import ./page_helpers {
-  clearing, come_to_rest, cords_add_up, cords_in, drag, empty_tab, expect_to_show, hold, play,
-  points_in, quiet_tab, rub_out_at, shown_joints, sight_of,
+  clearing, come_to_rest, cords_add_up, cords_in, drag, empty_tab, expect_to_show, hold,
+  joints_of_pole, play, points_in, quiet_tab, rub_out_at, sight_of,
 }
 
 with test_tabs
@@ -12,7 +12,7 @@ test "a stroke becomes a pole where it was drawn, on a screen of any size" {
   tab = empty_tab()
   tab.resize(each(390, 1400), 900)
   drag(tab, [(300, 520), (300, 320)])
-  joints = shown_joints(tab)
+  joints = joints_of_pole(tab, 0)
   expect joints.size == 11
   expect joints[0].distance_to(Vector(300.0, 520.0)) < 3.0
   expect joints[10].distance_to(Vector(300.0, 320.0)) < 3.0
@@ -223,11 +223,11 @@ test "while a line is drawn, the poles show where it will cross them" {
   set_time_limit(2m)
   tab = open_tab("/")
   tab.click("Heart")
-  drawn = shown_joints(tab)
+  drawn = joints_of_pole(tab, 0)
   wait(300ms)
-  expect shown_joints(tab) != drawn
+  expect joints_of_pole(tab, 0) != drawn
   hold(tab, [(100, 520), (100, 320)])
-  expect shown_joints(tab) == drawn
+  expect joints_of_pole(tab, 0) == drawn
 }
 
 test "Undo brings back a cleared tent and takes off poles, and Redo puts them on again" {
@@ -251,10 +251,10 @@ test "a tugged mast bends, and springs back past upright when it's let go" {
   tab.click("Tug")
   hold(tab, [(300, 220), (450, 270)])
   wait(1s)
-  expect shown_joints(tab)[15].x > 430.0
+  expect joints_of_pole(tab, 0)[15].x > 430.0
   if each(false, true) { tab.press("escape") } else { tab.pointer_up() }
   wait(450ms)  // This is about how long it takes to swing across.
-  expect shown_joints(tab)[15].x < 280.0 and tab.count(css(".pole")) == 1
+  expect joints_of_pole(tab, 0)[15].x < 280.0 and tab.count(css(".pole")) == 1
 }
 
 test "clearing the tent or rigging it in the middle of a tug lets go of it" {
