@@ -1,6 +1,6 @@
 import ./code { code_of, sketch_from }
 import ./fabric { panels_of }
-import ./helpers { Huddle, huddled, points, ridged_tents, sketch_of }
+import ./helpers { Huddle, add_grid, bracket_stroke, huddled, points, ridged_tents, sketch_of }
 import ./samples { Sample }
 import ./sketch { Sketch }
 
@@ -69,32 +69,25 @@ test "each ready-made tent has only the clips of its crossings and ends" {
 
 test "poles that touch are accepted when no clip is left for them" {
   var sketch = Sketch()
-  for y in 200..400 by 25 { sketch.add_stroke(points([(175, y), (450, y)])) }
-  for x in 200..450 by 25 { sketch.add_stroke(points([(x, 175), (x, 400)])) }
+  add_grid(edit sketch)
   grid_clips = copy sketch.clips
   sketch.add_stroke(points([(700, 520), (700, 300)]))
-  sketch.add_stroke(points(bracket(10)))
+  sketch.add_stroke(points(bracket_stroke(10)))
   expect sketch.lines.size == 20 and sketch.clips.size == 80 and sketch.clips == grid_clips
   expect sketch_from(code_of(sketch)) == sketch
 }
 
 test "a touch that went without a clip gets one when a line is taken out" {
-  var sketch = sketch_of([[(700, 520), (700, 300)], bracket(10)])
-  for y in 200..400 by 25 { sketch.add_stroke(points([(175, y), (450, y)])) }
-  for x in 200..450 by 25 { sketch.add_stroke(points([(x, 175), (x, 400)])) }
+  var sketch = sketch_of([[(700, 520), (700, 300)], bracket_stroke(10)])
+  add_grid(edit sketch)
   expect sketch.clips.size == 80 and not sketch.clips.any(clip => clip.is_touch)
   clips = sketch.without_line(2).clips
   expect clips.size == 71 and clips[70].is_touch and clips[70].gap == 10.0
 }
 
-// A bracket whose long side is `gap` to the right of x = 700, and whose ends are far from there.
-fn bracket(gap: Int) -> List<(Int, Int)> {
-  [(780, 470), (700 + gap, 440), (700 + gap, 380), (780, 350)]
-}
-
 test "poles touch at 17 cm, and not at 18" {
   (gap, gaps) = each((17, "17"), (18, ""))
-  sketch = sketch_of([[(700, 520), (700, 300)], bracket(gap)])
+  sketch = sketch_of([[(700, 520), (700, 300)], bracket_stroke(gap)])
   expect sketch.clips.map(clip => "{clip.gap}").join(" ") == gaps
 }
 
@@ -108,7 +101,7 @@ test "slanting poles that are just 18 cm apart don't touch by a rounding error" 
 
 test "poles that part and touch again get a clip each time" {
   mast = [(700, 520), (700, 100)]
-  wave = bracket(10) + bracket(14).map(((x, y)) => (x, y - 200))
+  wave = bracket_stroke(10) + bracket_stroke(14, raised_by: 200)
   expect sketch_of([mast, wave]).clips.map(clip => clip.gap) == [10.0, 14.0]
 }
 
@@ -120,10 +113,9 @@ test "one peg doesn't hold two poles together" {
 }
 
 test "the last clips go to crossings first, and then to the oldest touches" {
-  var sketch = sketch_of([[(700, 520), (700, 100)], bracket(10)])
-  sketch.add_stroke(points(bracket(14).map(((x, y)) => (x, y - 200))))
-  for y in 200..400 by 25 { sketch.add_stroke(points([(175, y), (450, y)])) }
-  for x in 200..425 by 25 { sketch.add_stroke(points([(x, 175), (x, 400)])) }
+  var sketch = sketch_of([[(700, 520), (700, 100)], bracket_stroke(10)])
+  sketch.add_stroke(points(bracket_stroke(14, raised_by: 200)))
+  add_grid(edit sketch, uprights: 9)
   (bottom, gaps) = each((330, "10 14"), (355, "10"), (400, ""))
   sketch.add_stroke(points([(425, 175), (425, bottom)]))
   expect sketch.clips.size == 80

@@ -1,7 +1,7 @@
 import tasks
-import ./helpers { Doodle, doodled, sketch_of }
+import ./helpers { Doodle, doodled, short_mast_line, sketch_of }
 
-expect code_of(sketch_of([[(320, 520), (320, 480)]])) == "marigold.a0g8a0fka0f0"
+expect code_of(sketch_of([[(320, 520), (320, 480)]])) == "marigold.{short_mast_line}"
 
 test "any sketch reads back the same" (doodle: Doodle, dye: Dye) {
   var sketch = doodled(doodle)

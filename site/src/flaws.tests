@@ -1,6 +1,6 @@
 import ./cord { Anchor }
 import ./cords { Cords }
-import ./helpers { sketch_of }
+import ./helpers { bracket_stroke, sketch_of }
 import ./stance { Phase }
 
 // Two poles of 25 links that cross, with a door between their pegs. The second starts at joint 26.
@@ -60,8 +60,7 @@ test "poles have to be in their clips" {
 }
 
 test "a touch's clip may be open if it's said to be closing, but not in a tent that's at rest" {
-  tent =
-    Tent(sketch_of([[(700, 520), (700, 300)], [(780, 470), (710, 440), (710, 380), (780, 350)]]))
+  tent = Tent(sketch_of([[(700, 520), (700, 300)], bracket_stroke(10)]))
   expect tent.sketch.clips.map(clip => clip.is_touch) == [true]
   places = tent.sketch.joints.map(joint => joint.drawn + Vector(100.0 * F64(joint.pole), 0.0))
   stance = Stance { ..tent.stance(), places }

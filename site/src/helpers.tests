@@ -50,17 +50,32 @@ pub fn huddled(huddle: Huddle) -> Sketch {
   sketch
 }
 
-// A mast, and a bracket that touches it. The shape has the bracket 1 m from the mast.
-pub const bracket = "marigold.lsg8lsfklsf0lseclsdolsd4lscglsbs.nofan7f0mmemm9eam6dom9d6mmcqn7cgnoc6"
+// A mast of two links, from (320, 520) up to (320, 480).
+pub const short_mast_line = "a0g8a0fka0f0"
+pub const short_mast_code = "rose.{short_mast_line}"
 
-pub const bracket_adrift = "ls00g800ls00fk00ls00f000ls00ec00ls00do00ls00d400ls00cg00ls00bs00"
-  + "qs00fa00qb00f000pq00em00pd00ea00pa00do00pd00d600pq00cq00qb00cg00qs00c600"
-
-// The same kind of mast and bracket, beside a grid that takes all 80 clips from their touch.
-pub fn bracket_and_grid() -> Sketch {
-  var sketch =
-    sketch_of([[(700, 520), (700, 100)], [(780, 270), (710, 240), (710, 180), (780, 150)]])
+// Adds eight level poles, and upright ones that cross them all. Ten of those use up the 80 clips.
+pub fn add_grid(edit sketch: Sketch, uprights: Int = 10) {
   for y in 200..400 by 25 { sketch.add_stroke(points([(175, y), (450, y)])) }
-  for x in 200..450 by 25 { sketch.add_stroke(points([(x, 175), (x, 400)])) }
+  for x in 200..200 + 25 * uprights by 25 { sketch.add_stroke(points([(x, 175), (x, 400)])) }
+}
+
+// A bracket whose long side is `gap` to the right of x = 700, and whose ends are far from there.
+pub fn bracket_stroke(gap: Int, raised_by: Int = 0) -> List<(Int, Int)> {
+  [(780, 470), (700 + gap, 440), (700 + gap, 380), (780, 350)].map(((x, y)) => (x, y - raised_by))
+}
+
+// A mast and a bracket that touches it, beside a grid that leaves no clip for their touch.
+pub fn bracket_and_grid() -> Sketch {
+  var sketch = sketch_of([[(700, 520), (700, 100)], bracket_stroke(10, raised_by: 200)])
+  add_grid(edit sketch)
   sketch
+}
+
+// The code of a mast and a bracket that touches it, with the bracket standing 1 m from the mast.
+pub fn adrift_bracket_code(phase: Str) -> Text {
+  drawing = "marigold.lsg8lsfklsf0lseclsdolsd4lscglsbs.nofan7f0mmemm9eam6dom9d6mmcqn7cgnoc6"
+  mast = "ls00g800ls00fk00ls00f000ls00ec00ls00do00ls00d400ls00cg00ls00bs00"
+  bracket = "qs00fa00qb00f000pq00em00pd00ea00pa00do00pd00d600pq00cq00qb00cg00qs00c600"
+  "{drawing}-{phase}--{mast}{bracket}"
 }

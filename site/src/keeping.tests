@@ -3,16 +3,11 @@ import random
 import test_tabs { BrowserTab, css, open_blank_tab, open_tab, role, wait }
 import ./code { code_of, in_base_32 }
 import ./dye { Dye }
-import ./helpers { bracket, bracket_adrift, bracket_and_grid }
-import ./page_helpers {
-  LockedCopier, come_to_rest, cords_add_up, cords_in, drag, dye_in, expect_to_show, joints_of_pole,
-  length_and_dye, link_from, play, points_in, quiet_tab, rub_out_at, sight_of, stored_in,
-}
+import ./helpers { adrift_bracket_code, bracket_and_grid, short_mast_code }
+import ./page_helpers { LockedCopier, album_text, come_to_rest, cords_add_up, cords_in, drag, dye_in, expect_to_show, joints_of_pole, length_and_dye, link_from, link_to_mast, play, points_in, quiet_tab, rub_out_at, sight_of, stored_in }
 import ./samples { Sample }
 
 with test_tabs
-
-const link_to_mast = "/#rose.a0g8a0fka0f0"
 
 test "a tent and its color are still there after a reload" {
   tab = open_tab("/")
@@ -76,7 +71,7 @@ test "Back and Forward leave the tent as it is if they come to the same tent" {
 test "Back shows what was saved while the page was asleep" {
   tab = open_tab("/")
   tab.visit("/#{code_of(Sample.heart.sketch())}")
-  tab.store(:local, "tent", `"rose.a0g8a0fka0f0"`, is_heard: false)
+  tab.store(:local, "tent", json.encode(short_mast_code), is_heard: false)
   tab.back()
   expect tab.count(css(".pole")) == 1
 }
@@ -128,11 +123,11 @@ test "choosing the color that a friend's tent already has doesn't make it yours"
 
 test "a saved drawing that can't be read is kept, and Undo gets past it" {
   tab = open_blank_tab()
-  tab.store(:local, "album", `{"codes":["rose.a0g8a0fka0f0"]}`)
+  tab.store(:local, "album", album_text([short_mast_code]))
   tab.store(:local, "tent", `"tartan.a0g8a0fk"`)
   tab.visit("/")
   tab.click("Heart")
-  expect tab.stored(:local, "album") == `{"codes":["rose.a0g8a0fka0f0","tartan.a0g8a0fk"]}`
+  expect tab.stored(:local, "album") == album_text([short_mast_code, "tartan.a0g8a0fk"])
   tab.reload()
   tab.click("Undo")
   expect tab.has_text(css(".toast"), "damaged") and tab.count(css(".pole")) == 3
@@ -655,9 +650,9 @@ test "each drawing that can't be saved says so, even once the notice has been di
 test "a drawing that was saved while the page slept is saved over like any other" {
   tab = open_tab("/")
   tab.click("Heart")
-  tab.store(:local, "tent", `"rose.a0g8a0fka0f0"`, is_heard: false)
+  tab.store(:local, "tent", json.encode(short_mast_code), is_heard: false)
   tab.click("Heart")
-  expect drawings_kept(tab) == [code_of(Sample.heart.sketch()), "rose.a0g8a0fka0f0"]
+  expect drawings_kept(tab) == [code_of(Sample.heart.sketch()), short_mast_code]
 }
 
 // Every drawing that a reload could find. The saved one comes first.
@@ -696,8 +691,8 @@ test "a full album loses nothing to a drawing that there's no room for" {
   set_time_limit(2m)
   tab = open_blank_tab()
   codes = List.filled_by(100, i => "rose.a0g8a0fk.{in_base_32(400 + i, 2)}g8e0f0")
-  tab.store(:local, "album", "\{\"codes\":{json.encode(codes)}}")
-  tab.store(:local, "tent", `"rose.a0g8a0fka0f0"`)
+  tab.store(:local, "album", album_text(codes))
+  tab.store(:local, "tent", json.encode(short_mast_code))
   tab.visit("/")
   leave_room(tab, each(0, 100))
   kept = drawings_kept(tab)
@@ -774,7 +769,7 @@ test "wherever an Undo only changed the color, so does its Redo, and the next Un
 }
 
 test "a link with a bracket 1 m from its mast is pitched afresh, though it isn't at rest" {
-  tab = open_tab("/#{bracket}-swinging--{bracket_adrift}")
+  tab = open_tab("/#{adrift_bracket_code("swinging")}")
   expect tab.has_text(css(".toast"), "a pole is out of its clip")
   expect tab.count(css(".pole")) == 2 and tab.has_text(css(".news"), "springing out")
 }

@@ -1,9 +1,13 @@
 // Draws on the picture and reads it back, in its own centimeters.
+import json
 import test_tabs { BrowserTab, becomes_true, css, open_tab }
+import ./helpers { short_mast_code }
 import ./keeping { Copier }
 import ./vector { Vector }
 
 pub const clearing = css("#campsite")
+
+pub const link_to_mast = "/#{short_mast_code}"
 
 pub data LockedCopier {}
 
@@ -130,3 +134,6 @@ pub fn link_from(tab: BrowserTab) -> Text {
 pub fn stored_in(tab: BrowserTab) -> List<Text?> {
   ["tent", "album"].map(key => tab.stored(:local, key))
 }
+
+// An album, as the browser stores it.
+pub fn album_text(codes: List<Text>) -> Text { "\{\"codes\":{json.encode(codes)}}" }

@@ -1,9 +1,6 @@
 import random
 import test_tabs { BrowserTab, becomes_true, css, open_tab, wait }
-import ./page_helpers {
-  clearing, come_to_rest, cords_add_up, cords_in, drag, empty_tab, expect_to_show, hold,
-  joints_of_pole, play, points_in, quiet_tab, rub_out_at, sight_of,
-}
+import ./page_helpers { clearing, come_to_rest, cords_add_up, cords_in, drag, empty_tab, expect_to_show, hold, joints_of_pole, link_to_mast, play, points_in, quiet_tab, rub_out_at, sight_of }
 
 with test_tabs
 
@@ -53,7 +50,7 @@ test "Escape drops a stroke that's half drawn" {
 test "Back drops a stroke that was begun on a friend's tent" {
   set_time_limit(2m)
   tab = empty_tab()
-  tab.visit("/#rose.a0g8a0fka0f0")
+  tab.visit(link_to_mast)
   hold(tab, [(500, 520), (500, 320)])
   expect tab.count(css(".wet-ink")) == 1
   tab.back()

@@ -1,5 +1,5 @@
 import ./code { code_of, sketch_from }
-import ./helpers { Doodle, Huddle, doodled, huddled, points, sketch_of }
+import ./helpers { Doodle, Huddle, add_grid, doodled, huddled, points, sketch_of }
 
 fn clip_places(sketch: Sketch) -> List<Vector> {
   sketch.clips.map(clip => clip.second.place(sketch.places()).rounded())
@@ -39,8 +39,7 @@ test "a pole is clipped to itself where it loops" {
 
 test "the eightieth clip is allowed, and one more is refused, at a crossing or at an end" {
   var grid = sketch_of([[(600, 300), (700, 300)]])
-  for y in 200..400 by 25 { grid.add_stroke(points([(175, y), (450, y)])) }
-  for x in 200..450 by 25 { grid.add_stroke(points([(x, 175), (x, 400)])) }
+  add_grid(edit grid)
   expect grid.clips.size == 80
   expect grid.add_stroke(points([(650, 400), (650, each(250, 310))])) fails Refusal.too_tangled
 }

@@ -1,4 +1,4 @@
-import ./helpers { bracket, bracket_adrift, sketch_of }
+import ./helpers { adrift_bracket_code, short_mast_code, short_mast_line, sketch_of }
 import ./samples { Sample }
 
 fn opened(code: Str) -> Opened { tent_from(code) else panic("the drawing is damaged") }
@@ -12,12 +12,12 @@ fn come_to_rest(edit tent: Tent) {
   panic("the tent was still moving after a minute")
 }
 
-// A mast of two links, with a cord from its tip to a stake and another to the left tree.
-const mast = "rose.a0g8a0fka0f0"
+// The short mast, standing as it was drawn.
 const mast_shape = "a000g800a000fk00a000f000"
 
+// It has a cord from its tip to a stake, and another to the left tree.
 test "a link that was copied today will still mean the same" {
-  read = opened("{mast}-rigging-02h200g03.02i6000017-{mast_shape}")
+  read = opened("{short_mast_code}-rigging-02h200g03.02i6000017-{mast_shape}")
   expect read.flaw is none and read.tent.is_rigging and read.tent.has_fabric
   expect read.tent.poles.places[2] == Vector(320.0, 480.0)
   expect read.tent.cords.tied is [staked, hung]
@@ -31,15 +31,15 @@ test "a link that was copied today will still mean the same" {
 test "a tent that hasn't been played with has its sketch's code, and goes up afresh" {
   var tent = Tent(sketch_of([[(320, 520), (320, 480)]]))
   come_to_rest(edit tent)
-  expect tent_code_of(tent) == "marigold.a0g8a0fka0f0"
+  expect tent_code_of(tent) == "marigold.{short_mast_line}"
   expect opened(tent_code_of(tent)) == Opened { tent: Tent(tent.sketch) }
 }
 
 fn flaw_with_cords(cords: Str) -> Flaw? { flaw_of("-swinging-{cords}-{mast_shape}") }
 
 fn flaw_of(stance: Str) -> Flaw? {
-  read = opened(mast + stance)
-  if read.flaw is not none { expect read.tent == opened(mast).tent }
+  read = opened(short_mast_code + stance)
+  if read.flaw is not none { expect read.tent == opened(short_mast_code).tent }
   read.flaw
 }
 
@@ -54,9 +54,7 @@ test flaw_of {
   "-swinging--a000g800a000fk00a000e000"  => some(:wrong_length)
 }
 
-fn flaw_with_bracket_adrift(phase: Str) -> Flaw? {
-  opened("{bracket}-{phase}--{bracket_adrift}").flaw
-}
+fn flaw_with_bracket_adrift(phase: Str) -> Flaw? { opened(adrift_bracket_code(phase)).flaw }
 
 test flaw_with_bracket_adrift {
   "swinging"    => some(:open_clip)
@@ -70,7 +68,7 @@ test flaw_with_bracket_adrift {
 }
 
 test "a clip that's closing is still said to be, in a link to the tent that was opened" {
-  code = "{bracket}-swinging.0--{bracket_adrift}"
+  code = adrift_bracket_code("swinging.0")
   expect tent_code_of(opened(code).tent) == code
 }
 
@@ -117,6 +115,6 @@ test "a pole in midair isn't at rest, whatever its code says" {
 }
 
 test "a link that's cut short never passes for another tent as it stands" {
-  code = "{mast}-swinging-02h200001.02h200002-{mast_shape}"
+  code = "{short_mast_code}-swinging-02h200001.02h200002-{mast_shape}"
   for size in 0..code.size { expect tent_from(code[..size])?.tent.is_played_with != true }
 }
