@@ -1,69 +1,12 @@
 import ./code { sketch_from }
 import ./helpers { Doodle, bracket_and_grid, doodled, points, ridged_tents, sketch_of }
 import ./samples { Sample }
-import ./stroke { link_lengths }
 import ./tent_code { tent_code_of, tent_from }
+import ./tent_helpers {
+  brought_back, expect_clear_doorway, expect_to_read_back, pitched, rub_out_and_compare, settle,
+  snip_all, watch, worst_gap,
+}
 import ./vector { Vector }
-
-// The poles are drawn 6 cm thick, so none of these gaps would show.
-fn expect_in_one_piece(tent: Tent, sketch: Sketch) {
-  places = tent.poles.places
-  for clip in sketch.clips {
-    gap = clip.first.place(places).distance_to(clip.second.place(places))
-    expect gap < clip.gap + 4.0
-    if clip.is_touch { expect gap > clip.gap - 4.0 }
-  }
-
-  for i, joint in sketch.joints {
-    expect places[i].y < 522.0
-    if joint.is_pegged() { expect places[i].distance_to(joint.drawn) < 1.0 }
-
-    // The cords pull on the poles that are simulated, which have to be where they're shown.
-    expect places[i].distance_to(tent.motion.places[i]) < 2.0
-  }
-}
-
-// Any tick may be the one that a frame shows, so each is checked.
-fn watch(edit tent: Tent, sketch: Sketch, ticks: Int = 1) {
-  for _ in 0..ticks {
-    tent.advance()
-    expect_in_one_piece(tent, sketch)
-  }
-}
-
-// A pole that no peg, clip or cord holds lies flat, unless it leans on a tree or is too long to lie
-// between the two.
-fn expect_loose_poles_down(tent: Tent) {
-  joints = tent.sketch.joints
-  var held = tent.sketch.pegs()
-  for clip in tent.sketch.clips { held.extend([clip.first.joint, clip.second.joint]) }
-  for cord in tent.cords.tied.filter(cord => tent.stretch_of(cord) > -1.0) {
-    held.push(cord.joint)
-    if cord.anchor is :joint(far) { held.push(far) }
-  }
-
-  for pole, places in tent.sketch.split_by_pole(tent.poles.places) {
-    if held.any(joint => joints[joint].pole == pole) { continue }
-    raised = places.filter(place => place.y < 515.0)
-    leans = raised.any(place => place.x < 23.0 or place.x > 937.0 or place.y < 35.0)
-    expect raised.is_empty() or leans or link_lengths(places).sum() > 938.0 - 22.0
-  }
-}
-
-fn settle(edit tent: Tent, sketch: Sketch) {
-  for _ in 0..120 * 60 {
-    if tent.is_at_rest() { return expect_loose_poles_down(tent) }
-    watch(edit tent, sketch)
-  }
-
-  panic("the tent was still moving after a minute")
-}
-
-fn pitched(sketch: Sketch) -> Tent {
-  var tent = Tent(sketch)
-  settle(edit tent, sketch)
-  tent
-}
 
 fn hook() -> Sketch {
   sketch_of([[(400, 520), (400, 400), (440, 320), (520, 290), (580, 310)]])
@@ -99,7 +42,7 @@ test "a knot that's drawn in midair needs cords, and drops when they're snipped"
   snip_all(edit tent)
   var ticks = 0
   while ticks < 240 and tent.poles.places.all(place => place.y < 515.0) {
-    watch(edit tent, sketch)
+    watch(edit tent)
     ticks += 1
   }
 
@@ -112,16 +55,6 @@ test "each sample is held in shape, with cords to spare" {
   expect tent.poles.worst_stray() <= 10.0
   expect tent.cords.tied.size == [5, 10, 10, 14, 5, 4][sample]
   expect_clear_doorway(tent)
-}
-
-// The flaps are drawn 108 wide on a door that's 104 high.
-fn expect_clear_doorway(tent: Tent) {
-  door = door_in(panels_of(tent.sketch), tent.sketch.places()) else return
-  for cord in tent.cords.tied {
-    if cord.anchor is :stake(place) {
-      expect place.distance_to(door.sill) > door.height * 54.0 / 104.0
-    }
-  }
 }
 
 test "a tent whose roof is best pulled straight down gets no stake in its doorway" {
@@ -142,14 +75,13 @@ test "a tent that needs more cords than there are is pitched with what there is"
 }
 
 test "snipped cords stay off until the tent is rigged again" {
-  sketch = hook()
-  var tent = pitched(sketch)
+  var tent = pitched(hook())
   while tent.tightest_cord() is some(cord) { expect tent.snip(cord.id) == cord }
-  settle(edit tent, sketch)
+  settle(edit tent)
   expect tent.cords.in_bag == 24 and tent.poles.worst_stray() > 150.0
 
   tent.rig_again()
-  settle(edit tent, sketch)
+  settle(edit tent)
   expect tent.cords.in_bag < 24 and tent.poles.worst_stray() <= 10.0
 }
 
@@ -163,19 +95,15 @@ fn expect_rigged(tent: Tent) {
   }
 }
 
-fn snip_all(edit tent: Tent) {
-  while tent.tightest_cord() is some(cord) { _ = tent.snip(cord.id) }
-}
-
 // The second rigging starts from wherever the poles have fallen, so it's much the rougher.
 fn pitch_twice(sketch: Sketch) -> Tent {
   var tent = pitched(sketch)
   expect_rigged(tent)
   snip_all(edit tent)
-  settle(edit tent, sketch)
+  settle(edit tent)
   expect_to_read_back(tent)
   tent.rig_again()
-  settle(edit tent, sketch)
+  settle(edit tent)
   expect_rigged(tent)
   expect_to_read_back(tent)
   tent
@@ -194,7 +122,7 @@ fn dropped(sketch: Sketch, is_oldest_first: Bool) -> Tent {
   ids = tent.cords.tied.map(cord => cord.id)
   for id in if is_oldest_first { ids } else { ids.reversed() } {
     _ = tent.snip(id)
-    settle(edit tent, sketch)
+    settle(edit tent)
     expect_to_read_back(tent)
   }
 
@@ -236,13 +164,13 @@ fn stood(length: Int, foot: F64, lean: F64) -> Tent {
 
 test "a pole that a link has left standing on its tip topples, however long and upright it is" {
   var tent = stood(each(40, 60, 200, 480), each(500.0, 930.0), each(0.0, -0.8))
-  settle(edit tent, copy tent.sketch)
+  settle(edit tent)
   expect tent.poles.places.all(place => place.y >= 515.0)
 }
 
 test "a pole that topples against a tree comes to rest" {
   var tent = stood(200, each(937.0, 900.0, 800.0), 0.5)
-  settle(edit tent, copy tent.sketch)
+  settle(edit tent)
   expect_to_read_back(tent)
 }
 
@@ -252,7 +180,7 @@ test "a slack cord doesn't keep a pole on its tip" {
   var cords = Cords()
   cords.tie(10, :stake(Vector(100.0, 520.0)), 500.0, 500.0)
   tent.bring_back(Stance { ..stance, phase: :swinging, cords })
-  settle(edit tent, copy tent.sketch)
+  settle(edit tent)
   expect tent.poles.places.all(place => place.y >= 515.0)
 }
 
@@ -260,7 +188,7 @@ test "a ridge stays on both tips when every cord is snipped" {
   sketch = ridged_tents(each(300, 305))
   var tent = pitched(sketch)
   snip_all(edit tent)
-  settle(edit tent, sketch)
+  settle(edit tent)
   expect sketch.clips.size == 2
   expect sketch.split_by_pole(tent.poles.places)[2].all(place => place.y < 400.0)
 }
@@ -407,17 +335,16 @@ test "a pole that retraces itself exactly comes to rest" {
 }
 
 test "each sample survives being wrenched about in a gale" {
-  sketch = Sample.all[each(0..6)].sketch()
-  var tent = pitched(sketch)
+  var tent = pitched(Sample.all[each(0..6)].sketch())
   tent.blow()
   for i in 0..240 {
     side = if i / 20 % 2 == 0 { 9000.0 } else { -9000.0 }
     tent.set_hand(Hand { joint: 12, place: Vector(side, side) })
-    watch(edit tent, sketch)
+    watch(edit tent)
   }
 
   tent.set_hand(none)
-  settle(edit tent, sketch)
+  settle(edit tent)
 }
 
 type Move =
@@ -455,110 +382,52 @@ test "any doodle survives any play, and can then be rigged again" (doodle: Doodl
 
   // By now it has up to six cords on.
   var tent = Tent(sketch)
-  watch(edit tent, sketch, ticks: 300)
+  watch(edit tent, ticks: 300)
   for (move, ticks) in play {
     make_move(edit tent, move)
-    watch(edit tent, copy tent.sketch, ticks: Int(ticks))
+    watch(edit tent, ticks: Int(ticks))
     expect_to_read_back(tent)
     if tent.sketch.lines.is_empty() { break }
   }
 
   tent.set_hand(none)
   tent.rig_again()
-  settle(edit tent, copy tent.sketch)
+  settle(edit tent)
   expect_rigged(tent)
   expect_to_read_back(tent)
-}
-
-// No real tent is ever taken for an impossible one.
-fn expect_to_read_back(kept: Tent) {
-  if not kept.is_played_with { return }
-  read = tent_from(tent_code_of(kept)) else panic("the drawing is damaged")
-  expect read.flaw is none and read.tent.sketch == kept.sketch and worst_gap(read.tent, kept) < 0.1
-  expect read.tent.stance().phase == kept.stance().phase and read.tent.has_fabric == kept.has_fabric
-  expect read.tent.cords.in_bag == kept.cords.in_bag
-  for i, cord in read.tent.cords.tied {
-    expect Cord { ..kept.cords.tied[i], length: cord.length } == cord
-    expect cord.length.is_near(kept.cords.tied[i].length, 0.001)
-  }
-}
-
-fn brought_back(kept: Tent) -> Tent {
-  var tent = Tent(kept.sketch)
-  tent.bring_back(kept.stance())
-  tent
-}
-
-fn worst_gap(tent: Tent, other: Tent) -> F64 {
-  gaps = List.filled_by(tent.poles.places.size, i => {
-    tent.poles.places[i].distance_to(other.poles.places[i])
-  })
-
-  gaps.max() else 0.0
 }
 
 test "a tent that's brought back at rest would stay where it stood" {
   var kept = pitched(Sample.all[each(0..6)].sketch())
   _ = kept.snip(2)
-  settle(edit kept, kept.sketch)
+  settle(edit kept)
   var tent = brought_back(kept)
   expect tent.is_at_rest() and tent.has_fabric and tent.is_played_with
   expect tent.cords == kept.cords and tent.poles == kept.poles
-  watch(edit tent, kept.sketch, ticks: 120)
+  watch(edit tent, ticks: 120)
   expect worst_gap(tent, kept) < 2.0
 }
 
 test "a tent that's brought back from a tug and a gust settles without them, and gains no cord" {
-  sketch = sketch_of([[(400, 520), (400, 220)]])
-  var kept = pitched(sketch)
+  var kept = pitched(sketch_of([[(400, 520), (400, 220)]]))
   kept.blow()
   kept.set_hand(Hand { joint: 15, place: Vector(550.0, 270.0) })
-  watch(edit kept, sketch, ticks: 100)
+  watch(edit kept, ticks: 100)
   var tent = brought_back(kept)
   expect tent.poles.worst_stray() > 100.0 and not tent.is_at_rest()
-  settle(edit tent, sketch)
+  settle(edit tent)
   expect tent.poles.worst_stray() < 3.0 and tent.cords.tied.is_empty()
 }
 
 test "a tent that's brought back half rigged keeps those cords, and gets the rest" {
-  sketch = Sample.all[each(0..6)].sketch()
-  var kept = Tent(sketch)
-  watch(edit kept, sketch, ticks: 145)
+  var kept = Tent(Sample.all[each(0..6)].sketch())
+  watch(edit kept, ticks: 145)
   var tent = brought_back(kept)
   expect tent.cords == kept.cords and tent.cords.tied.size == 3
   expect not tent.has_fabric and not tent.is_played_with
-  settle(edit tent, sketch)
+  settle(edit tent)
   expect tent.has_fabric and tent.is_in_shape()
   expect tent.cords.tied[..4].map(cord => cord.id) == [1, 2, 3, 4]
-}
-
-// A cord as it's seen, whatever numbers its joints have.
-fn seen(cord: Cord, tent: Tent) -> (Int, List<Vector>, F64, F64) {
-  (shown, drawn) = (tent.poles.places, tent.sketch.places())
-  ends = [shown[cord.joint], cord.anchor.place(shown), drawn[cord.joint], cord.anchor.place(drawn)]
-  (cord.id, ends, cord.length, cord.final_length)
-}
-
-// This goes by the pole that each joint says it's part of, and does no sums on their numbers.
-fn rub_out_and_compare(edit tent: Tent, pole: Int) {
-  before = copy tent
-  tent.rub_out(pole)
-  var shown = before.sketch.split_by_pole(before.poles.places)
-  _ = shown.remove(pole)
-  expect tent.sketch.split_by_pole(tent.poles.places) == shown
-
-  joints = before.sketch.joints
-  kept = before.cords.tied.filter(cord => {
-    joints[cord.joint].pole != pole and match cord.anchor {
-      :joint(far) => joints[far].pole != pole
-      :stake(place) => not (tent.door is some(door) and door.is_blocked_by(place))
-      :tree(_) => true
-    }
-  })
-
-  expect tent.cords.tied.map(cord => seen(cord, tent)) == kept.map(cord => seen(cord, before))
-  expect_clear_doorway(tent)
-  expect_to_read_back(tent)
 }
 
 test "any pole of a sample can be rubbed out, and the rest settles with the cords that are left" {
@@ -568,7 +437,7 @@ test "any pole of a sample can be rubbed out, and the rest settles with the cord
     var tent = copy whole
     rub_out_and_compare(edit tent, pole)
     left = tent.cords.tied.map(cord => cord.id)
-    settle(edit tent, copy tent.sketch)
+    settle(edit tent)
     expect tent.cords.tied.map(cord => cord.id) == left
     expect_to_read_back(tent)
   }
@@ -586,7 +455,7 @@ test "a cord goes back in the bag if rubbing out a pole moves the door onto its 
 test "a mast swings on in the wind when another is rubbed out" {
   var tent = pitched(sketch_of([[(200, 520), (200, 320)], [(600, 520), (600, 220)]]))
   tent.blow()
-  watch(edit tent, copy tent.sketch, ticks: 100)
+  watch(edit tent, ticks: 100)
   var whole = copy tent
   tent.rub_out(0)
   for _ in 0..60 {
@@ -599,13 +468,11 @@ test "a mast swings on in the wind when another is rubbed out" {
 // When this clip snapped shut, the poles were flung apart and never came to rest.
 test "a touch that gets its clip when a pole is rubbed out is drawn shut, however far it has fallen" {
   set_time_limit(2m)
-  sketch = bracket_and_grid()
-  var tent = Tent(sketch)
+  var tent = Tent(bracket_and_grid())
   tent.set_hand(none)
-  settle(edit tent, sketch)
+  settle(edit tent)
   rub_out_and_compare(edit tent, 2)
-  rest = copy tent.sketch
-  touch = rest.clips[70]
+  touch = copy tent.sketch.clips[70]
   expect touch.first.place(tent.poles.places).distance_to(touch.second.place(tent.poles.places))
     > 200.0
 
@@ -620,6 +487,6 @@ test "a touch that gets its clip when a pole is rubbed out is drawn shut, howeve
   }
 
   expect tent.closing_clips() == []
-  settle(edit tent, rest)
+  settle(edit tent)
   expect_to_read_back(tent)
 }

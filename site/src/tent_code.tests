@@ -1,16 +1,8 @@
 import ./helpers { adrift_bracket_code, short_mast_code, short_mast_line, sketch_of }
 import ./samples { Sample }
+import ./tent_helpers { pitched, settle }
 
 fn opened(code: Str) -> Opened { tent_from(code) else panic("the drawing is damaged") }
-
-fn come_to_rest(edit tent: Tent) {
-  for _ in 0..120 * 60 {
-    if tent.is_at_rest() { return }
-    tent.advance()
-  }
-
-  panic("the tent was still moving after a minute")
-}
 
 // The short mast, standing as it was drawn.
 const mast_shape = "a000g800a000fk00a000f000"
@@ -29,8 +21,7 @@ test "a link that was copied today will still mean the same" {
 }
 
 test "a tent that hasn't been played with has its sketch's code, and goes up afresh" {
-  var tent = Tent(sketch_of([[(320, 520), (320, 480)]]))
-  come_to_rest(edit tent)
+  tent = pitched(sketch_of([[(320, 520), (320, 480)]]))
   expect tent_code_of(tent) == "marigold.{short_mast_line}"
   expect opened(tent_code_of(tent)) == Opened { tent: Tent(tent.sketch) }
 }
@@ -92,10 +83,9 @@ test "a code can hold every cord of the supply, and no more" {
 }
 
 fn snipped(sample: Sample) -> Tent {
-  var tent = Tent(sample.sketch())
-  come_to_rest(edit tent)
+  var tent = pitched(sample.sketch())
   _ = tent.snip(2)
-  come_to_rest(edit tent)
+  settle(edit tent)
   tent
 }
 
