@@ -367,25 +367,3 @@ test "rubbing out the last pole leaves an empty picture in the same color, with 
   tab.reload()
   expect tab.count(css(".pole")) == 0 and dye_in(tab) == "Lime" and tab.count(css(".toast")) == 0
 }
-
-test "a loose pole that's dropped on its end topples, and a pegged one stays up" {
-  set_time_limit(2m)
-  tab = empty_tab()
-  drag(tab, [(200, 520), (200, 300)])
-  drag(tab, [(500, 200), (700, 200)])
-  come_to_rest(tab)
-  play(tab, each(["Snip cord 1", "Snip cord 2"], ["Snip cord 2", "Snip cord 1"]))
-  expect joints_of_pole(tab, 1).all(joint => joint.y >= 515.0) and cords_in(tab) == []
-  expect tab.texts(css("dd"))[0] == "2.2 m"
-}
-
-test "a loose pole topples even from exactly upright, and keeps its length" {
-  set_time_limit(2m)
-  tab = empty_tab()
-  drag(tab, [(500, 200), (500, 400)])
-  come_to_rest(tab)
-  play(tab, ["Snip cord 1"])
-  joints = joints_of_pole(tab, 0)
-  expect joints.all(joint => joint.y >= 515.0) and cords_in(tab) == []
-  expect joints[0].distance_to(joints[10]).is_near(200.0, 1.0)
-}

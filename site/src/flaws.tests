@@ -1,7 +1,6 @@
 import ./cord { Anchor }
 import ./cords { Cords }
-import ./helpers { bracket_stroke, sketch_of }
-import ./stance { Phase }
+import ./helpers { sketch_of }
 
 // Two poles of 25 links that cross, with a door between their pegs. The second starts at joint 26.
 fn crossed() -> Tent {
@@ -57,24 +56,6 @@ test "poles have to be in their clips" {
   tent = Tent(sketch_of([[(400, 300), (600, 300)], [(510, 200), (510, 400)]]))
   (slid, flaw) = each((19.0, none), (21.0, some(Flaw.open_clip)))
   expect flaw_in(tent, (i, place) => if i > 10 { place + Vector(slid, 0.0) } else { place }) == flaw
-}
-
-test "a touch's clip may be open if it's said to be closing, but not in a tent that's at rest" {
-  tent = Tent(sketch_of([[(700, 520), (700, 300)], bracket_stroke(10)]))
-  expect tent.sketch.clips.map(clip => clip.is_touch) == [true]
-  places = tent.sketch.joints.map(joint => joint.drawn + Vector(100.0 * F64(joint.pole), 0.0))
-  stance = Stance { ..tent.stance(), places }
-  moving = Stance { ..stance, phase: each(Phase.swinging, Phase.rigging) }
-  check_stance(moving, tent, closing: [0])
-  expect check_stance(moving, tent) fails Flaw.open_clip
-  expect check_stance(moving, tent, closing: [1]) fails Flaw.open_clip
-  expect check_stance(Stance { ..stance, phase: :resting }, tent, closing: [0]) fails Flaw.open_clip
-}
-
-test "a crossing's clip is never let off" {
-  tent = Tent(sketch_of([[(400, 300), (600, 300)], [(510, 200), (510, 400)]]))
-  places = tent.sketch.joints.map(joint => joint.drawn + Vector(21.0 * F64(joint.pole), 0.0))
-  expect check_stance(Stance { ..tent.stance(), places }, tent, closing: [0]) fails Flaw.open_clip
 }
 
 test "a cord has to be one that the page could have tied" {

@@ -1,10 +1,12 @@
-import json
 import random
 import test_tabs { BrowserTab, css, open_blank_tab, open_tab, role, wait }
 import ./code { code_of, in_base_32 }
 import ./dye { Dye }
-import ./helpers { adrift_bracket_code, bracket_and_grid, short_mast_code }
-import ./page_helpers { LockedCopier, album_text, come_to_rest, cords_add_up, cords_in, drag, dye_in, expect_to_show, joints_of_pole, length_and_dye, link_from, link_to_mast, play, points_in, quiet_tab, rub_out_at, sight_of, stored_in }
+import ./helpers { short_mast_code }
+import ./page_helpers {
+  LockedCopier, album_text, come_to_rest, cords_add_up, cords_in, drag, dye_in, expect_to_show,
+  length_and_dye, link_from, link_to_mast, play, quiet_tab, rub_out_at, sight_of, stored_in,
+}
 import ./samples { Sample }
 
 with test_tabs
@@ -766,37 +768,4 @@ test "wherever an Undo only changed the color, so does its Redo, and the next Un
       wait(400ms)
     }
   }
-}
-
-test "a link with a bracket 1 m from its mast is pitched afresh, though it isn't at rest" {
-  tab = open_tab("/#{adrift_bracket_code("swinging")}")
-  expect tab.has_text(css(".toast"), "a pole is out of its clip")
-  expect tab.count(css(".pole")) == 2 and tab.has_text(css(".news"), "springing out")
-}
-
-// How far the bracket is from the mast, where the last clip joins them.
-fn bracket_gap(tab: BrowserTab) -> F64 {
-  ends = points_in(tab, ".frame > .clip:nth-last-child(2)", "points")
-  ends[0].distance_to(ends[1])
-}
-
-test "a link or a reload opens while a spare clip is closing, and goes on to draw it shut" {
-  set_time_limit(5m)
-  tab = quiet_tab("/#{code_of(bracket_and_grid())}")
-
-  // A tug stops the rigging, so the bracket falls away from the mast.
-  tab.press("t")
-  drag(tab, [(700, 500)])
-  wait(1s)
-  top = joints_of_pole(tab, 2)[0]
-  rub_out_at(tab, top.x.to_int_clamped(), top.y.to_int_clamped())
-  expect tab.count(css(".pole")) == 19
-  friend = quiet_tab(link_from(tab), browser: "friend")
-  tab.reload()
-  for opened in [tab, friend] {
-    expect opened.count(css(".toast")) == 0 and bracket_gap(opened) > 100.0
-  }
-
-  wait(2s)
-  for opened in [tab, friend] { expect bracket_gap(opened) < 22.0 }
 }

@@ -1,6 +1,9 @@
 import random
 import test_tabs { BrowserTab, becomes_true, css, open_tab, wait }
-import ./page_helpers { clearing, come_to_rest, cords_add_up, cords_in, drag, empty_tab, expect_to_show, hold, joints_of_pole, link_to_mast, play, points_in, quiet_tab, rub_out_at, sight_of }
+import ./page_helpers {
+  clearing, come_to_rest, cords_add_up, cords_in, drag, empty_tab, expect_to_show, hold,
+  joints_of_pole, link_to_mast, play, points_in, quiet_tab, rub_out_at, sight_of,
+}
 
 with test_tabs
 

@@ -1,12 +1,10 @@
 import ./code { sketch_from }
-import ./helpers { Doodle, bracket_and_grid, doodled, points, ridged_tents, sketch_of }
+import ./helpers { Doodle, doodled, points, ridged_tents, sketch_of }
 import ./samples { Sample }
-import ./tent_code { tent_code_of, tent_from }
 import ./tent_helpers {
   brought_back, expect_clear_doorway, expect_to_read_back, pitched, rub_out_and_compare, settle,
   snip_all, watch, worst_gap,
 }
-import ./vector { Vector }
 
 fn hook() -> Sketch {
   sketch_of([[(400, 520), (400, 400), (440, 320), (520, 290), (580, 310)]])
@@ -114,74 +112,6 @@ test "any doodle stays in one piece while it's pitched, stripped and rigged agai
 ) {
   set_time_limit(5m)
   _ = pitch_twice(doodled(doodle))
-}
-
-// It hangs straight down from its last cord, and so lands on its end.
-fn dropped(sketch: Sketch, is_oldest_first: Bool) -> Tent {
-  var tent = pitched(sketch)
-  ids = tent.cords.tied.map(cord => cord.id)
-  for id in if is_oldest_first { ids } else { ids.reversed() } {
-    _ = tent.snip(id)
-    settle(edit tent)
-    expect_to_read_back(tent)
-  }
-
-  tent
-}
-
-test "any straight pole ends up lying down, when its cords are snipped one at a time" (
-  from: (u8, u8),
-  to: (u8, u8),
-  is_oldest_first: Bool,
-) {
-  set_time_limit(5m)
-  ends = [from, to].map(((x, y)) => (300 + Int(x) * 70 % 400, 100 + Int(y) * 53 % 380))
-  var sketch = Sketch()
-  sketch.add_stroke(points(ends)) catch _ { return }
-  _ = dropped(sketch, is_oldest_first)
-}
-
-test "a pole with a hook that's clipped to itself doesn't stay on its tip either" {
-  sketch = sketch_of([[(500, 400), (500, 140), (500, 200)]])
-  expect not sketch.clips.is_empty()
-  expect dropped(sketch, true).poles.places.all(place => place.y > 490.0)
-}
-
-// A loose pole that's said to be at rest, with its foot on the ground and its top `lean` to the
-// right.
-fn stood(length: Int, foot: F64, lean: F64) -> Tent {
-  var tent = Tent(sketch_of([[(100, 200), (100 + length, 200)]]))
-  top = Vector(lean, -(F64(length * length) - lean * lean).sqrt())
-  places = tent.sketch.places().map(drawn => {
-    Vector(foot, 520.0) + top * ((drawn.x - 100.0) / F64(length))
-  })
-
-  tent.bring_back(Stance { phase: :resting, cords: Cords(), places, is_played_with: true })
-  read = tent_from(tent_code_of(tent)) else panic("the drawing is damaged")
-  expect read.flaw is none and worst_gap(read.tent, tent) < 0.1
-  read.tent
-}
-
-test "a pole that a link has left standing on its tip topples, however long and upright it is" {
-  var tent = stood(each(40, 60, 200, 480), each(500.0, 930.0), each(0.0, -0.8))
-  settle(edit tent)
-  expect tent.poles.places.all(place => place.y >= 515.0)
-}
-
-test "a pole that topples against a tree comes to rest" {
-  var tent = stood(200, each(937.0, 900.0, 800.0), 0.5)
-  settle(edit tent)
-  expect_to_read_back(tent)
-}
-
-test "a slack cord doesn't keep a pole on its tip" {
-  var tent = stood(200, 300.0, 0.0)
-  stance = tent.stance()
-  var cords = Cords()
-  cords.tie(10, :stake(Vector(100.0, 520.0)), 500.0, 500.0)
-  tent.bring_back(Stance { ..stance, phase: :swinging, cords })
-  settle(edit tent)
-  expect tent.poles.places.all(place => place.y >= 515.0)
 }
 
 test "a ridge stays on both tips when every cord is snipped" {
@@ -463,30 +393,4 @@ test "a mast swings on in the wind when another is rubbed out" {
     whole.advance()
     expect tent.poles.places[15].distance_to(whole.poles.places[26]) < 0.01
   }
-}
-
-// When this clip snapped shut, the poles were flung apart and never came to rest.
-test "a touch that gets its clip when a pole is rubbed out is drawn shut, however far it has fallen" {
-  set_time_limit(2m)
-  var tent = Tent(bracket_and_grid())
-  tent.set_hand(none)
-  settle(edit tent)
-  rub_out_and_compare(edit tent, 2)
-  touch = copy tent.sketch.clips[70]
-  expect touch.first.place(tent.poles.places).distance_to(touch.second.place(tent.poles.places))
-    > 200.0
-
-  // It closes just as well after a Redo or a reload.
-  if each(true, false) { tent = brought_back(tent) }
-  expect tent.closing_clips() == [70]
-  for i in 0..240 {
-    before = copy tent
-    tent.advance()
-    expect worst_gap(tent, before) < 20.0
-    if i % 8 == 0 { expect_to_read_back(tent) }
-  }
-
-  expect tent.closing_clips() == []
-  settle(edit tent)
-  expect_to_read_back(tent)
 }

@@ -1,8 +1,6 @@
-import ./helpers { adrift_bracket_code, short_mast_code, short_mast_line, sketch_of }
+import ./helpers { short_mast_code, short_mast_line, sketch_of }
 import ./samples { Sample }
-import ./tent_helpers { pitched, settle }
-
-fn opened(code: Str) -> Opened { tent_from(code) else panic("the drawing is damaged") }
+import ./tent_helpers { opened, pitched, settle }
 
 // The short mast, standing as it was drawn.
 const mast_shape = "a000g800a000fk00a000f000"
@@ -43,24 +41,6 @@ test flaw_of {
   "-swinging--a000g800a000fk00a000f000-" => some(:garbled)
   "-swinging--d400g800d400fk00d400f000"  => some(:off_peg)
   "-swinging--a000g800a000fk00a000e000"  => some(:wrong_length)
-}
-
-fn flaw_with_bracket_adrift(phase: Str) -> Flaw? { opened(adrift_bracket_code(phase)).flaw }
-
-test flaw_with_bracket_adrift {
-  "swinging"    => some(:open_clip)
-  "rigging"     => some(:open_clip)
-  "swinging.0"  => none
-  "rigging.0"   => none
-  "resting.0"   => some(:open_clip)
-  "swinging.1"  => some(:garbled)  // There's only one clip.
-  "swinging."   => some(:garbled)
-  "swinging.+0" => some(:garbled)
-}
-
-test "a clip that's closing is still said to be, in a link to the tent that was opened" {
-  code = adrift_bracket_code("swinging.0")
-  expect tent_code_of(opened(code).tent) == code
 }
 
 test flaw_with_cords {

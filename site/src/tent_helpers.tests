@@ -5,7 +5,7 @@ import ./fabric { door_in, panels_of }
 import ./sketch { Sketch }
 import ./stroke { link_lengths }
 import ./tent { Tent }
-import ./tent_code { tent_code_of, tent_from }
+import ./tent_code { Opened, tent_code_of, tent_from }
 import ./vector { Vector }
 
 // Any tick may be the one that a frame shows, so each is checked.
@@ -99,7 +99,7 @@ pub fn expect_clear_doorway(tent: Tent) {
 // No real tent is ever taken for an impossible one.
 pub fn expect_to_read_back(kept: Tent) {
   if not kept.is_played_with { return }
-  read = tent_from(tent_code_of(kept)) else panic("the drawing is damaged")
+  read = opened(tent_code_of(kept))
   expect read.flaw is none and read.tent.sketch == kept.sketch and worst_gap(read.tent, kept) < 0.1
   expect read.tent.stance().phase == kept.stance().phase and read.tent.has_fabric == kept.has_fabric
   expect read.tent.cords.in_bag == kept.cords.in_bag
@@ -137,3 +137,5 @@ fn seen(cord: Cord, tent: Tent) -> (Int, List<Vector>, F64, F64) {
   ends = [shown[cord.joint], cord.anchor.place(shown), drawn[cord.joint], cord.anchor.place(drawn)]
   (cord.id, ends, cord.length, cord.final_length)
 }
+
+pub fn opened(code: Str) -> Opened { tent_from(code) else panic("the drawing is damaged") }
