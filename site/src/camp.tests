@@ -1,7 +1,7 @@
 import test_tabs { BrowserTab, becomes_true, css, open_tab, wait }
 import ./page_helpers {
   clearing, come_to_rest, cords_add_up, cords_in, drag, dye_in, empty_tab, expect_to_show, hold,
-  joints_of_pole, play, points_in, quiet_tab, rub_out_at, sight_of,
+  joints_of_pole, play, points_in, quiet_tab, sight_of,
 }
 
 with test_tabs
@@ -297,73 +297,4 @@ test "Pitch afresh is off in an empty picture" {
   expect tab.is_enabled("Pitch afresh")
   tab.click("New tent")
   expect tab.is_disabled("Pitch afresh")
-}
-
-test "rubbing out a pole is one step, and Undo brings the tent back as it stood" {
-  set_time_limit(2m)
-  tab = quiet_tab()
-  play(tab, ["Heart"])
-  tab.press("e")
-  whole = sight_of(tab)
-  rub_out_at(tab, 400, 325)
-  come_to_rest(tab)
-  rest = sight_of(tab)
-  expect rest.points.size < whole.points.size
-  for (command, kept) in [("Undo", whole), ("Redo", rest), ("Undo", whole)] {
-    tab.click(command)
-    expect_to_show(tab, kept)
-    wait(2s)
-    expect_to_show(tab, kept)
-  }
-
-  tab.click("Undo")
-  expect tab.count(css(".pole")) == 6
-}
-
-test "rubbing out a pole stops the rigging, which goes on after Undo" {
-  set_time_limit(2m)
-  tab = quiet_tab()
-  tab.click("Cat")
-  expect becomes_true(5s, () => cords_in(tab).size == 3)
-  half_rigged = sight_of(tab)
-  tail = joints_of_pole(tab, 5)[10]
-  rub_out_at(tab, tail.x.to_int_clamped(), tail.y.to_int_clamped())
-  expect tab.count(css(".pole")) == 5 and tab.count(css(".cloth")) == 3 and cords_in(tab) == [3]
-  wait(10s)
-  expect cords_in(tab) == [3] and cords_add_up(tab)
-  tab.click("Undo")
-  expect_to_show(tab, half_rigged)
-  come_to_rest(tab)
-  expect tab.has_text(css(".news"), "Pitched!") and cords_in(tab)[..4] == [1, 2, 3, 4]
-}
-
-test "after a pole is rubbed out, Rig again ties new cords, and a stroke pitches the tent afresh" {
-  set_time_limit(2m)
-  tab = quiet_tab()
-  play(tab, ["Cat"])
-  rub_out_at(tab, 780, 424)
-  play(tab, ["Snip tightest", "Snip tightest"])
-  left = cords_in(tab)
-  play(tab, ["Rig again"])
-  expect cords_in(tab)[..4] == left + [11]
-  tab.press("d")
-  drag(tab, [(150, 520), (150, 400)])
-  expect tab.count(css(".coil")) == 24 and tab.texts(css("dd"))[1..] == ["17.5 m", "0 cm"]
-}
-
-test "rubbing out the last pole leaves an empty picture in the same color, with Draw chosen" {
-  set_time_limit(2m)
-  tab = empty_tab()
-  tab.click("Lime")
-  drag(tab, [(300, 520), (480, 240), (660, 520)])
-  come_to_rest(tab)
-  rub_out_at(tab, 390, 380)
-  expect tab.count(css(".pole")) == 0 and tab.count(css(".invitation")) == 1
-  expect tab.texts(css(".tally")) == ["0 in use + 24 in the bag"]
-  expect tab.attribute("Draw", "aria-pressed") == "true" and dye_in(tab) == "Lime"
-  tab.click("Undo")
-  expect tab.count(css(".pole")) == 1 and cords_in(tab) == [1, 2]
-  tab.click("Redo")
-  tab.reload()
-  expect tab.count(css(".pole")) == 0 and dye_in(tab) == "Lime" and tab.count(css(".toast")) == 0
 }

@@ -5,7 +5,7 @@ import ./dye { Dye }
 import ./helpers { short_mast_code }
 import ./page_helpers {
   LockedCopier, album_text, come_to_rest, cords_add_up, cords_in, drag, dye_in, expect_to_show,
-  length_and_dye, link_from, link_to_mast, play, quiet_tab, rub_out_at, sight_of, stored_in,
+  length_and_dye, link_from, link_to_mast, play, quiet_tab, sight_of, stored_in,
 }
 import ./samples { Sample }
 
@@ -561,52 +561,6 @@ test "a snip doesn't save over a drawing that there was no room to put in the al
   expect tab.count(css(".pole")) == 5 and tab.is_enabled("Undo")
   tab.click("Undo")
   expect tab.count(css(".pole")) == 3
-}
-
-test "once a Heart with no arrow is pitched afresh, its link is the Heart's without its last line" {
-  set_time_limit(2m)
-  tab = quiet_tab()
-  play(tab, ["Heart"])
-  shorter = link_from(tab).cut_last('.').0
-  rub_out_at(tab, 400, 325)
-  expect link_from(tab).starts_with("{shorter}-swinging-")
-  tab.click("Pitch afresh")
-  expect link_from(tab) == shorter
-}
-
-test "a Cat with no tail is saved as it stands, and after a reload one Undo gives its tail back" {
-  set_time_limit(2m)
-  tab = quiet_tab()
-  play(tab, ["Cat"])
-  rub_out_at(tab, 780, 424)
-  come_to_rest(tab)
-  expect [".pole", ".clip", ".cloth"].map(part => tab.count(css(part))) == [5, 6, 3]
-  expect tab.texts(css("dd"))[1] == "16.3 m" and cords_in(tab) == [3, 4, 6, 8, 9]
-  expect tab.texts(css(".tally")) == ["5 in use + 19 in the bag"]
-  tab.press("d")
-  tailless = sight_of(tab)
-  tab.reload()
-  expect_to_show(tab, tailless)
-  tab.click("Undo")
-  expect tab.count(css(".pole")) == 6 and dye_in(tab) == "Marigold"
-}
-
-test "rubbing out a pole makes a friend's tent your own, and is saved at once" {
-  set_time_limit(2m)
-  open_tab("/").click("Cat")
-  tab = quiet_tab("/#{code_of(Sample.heart.sketch())}")
-  come_to_rest(tab)
-  rub_out_at(tab, 400, 325)
-  expect tab.address() == "/"
-  if each(true, false) { come_to_rest(tab) }
-  fresh = open_tab("/")
-  expect fresh.count(css(".pole")) == 2 and cords_in(fresh) == [1, 2, 3, 4, 5]
-  fresh.click("Undo")
-  expect fresh.count(css(".pole")) == 6 and dye_in(fresh) == "Marigold"
-
-  // As after a stroke, it's still your own once that's undone.
-  tab.click("Undo")
-  expect tab.address() == "/" and open_tab("/").count(css(".pole")) == 3
 }
 
 // Chromium keeps 5 Mi characters for a site, counting the keys. Stet takes just under 110 of them

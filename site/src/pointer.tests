@@ -2,7 +2,7 @@ import random
 import test_tabs { BrowserTab, becomes_true, css, open_tab, wait }
 import ./page_helpers {
   clearing, come_to_rest, cords_add_up, cords_in, drag, empty_tab, expect_to_show, hold,
-  joints_of_pole, link_to_mast, play, points_in, quiet_tab, rub_out_at, sight_of,
+  joints_of_pole, link_to_mast, play, points_in, quiet_tab, sight_of,
 }
 
 with test_tabs
@@ -308,128 +308,4 @@ test "a ridge that's laid on two tents is clipped to both, and covers the space 
   drag(tab, [(240, 305), (720, 305)])
   expect tab.count(css(".clip")) == 2
   expect becomes_true(20s, () => tab.count(css(".cloth")) == 3)
-}
-
-// The numbers of the poles that are marked.
-fn marked_poles(tab: BrowserTab) -> List<Int> {
-  List
-    .filled_by(tab.count(css(".pole")), i => i)
-    .filter(i => tab.count(css(".frame > .aimed-at:nth-child({2 * i + 1})")) == 1)
-}
-
-test "Rub out marks and rubs out the Heart's arrow, and no other tool does" {
-  set_time_limit(2m)
-  tab = quiet_tab()
-  play(tab, ["Heart"])
-  tab.point_at(clearing, 400.0, 325.0)
-  expect marked_poles(tab) == []
-  tab.press("e")
-  expect marked_poles(tab) == [2] and tab.attribute("Rub out", "aria-pressed") == "true"
-  expect tab.texts(css(".news")) == ["Pitched! Click a pole to rub it out."]
-  tab.hover("Cat")
-  expect marked_poles(tab) == []
-  drag(tab, [(400, 325)])
-  expect marked_poles(tab) == []
-  come_to_rest(tab)
-  expect [".pole", ".outline", ".clip", ".cloth"].map(part => tab.count(css(part))) == [2, 2, 2, 2]
-  expect tab.texts(css("dd"))[1] == "14.7 m" and tab.attribute("Rose", "aria-pressed") == "true"
-  expect cords_in(tab) == [1, 2, 3, 4, 5] and cords_add_up(tab)
-}
-
-test "Rub out does nothing on a cord, on fabric, in a drag or after Escape" {
-  set_time_limit(2m)
-  tab = quiet_tab()
-  play(tab, ["Heart"])
-  tab.point_at(clearing, 178.0, 345.0)
-  expect tab.count(css(".cord.aimed-at")) == 1
-  tab.click("Rub out")
-  tracks: List<List<(Int, Int)>> = [
-    [(178, 345)],
-    [(400, 370)],
-    [(400, 280), (400, 325), (400, 370)],
-    [(400, 325), (400, 370), (400, 325)],
-    [(150, 345), (210, 345)],
-  ]
-  for track in tracks {
-    hold(tab, track)
-    expect tab.count(css(".aimed-at")) == 0 and tab.count(css(".wet-ink")) == 0
-    tab.pointer_up()
-  }
-
-  for key in ["escape", "d"] {
-    hold(tab, [(400, 325)])
-    expect marked_poles(tab) == [2]
-    tab.press(key)
-    tab.pointer_up()
-  }
-
-  expect tab.count(css(".pole")) == 3 and cords_in(tab) == [1, 2, 3, 4, 5]
-  tab.click("Undo")
-  expect tab.count(css(".pole")) == 6
-}
-
-test "a pole that has fallen is rubbed out where it lies, and not at its dotted line" {
-  set_time_limit(2m)
-  tab = empty_tab()
-  drag(tab, [(200, 520), (200, 300)])
-  drag(tab, [(500, 200), (700, 200)])
-  come_to_rest(tab)
-  tab.press("e")
-
-  // The mark comes on as the pole falls under a pointer that isn't moving.
-  tab.point_at(clearing, 600.0, 518.0)
-  expect marked_poles(tab) == []
-  for _ in 0..2 { tab.press("x") }
-  come_to_rest(tab)
-  expect marked_poles(tab) == [1] and cords_in(tab) == []
-  rub_out_at(tab, 600, 200)
-  expect tab.count(css(".pole")) == 2
-  rub_out_at(tab, 600, 518)
-  expect tab.count(css(".pole")) == 1 and tab.count(css(".outline")) == 1
-  expect tab.texts(css("dd"))[1] == "2.2 m" and tab.attribute("Rub out", "aria-pressed") == "true"
-}
-
-test "Rub out reaches ten pixels for a mouse and twenty for a finger" {
-  set_time_limit(2m)
-  tab = empty_tab()
-  tab.resize(390, 800)
-  drag(tab, [(300, 520), (300, 320)])
-  tab.click("Rub out")
-  pixel = 960.0 / tab.bounding_box(clearing).width
-  is_finger = each(false, true)
-  for (beyond, poles) in [(1.5, 1), (-1.5, 0)] {
-    x = 300.0 + pixel * (beyond + if is_finger { 20.0 } else { 10.0 })
-    if is_finger {
-      tab.finger_down(clearing, x, 400.0)
-      tab.finger_up()
-    } else {
-      drag(tab, [(x.to_int_clamped(), 400)])
-    }
-
-    expect tab.count(css(".pole")) == poles
-  }
-}
-
-test "on a phone, a tap rubs out the Heart's arrow" {
-  set_time_limit(2m)
-  tab = quiet_tab()
-  tab.resize(390, 800)
-  play(tab, ["Heart"])
-  tab.tap("Rub out")
-  tab.finger_down(clearing, 400.0, 325.0)
-  tab.finger_up()
-  expect tab.texts(css("dd"))[1] == "14.7 m" and cords_in(tab) == [1, 2, 3, 4, 5]
-  expect marked_poles(tab) == []
-}
-
-test "a press on a pole is dropped when Undo brings other poles" {
-  set_time_limit(2m)
-  tab = empty_tab()
-  drag(tab, [(300, 520), (300, 320)])
-  drag(tab, [(500, 520), (500, 320)])
-  rub_out_at(tab, 300, 400)
-  hold(tab, [(500, 400)])
-  tab.press("ctrl+z")
-  tab.pointer_up()
-  expect tab.count(css(".pole")) == 2 and marked_poles(tab) == [1]
 }

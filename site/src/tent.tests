@@ -1,8 +1,6 @@
 import ./helpers { sketch_of }
 import ./samples { Sample }
-import ./tent_helpers {
-  expect_clear_doorway, expect_to_read_back, pitched, rub_out_and_compare, settle, snip_all, watch,
-}
+import ./tent_helpers { expect_clear_doorway, pitched, settle, snip_all, watch }
 
 fn hook() -> Sketch {
   sketch_of([[(400, 520), (400, 400), (440, 320), (520, 290), (580, 310)]])
@@ -79,39 +77,4 @@ test "snipped cords stay off until the tent is rigged again" {
   tent.rig_again()
   settle(edit tent)
   expect tent.cords.in_bag < 24 and tent.poles.worst_stray() <= 10.0
-}
-
-test "any pole of a sample can be rubbed out, and the rest settles with the cords that are left" {
-  set_time_limit(5m)
-  whole = pitched(Sample.all[each(0..6)].sketch())
-  for pole in 0..whole.sketch.lines.size {
-    var tent = copy whole
-    rub_out_and_compare(edit tent, pole)
-    left = tent.cords.tied.map(cord => cord.id)
-    settle(edit tent)
-    expect tent.cords.tied.map(cord => cord.id) == left
-    expect_to_read_back(tent)
-  }
-}
-
-test "a cord goes back in the bag if rubbing out a pole moves the door onto its stake" {
-  var tent = pitched(Sample.onion.sketch())
-  expect tent.door?.sill == Vector(685.0, 520.0) and tent.cords.tied.size == 5
-  expect tent.cords.tied.all(cord => not cord.is_tied_to(tent.sketch.run_of(3)))
-  rub_out_and_compare(edit tent, 3)
-  expect tent.door?.sill == Vector(530.0, 520.0)
-  expect tent.cords.tied.map(cord => cord.id) == [1, 3, 4, 5] and tent.cords.in_bag == 20
-}
-
-test "a mast swings on in the wind when another is rubbed out" {
-  var tent = pitched(sketch_of([[(200, 520), (200, 320)], [(600, 520), (600, 220)]]))
-  tent.blow()
-  watch(edit tent, ticks: 100)
-  var whole = copy tent
-  tent.rub_out(0)
-  for _ in 0..60 {
-    tent.advance()
-    whole.advance()
-    expect tent.poles.places[15].distance_to(whole.poles.places[26]) < 0.01
-  }
 }
