@@ -1,13 +1,13 @@
 import random
 import test_tabs { BrowserTab, css, open_blank_tab, open_tab, role, wait }
 import ./code { code_of, in_base_32 }
-import ./dye { Dye }
 import ./helpers { short_mast_code }
 import ./page_helpers {
-  LockedCopier, album_text, come_to_rest, cords_add_up, cords_in, drag, dye_in, expect_to_show,
+  LockedCopier, album_text, come_to_rest, cords_add_up, cords_in, drag, expect_to_show,
   length_and_dye, link_from, link_to_mast, play, quiet_tab, sight_of, stored_in,
 }
 import ./samples { Sample }
+import ./session_helpers { shuffled_steps, take_step }
 
 with test_tabs
 
@@ -95,46 +95,10 @@ test "a damaged link says so, and leaves the usual tent" {
   expect tab.count(css(".toast")) == 1
 }
 
-test "a drawing that another tab has saved over can be brought back" {
-  tab = open_tab("/")
-  other = open_tab("/")
-  other.click("Heart")
-  other.close()
-  tab.click("Lime")
-  tab.reload()
-  expect tab.count(css(".pole")) == 6 and tab.is_enabled("Undo")
-  tab.click("Undo")
-  expect tab.count(css(".pole")) == 3
-}
-
-test "a drawing that was cleared, or left for a friend's, can be brought back after a reload" {
-  open_tab("/").click("Heart")
-  tab = open_tab(link_to_mast)
-  tab.click(each("Lime", "New tent"))
-  tab.reload()
-  expect tab.count(css(".pole")) < 3 and tab.is_enabled("Undo")
-  tab.click("Undo")
-  expect tab.count(css(".pole")) == 3
-}
-
 test "choosing the color that a friend's tent already has doesn't make it yours" {
   open_tab("/").click("Heart")
   open_tab(link_to_mast).click("Rose")
   expect open_tab("/").count(css(".pole")) == 3
-}
-
-test "a saved drawing that can't be read is kept, and Undo gets past it" {
-  tab = open_blank_tab()
-  tab.store(:local, "album", album_text([short_mast_code]))
-  tab.store(:local, "tent", `"tartan.a0g8a0fk"`)
-  tab.visit("/")
-  tab.click("Heart")
-  expect tab.stored(:local, "album") == album_text([short_mast_code, "tartan.a0g8a0fk"])
-  tab.reload()
-  tab.click("Undo")
-  expect tab.has_text(css(".toast"), "damaged") and tab.count(css(".pole")) == 3
-  tab.click("Undo")
-  expect tab.count(css(".pole")) == 1
 }
 
 test "with no room to save, the page says so, and Undo still works" {
@@ -145,71 +109,6 @@ test "with no room to save, the page says so, and Undo still works" {
   expect tab.count(css(".pole")) == 5 and tab.has_text(role(:alert), "save")
   tab.click("Undo")
   expect tab.count(css(".pole")) == 3
-}
-
-type Step =
-  | borrow(Sample)
-  | recolor(Dye)
-  | clear
-  | undo
-  | redo
-  | follow_link
-  | reload
-  | wander
-  | play
-
-// Each kind of step comes twice. A page is slow to load, so just a few such sessions are tried.
-fn shuffled_steps(edit rng: random.Rng) -> List<Step> {
-  var steps = List<Step>()
-  for _ in 0..2 {
-    steps.extend([:borrow(Sample.all[rng.below(6)]), :recolor(Dye.all[rng.below(6)])])
-    steps.extend([:clear, :undo, :redo, :follow_link, :reload, :wander, :play])
-  }
-
-  rng.shuffle(edit steps)
-  steps
-}
-
-fn take_step(tab: BrowserTab, step: Step, page: Str = "/") {
-  match step {
-    :borrow(sample) => tab.click(sample.label)
-    :recolor(dye) => tab.click(dye.label)
-    :clear => tab.press("n")
-    :undo => tab.press("ctrl+z")
-    :redo => tab.press("ctrl+shift+z")
-    :follow_link => tab.visit(page + link_to_mast[1..])
-    :reload => tab.reload()
-    :play => for key in ["g", "p", "g"] { tab.press(key) }
-    :wander => {
-      tab.visit("{page}#heather.a0g8a0fk")
-      tab.back()
-      tab.forward()
-      tab.back()
-    }
-  }
-}
-
-test "whatever two tabs do, all that was made in them can be found by Undo" {
-  set_time_limit(3m)
-  tabs = [open_tab("/"), open_tab("/")]
-  var rng = random.new(each(0..6)), made = List<(Text, Text?)>()
-  for step in shuffled_steps(edit rng) {
-    tab = tabs[rng.below(2)]
-    before = length_and_dye(tab)
-    take_step(tab, step)
-    if step is :borrow(_) | :recolor(_) and length_and_dye(tab) != before {
-      made.push(length_and_dye(tab))
-    }
-  }
-
-  next_day = open_tab("/")
-  var found: List<(Text, Text?)> = [length_and_dye(next_day)]
-  while next_day.is_enabled("Undo") {
-    next_day.click("Undo")
-    found.push(length_and_dye(next_day))
-  }
-
-  expect made.filter(drawing => not found.has(drawing)) == []
 }
 
 test "whatever is done, the address and a copied link only ever change from the # on" {
@@ -262,41 +161,6 @@ test "at any address, Back and Forward show what a new tab would, and save nothi
     fresh = open_tab(tab.address())
     expect (i, length_and_dye(tab)) == (i, length_and_dye(fresh)) and stored_in(tab) == stored
     fresh.close()
-  }
-}
-
-test "each change to the drawing is one step, and one that's only of color leaves the cords on" {
-  set_time_limit(3m)
-  tab = open_tab("/")
-  tab.set_frame_rate(20)
-  var rng = random.new(each(0..4))
-  var steps = shuffled_steps(edit rng).filter(step => step is not (:reload | :wander | :play))
-  steps.extend(List.filled(8, Step.undo) + List.filled(8, Step.redo))
-
-  // The model is a row of drawings, and a place in it. Each has the cords that it was left with.
-  var drawings: List<(Text, Text?)> = [length_and_dye(tab)], at = 0
-  var left_with: List<Int> = [0], is_color: List<Bool> = [false]
-  for step in steps {
-    wait(500ms)
-    (before, cords) = (length_and_dye(tab), tab.count(css(".cord")))
-    take_step(tab, step)
-    (after, was_at) = (length_and_dye(tab), at)
-    left_with[at] = cords
-    if step is :undo | :redo {
-      at = (at + if step is :undo { -1 } else { 1 }).clamp(0, drawings.size - 1)
-    } else if after != before {
-      at += 1
-      drawings = drawings[..at] + [after]
-      left_with = left_with[..at] + [0]
-      is_color = is_color[..at] + [step is :recolor(_)]
-    }
-
-    expect after == drawings[at]
-    expect tab.is_enabled("Undo") == (at > 0) and tab.is_enabled("Redo") == (at < drawings.size - 1)
-    if step is :recolor(_) | :undo | :redo {
-      expect tab.count(css(".cord"))
-        == if is_color[max(at, was_at)] { cords } else { left_with[at] }
-    }
   }
 }
 
@@ -436,33 +300,6 @@ test "a gust or a tug is saved once it starts, and so is a rigging, which goes o
   expect cords_in(tab) == [] and tab.count(css(".cloth")) == 3
   wait(1s)
   expect cords_in(tab) != []
-}
-
-test "after a reload, Undo goes through drawings as they were last saved, and not through snips" {
-  set_time_limit(2m)
-  tab = quiet_tab()
-  play(tab, ["Tree pod", "Snip tightest"])
-  pod = sight_of(tab)
-  play(tab, ["Cat", "Heart"])
-  for _ in 0..3 { tab.click("Snip tightest") }
-  tab.reload()
-  expect tab.count(css(".cord")) == 2
-  tab.click("Undo")
-  expect tab.count(css(".pole")) == 6 and tab.count(css(".cord")) == 0
-  tab.click("Undo")
-  expect_to_show(tab, pod)
-  expect tab.is_disabled("Undo")
-}
-
-test "after a reload, Undo of a color leaves the cords on a tent that hasn't been played with" {
-  set_time_limit(2m)
-  tab = quiet_tab()
-  tab.click("Heart")
-  tab.click("Lime")
-  tab.reload()
-  wait(1s)
-  tab.click("Undo")
-  expect tab.attribute("Rose", "aria-pressed") == "true" and cords_in(tab) == [1, 2]
 }
 
 fn link_to_bare_heart() -> Text {
@@ -677,49 +514,4 @@ test "a drawing that had no room is saved by later play, unless another tab has 
   expect not tab.has_text(css("body"), "couldn't be saved")
   expect length_and_dye(open_tab("/")) == length_and_dye(tab)
   expect drawings_kept(tab).size == if is_overtaken { 3 } else { 2 }
-}
-
-test "after a reload, Redo of a color leaves the cords, the fabric and a gust as they are" {
-  set_time_limit(2m)
-  tab = quiet_tab()
-  tab.click("Cat")
-  tab.click("Lime")
-  tab.reload()
-  tab.click("Undo")
-  expect dye_in(tab) == "Marigold" and cords_in(tab) == []
-  come_to_rest(tab)
-  play(tab, ["Gust"])
-  blown = sight_of(tab)
-  expect blown.cords.size == 10 and blown.panels > 0
-  tab.click("Redo")
-  expect dye_in(tab) == "Lime"
-  expect_to_show(tab, blown)
-  expect_to_show(open_tab(link_from(tab), browser: "friend"), blown)
-}
-
-// The link of the tent that's showing, without its color.
-fn uncolored_link(tab: BrowserTab) -> Text { link_from(tab).cut('.').1 else "" }
-
-test "wherever an Undo only changed the color, so does its Redo, and the next Undo too" {
-  set_time_limit(5m)
-  tab = quiet_tab()
-  is_played = each(false, true)
-  play(tab, if is_played { ["Heart", "Snip tightest"] } else { ["Heart"] })
-  dyes = ["Rose", "Lime", "Lagoon", "Heather"]
-  for dye in dyes[1..] { tab.click(dye) }
-  if each(true, false) { tab.reload() }
-
-  // This goes all the way back first, and then back and forth, with a gust or a wait in between.
-  var at = 3
-  for i, key in "zzzyyzzyyyzy".bytes {
-    (link, shown) = (uncolored_link(tab), sight_of(tab))
-    tab.press(if key == 'z' { "ctrl+z" } else { "ctrl+shift+z" })
-    at += if key == 'z' { -1 } else { 1 }
-    expect (i, dye_in(tab)) == (i, some(dyes[at])) and uncolored_link(tab) == link
-    expect_to_show(tab, shown)
-    if i >= 2 {
-      if i % 3 == 0 { tab.press("g") }
-      wait(400ms)
-    }
-  }
 }

@@ -230,20 +230,6 @@ test "while a line is drawn, the poles show where it will cross them" {
   expect joints_of_pole(tab, 0) == drawn
 }
 
-test "Undo brings back a cleared tent and takes off poles, and Redo puts them on again" {
-  set_time_limit(2m)
-  tab = empty_tab()
-  drag(tab, [(300, 520), (300, 320)])
-  drag(tab, [(400, 520), (400, 320)])
-  tab.click("New tent")
-  tab.click("Undo")
-  expect tab.count(css(".pole")) == 2
-  tab.press("ctrl+z")
-  expect tab.count(css(".pole")) == 1
-  tab.click("Redo")
-  expect tab.count(css(".pole")) == 2
-}
-
 test "a tugged mast bends, and springs back past upright when it's let go" {
   set_time_limit(2m)
   tab = empty_tab()
