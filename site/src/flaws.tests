@@ -1,6 +1,10 @@
+import test_tabs { css }
 import ./cord { Anchor }
 import ./cords { Cords }
 import ./helpers { sketch_of }
+import ./page_helpers {
+  come_to_rest, cords_add_up, cords_in, link_from, link_to_mast, play, quiet_tab, stored_in,
+}
 
 // Two poles of 25 links that cross, with a door between their pegs. The second starts at joint 26.
 fn crossed() -> Tent {
@@ -69,4 +73,53 @@ test "a cord can be stretched a long way, but not by any amount" {
   cords = one_cord(loose(), 0, :tree(Vector(22.0, 300.0)))
   expect shifted(loose(), 149.0, 0.0, cords: cords) is none
   expect shifted(loose(), 151.0, 0.0, cords: cords) == :overstretched
+}
+
+// Each is a way to spoil the code of a snipped Heart, and what the page then says.
+fn spoiled(code: Str) -> List<(Text, Text)> {
+  [heart, phase, cords, shape] = code.split('-').list() else panic("it hasn't been played with")
+  many = List.filled_by(25, i => "{cords.first_bytes(8)}{i + 1}").join(".")
+
+  // The first pole is pegged at x = 520, and this is 620.
+  moved = "jc00{shape.strip_prefix("g800") else panic("the peg has moved")}"
+  [
+    ("{heart}-{phase}-{many}-{shape}", "more than 24 cords"),
+    ("{heart}-{phase}-{cords}.90h2000099-{shape}", "tied to thin air"),
+    ("{heart}-{phase}-{cords}-{moved}", "off its peg"),
+  ]
+}
+
+test "a link with impossible cords or shape is pitched afresh, says why, and saves nothing"
+    with test_tabs {
+  set_time_limit(2m)
+  tab = quiet_tab(link_to_mast)
+  expect tab.count(css(".pole")) == 1 and tab.count(css(".toast")) == 0
+  play(tab, ["Heart", "Snip tightest"])
+  stored = stored_in(tab)
+  for (link, reason) in spoiled(link_from(tab)) {
+    tab.visit(link)
+    expect tab.texts(css(".toast")).count(toast => toast.contains(reason)) == 1
+    expect tab.count(css(".pole")) == 3 and tab.count(css(".coil")) == 24
+    come_to_rest(tab)
+    expect cords_in(tab) == [1, 2, 3, 4, 5] and cords_add_up(tab) and stored_in(tab) == stored
+  }
+}
+
+test "a saved tent with impossible cords or shape is pitched afresh, and says why" with test_tabs {
+  set_time_limit(2m)
+  tab = quiet_tab()
+  play(tab, ["Heart", "Snip tightest"])
+  codes = spoiled(link_from(tab)[2..])
+  for (code, reason) in codes {
+    tab.store(:local, "tent", "\"{code}\"")
+    tab.reload()
+    expect tab.count(css(".toast")) == 1 and tab.has_text(css(".toast"), reason)
+    expect tab.count(css(".pole")) == 3 and tab.count(css(".coil")) == 24
+  }
+
+  // So is one from the album.
+  tab.click("Cat")
+  tab.reload()
+  tab.click("Undo")
+  expect tab.has_text(css(".toast"), "off its peg") and tab.count(css(".pole")) == 3
 }
