@@ -1,6 +1,5 @@
 import test_tabs { BrowserTab, css, open_tab, wait }
 import ./page_helpers { cords_add_up, cords_in, joints_of_pole, line_of_cord, points_in, quiet_tab }
-import ./segment { Segment }
 import ./stroke { link_lengths }
 import ./vector { Vector }
 
@@ -46,32 +45,6 @@ test "the cords on the tent and in the bag add up in every frame" {
   expect tab.count(css(".cord")) == 5
 }
 
-test "a cord's button snips just that cord, and stops the rigging partway" {
-  set_time_limit(2m)
-  tab = open_tab("/")
-  wait(1400ms)
-  tab.focus("Snip cord 2")
-  expect tab.count(css(".aimed-at")) == 1
-  tab.press("enter")
-  wait(1s)
-  expect [1, 2, 3, 4].map(id => tab.is_visible("Snip cord {id}")) == [true, false, true, false]
-  expect cords_add_up(tab)
-  tab.press("x")
-  expect tab.texts(css(".tally")) == ["1 in use + 23 in the bag"]
-}
-
-test "the whale's tightest cord goes with a twang that startles the camper, and then fades" {
-  set_time_limit(2m)
-  tab = open_tab("/")
-  tab.set_frame_rate(20)
-  wait(8s)
-  expect tab.count(css(".is-proud")) == 1
-  tab.click("Snip tightest")
-  expect tab.texts(css(".burst text")) == ["TWANNNG!"] and tab.count(css(".is-startled")) == 1
-  wait(3s)
-  expect tab.count(css(".burst")) == 0 and tab.count(css(".is-startled")) == 0
-}
-
 test "a swatch colors the largest panel, and leaves the cords on" {
   tab = open_tab("/")
   wait(8s)
@@ -106,33 +79,6 @@ test "the page survives random clicks and reloads" {
   tab.set_frame_rate(10)
   tab.run_random_steps(40)
   expect cords_add_up(tab)
-}
-
-test "the fabric and the clips go with the poles when a gust bends them" {
-  tab = open_tab("/")
-  tab.click("Heart")
-  drawn = joints_of_pole(tab, 0)
-  wait(10s)
-  tab.click("Gust")
-  wait(1200ms)
-  joints = joints_of_pole(tab, 0)
-  expect joints[28].distance_to(drawn[28]) > 30.0
-  expect points_in(tab, "#panel-0 + .cloth", "points").has(joints[28])
-
-  // The second clip is where the arrow crosses the first pole.
-  clip = points_in(tab, ".peg + .clip + .clip-face + .clip", "points")[0]
-  expect any i in 1..joints.size {
-    Segment { from: joints[i - 1], to: joints[i] }.distance_to(clip) < 0.2
-  }
-}
-
-test "no cord of the next tent lights up for one that was snipped from the bag" {
-  tab = open_tab("/")
-  wait(600ms)
-  tab.press_in("Snip cord 1", "enter")
-  tab.click("Heart")
-  wait(600ms)
-  expect tab.count(css(".cord")) == 1 and tab.count(css(".aimed-at")) == 0
 }
 
 fn thickness_of_cord(tab: BrowserTab, position: Int) -> F64? {

@@ -1,6 +1,7 @@
 // Draws on the picture and reads it back, in its own centimeters.
 import json
 import test_tabs { BrowserTab, becomes_true, css, open_tab }
+import ./album { Album }
 import ./helpers { short_mast_code }
 import ./keeping { Copier }
 import ./vector { Vector }
@@ -137,3 +138,10 @@ pub fn stored_in(tab: BrowserTab) -> List<Text?> {
 
 // An album, as the browser stores it.
 pub fn album_text(codes: List<Text>) -> Text { "\{\"codes\":{json.encode(codes)}}" }
+
+// Every drawing that a reload could find. The saved one comes first.
+pub fn drawings_kept(tab: BrowserTab) -> List<Text> {
+  saved_tent = json.decode<Text>(tab.stored(:local, "tent") else `""`)
+  saved_album = json.decode<Album>(tab.stored(:local, "album") else `{"codes":[]}`)
+  ([saved_tent] + saved_album.codes).map(code => code.cut('-').0)
+}
