@@ -1,4 +1,4 @@
-import test_tabs { BrowserTab, css, open_tab, wait }
+import test_tabs { BrowserTab, css, open_blank_tab, open_tab, wait }
 import ./page_helpers { cords_add_up, cords_in, joints_of_pole, line_of_cord, points_in, quiet_tab }
 import ./stroke { link_lengths }
 import ./vector { Vector }
@@ -61,6 +61,17 @@ test "night falls, and lifts again" {
   expect tab.count(css("main.dark")) == 1
   tab.press("l")
   expect tab.count(css("main.dark")) == 0
+}
+
+test "a browser that prefers dark pages starts each visit at night" {
+  tab = open_blank_tab()
+  tab.set_dark_mode(true)
+  tab.visit("/")
+  expect tab.count(css("main.dark")) == 1
+  tab.click("Night")
+  expect tab.count(css("main.light")) == 1
+  tab.reload()
+  expect tab.count(css("main.dark")) == 1
 }
 
 test "the page fits a phone, either way up" {

@@ -1,6 +1,8 @@
 // Playing with a tent on the page: snips, tugs and gusts.
 import test_tabs { BrowserTab, css, open_tab, wait }
-import ./page_helpers { clearing, cords_add_up, drag, empty_tab, hold, joints_of_pole, points_in }
+import ./page_helpers {
+  clearing, come_to_rest, cords_add_up, drag, empty_tab, hold, joints_of_pole, link_from, points_in,
+}
 import ./segment { Segment }
 
 with test_tabs
@@ -132,6 +134,23 @@ test "taking hold of a pole at a knot doesn't snip the cord" {
   tab.click("Tug")
   drag(tab, [(450, 280)])
   expect tab.count(css(".cord")) == 1
+}
+
+test "a grab that Escape drops counts as play, but is no step" {
+  set_time_limit(2m)
+  tab = empty_tab()
+  drag(tab, [(300, 520), (300, 220)])
+  come_to_rest(tab)
+  plain = link_from(tab)
+  expect not plain.has('-')
+  tab.click("Tug")
+  hold(tab, [(300, 220)])
+  tab.press("escape")
+  tab.pointer_up()
+  come_to_rest(tab)
+  expect link_from(tab).starts_with("{plain}-resting-")
+  tab.click("Undo")
+  expect tab.count(css(".pole")) == 0
 }
 
 test "clearing the tent or rigging it in the middle of a tug lets go of it" {

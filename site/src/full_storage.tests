@@ -4,7 +4,9 @@ import random
 import test_tabs { BrowserTab, css, open_blank_tab, open_tab, role, wait }
 import ./code { code_of, in_base_32 }
 import ./helpers { short_mast_code }
-import ./page_helpers { album_text, drag, drawings_kept, length_and_dye, link_to_mast, quiet_tab }
+import ./page_helpers {
+  album_text, cords_in, drag, drawings_kept, length_and_dye, link_to_mast, play, quiet_tab,
+}
 import ./samples { Sample }
 import ./session_helpers { shuffled_steps, take_step }
 
@@ -69,6 +71,19 @@ test "Back doesn't lose a drawing that there was no room to save" {
   expect tab.count(css(".pole")) == 1
   if each(true, false) { tab.click("Undo") } else { tab.forward() }
   expect tab.count(css(".pole")) == 5
+}
+
+test "Back doesn't lose a snip that there was no room to save, though a reload does" {
+  set_time_limit(2m)
+  tab = quiet_tab()
+  play(tab, ["Heart"])
+  tab.set_storage_full(true)
+  play(tab, ["Snip tightest"])
+  tab.visit(link_to_mast)
+  tab.back()
+  expect cords_in(tab) == [1, 2, 4, 5]
+  tab.reload()
+  expect tab.count(css(".pole")) == 3 and cords_in(tab) == []
 }
 
 test "a snip doesn't save over a drawing that there was no room to put in the album" {

@@ -184,6 +184,28 @@ test "a sweep's next cut is a new step once it has been let go, or undone" {
   expect cords_in(tab) == before
 }
 
+test "a gust in the middle of a sweep leaves it one step, but Rig again splits it" {
+  set_time_limit(3m)
+  tab = peaked_tab()
+  tab.click("Snip")
+  hold(tab, [(480, 200), (480, 310)])
+  expect cords_in(tab) == [1]
+  is_gust = each(true, false)
+  tab.press(if is_gust { "g" } else { "r" })
+  tab.point_at(clearing, 480.0, 510.0)
+  tab.pointer_up()
+  come_to_rest(tab)
+  expect cords_in(tab) == []
+  tab.click("Undo")
+  if is_gust {
+    expect cords_in(tab) == [1, 2]
+  } else {
+    expect cords_in(tab) == [1] and tab.has_text(css(".news"), "springing out")
+    come_to_rest(tab)
+    expect cords_in(tab).size > 1
+  }
+}
+
 test "Rig again is one step, with all the cords that it ties" {
   set_time_limit(2m)
   tab = quiet_tab()
@@ -279,6 +301,23 @@ test "after a reload, Redo of a color leaves the cords, the fabric and a gust as
   expect dye_in(tab) == "Lime"
   expect_to_show(tab, blown)
   expect_to_show(open_tab(link_from(tab), browser: "friend"), blown)
+}
+
+test "after a reload, Undo and Redo tell a color from a tent that was also snipped" {
+  set_time_limit(2m)
+  tab = quiet_tab()
+  play(tab, ["Heart", "Lime", "Snip tightest", "Lagoon"])
+  tab.reload()
+  play(tab, ["Undo"])
+  expect dye_in(tab) == "Lime" and cords_in(tab) == [1, 2, 4, 5]
+  tab.click("Undo")
+  expect dye_in(tab) == "Rose" and cords_in(tab) == [] and tab.is_disabled("Undo")
+  come_to_rest(tab)
+  expect cords_in(tab) == [1, 2, 3, 4, 5]
+  for dye in ["Lime", "Lagoon"] {
+    play(tab, ["Redo"])
+    expect dye_in(tab) == dye and cords_in(tab) == [1, 2, 4, 5]
+  }
 }
 
 // The link of the tent that's showing, without its color.

@@ -1,7 +1,10 @@
 // A tent from a link is a friend's, and saves nothing, until you change its drawing or color.
-import test_tabs { css, open_tab, wait }
+import json
+import test_tabs { BrowserTab, css, open_tab, wait }
+import ./helpers { short_mast_line }
 import ./page_helpers {
-  cords_in, expect_to_show, link_from, link_to_mast, play, quiet_tab, sight_of, stored_in,
+  come_to_rest, cords_in, dye_in, expect_to_show, joints_of_pole, link_from, link_to_mast, play,
+  quiet_tab, sight_of, stored_in,
 }
 
 with test_tabs
@@ -89,4 +92,44 @@ test "Undo saves your own tent again, even if it comes by way of a friend's that
   tab.visit(link)
   for label in ["New tent", "Undo", "Undo"] { tab.click(label) }
   expect tab.stored(:local, "tent") == own and tab.address() == "/"
+}
+
+// The foot of the one mast that's showing, its color, and the address.
+fn mast_in(tab: BrowserTab) -> (F64, Text, Text) {
+  expect tab.count(css(".pole")) == 1
+  (joints_of_pole(tab, 0)[0].x, dye_in(tab) else "", tab.address())
+}
+
+fn paste(tab: BrowserTab, link: Str) {
+  tab.visit(link)
+  come_to_rest(tab)
+}
+
+test "changing one friend's tent makes it yours, and leaves an earlier link's tent theirs" {
+  set_time_limit(2m)
+  tab = quiet_tab()
+  play(tab, ["Cat"])
+  for link in [link_to_mast, "/#lime.b0g8b0fk"] { paste(tab, link) }
+  play(tab, ["Lagoon", "Undo"])
+  expect mast_in(tab) == (352.0, "Lime", "/") and tab.stored(:local, "tent") == `"lime.b0g8b0fk"`
+  play(tab, ["Undo"])
+  expect mast_in(tab) == (320.0, "Rose", link_to_mast)
+  expect tab.stored(:local, "tent") == `"lime.b0g8b0fk"`
+  play(tab, ["Redo"])
+  expect mast_in(tab) == (352.0, "Lime", "/")
+}
+
+test "a link that's pasted again is a friend's again, though you had made its tent yours" {
+  set_time_limit(2m)
+  tab = quiet_tab(link_to_mast)
+  come_to_rest(tab)
+  play(tab, ["Lime"])
+  paste(tab, link_to_mast)
+  expect mast_in(tab) == (320.0, "Rose", link_to_mast)
+  play(tab, ["Undo"])
+  expect mast_in(tab) == (320.0, "Lime", "/")
+  play(tab, ["Redo"])
+  expect mast_in(tab) == (320.0, "Rose", link_to_mast)
+  play(tab, ["Gust"])
+  expect tab.stored(:local, "tent") == json.encode("lime.{short_mast_line}")
 }

@@ -101,6 +101,17 @@ test "Escape drops a stroke that's half drawn" {
   expect tab.count(css(".wet-ink")) == 0 and tab.count(css(".pole")) == 0
 }
 
+test "a stroke is dropped when the window loses the focus" {
+  set_time_limit(2m)
+  tab = empty_tab()
+  hold(tab, [(300, 520), (300, 320)])
+  expect tab.count(css(".wet-ink")) == 1
+  tab.hide()
+  tab.show()
+  tab.pointer_up()
+  expect tab.count(css(".wet-ink")) == 0 and tab.count(css(".pole")) == 0
+}
+
 test "Back drops a stroke that was begun on a friend's tent" {
   set_time_limit(2m)
   tab = empty_tab()
