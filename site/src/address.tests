@@ -2,7 +2,6 @@
 import random
 import test_tabs { css, open_tab, wait }
 import ./code { code_of }
-import ./keeping { Copier }
 import ./page_helpers {
   LockedCopier, come_to_rest, cords_in, expect_to_show, link_from, link_to_mast, play, quiet_tab,
   sight_of,

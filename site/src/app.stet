@@ -1,10 +1,10 @@
 import site
 import widgets/toasts
 import widgets/tooltips
+import ./address { BrowserCopier, Copier }
 import ./bag_view { Bag }
 import ./camp
 import ./commands
-import ./keeping { BrowserCopier, Copier }
 import ./pickers { Samples, Swatches }
 import ./picture { Picture }
 import ./report { Figures, Status }

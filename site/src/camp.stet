@@ -3,6 +3,7 @@ import browser
 import router
 import extra/undo
 import widgets/toasts
+import ./address
 import ./code { code_of }
 import ./dye { Dye }
 import ./fabric { panels_of }
@@ -105,14 +106,14 @@ fn adopt() {
 fn save() {
   @friends_link = none
   keeping.save(tent_code_of(@tent))
-  keeping.set_address(none)
+  address.set_link(none)
 }
 
 // For any other change.
 fn save_play() {
   if @friends_link is not none { return }
   keeping.save_play(tent_code_of(@tent))
-  keeping.set_address(none)
+  address.set_link(none)
 }
 
 // A new drawing puts every cord back in the bag, since the old ones may not be needed.
@@ -224,7 +225,7 @@ fn restore(memory: Memory, is_color_step: Bool) {
   }
 
   if @friends_link is not none {
-    keeping.set_address(@friends_link)
+    address.set_link(@friends_link)
   } else if is_play {
     save_play()
   } else {

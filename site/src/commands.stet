@@ -1,7 +1,7 @@
 // What the toolbar's buttons and their keys do.
 import widgets/shortcuts
+import ./address
 import ./camp
-import ./keeping
 import ./pointer
 import ./sketch { Sketch }
 import ./sound
@@ -51,7 +51,7 @@ pub fn perform(command: Command) {
     :pitch_afresh => camp.pitch_afresh()
     :hand => pointer.choose(:hand)
     :gust => camp.blow()
-    :copy_link => keeping.copy_link(tent_code_of(camp.tent))
+    :copy_link => address.copy_link(tent_code_of(camp.tent))
     :sound => sound.toggle()
     :night => @is_night = not @is_night
     :undo => camp.go_back()

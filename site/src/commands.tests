@@ -1,5 +1,5 @@
 import test_tabs { css, open_tab, wait }
-import ./keeping { Copier }
+import ./address { Copier }
 import ./page_helpers { LockedCopier, clearing, quiet_tab }
 
 with test_tabs

@@ -1,9 +1,9 @@
 // Draws on the picture and reads it back, in its own centimeters.
 import json
 import test_tabs { BrowserTab, becomes_true, css, open_tab }
+import ./address { Copier }
 import ./album { Album }
 import ./helpers { short_mast_code }
-import ./keeping { Copier }
 import ./vector { Vector }
 
 pub const clearing = css("#campsite")
