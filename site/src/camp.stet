@@ -31,7 +31,7 @@ pub data Memory {
 }
 
 pub var tent = own_tent().tent
-pub var history = history_of(keeping.earlier_codes())
+pub var history = history_of(keeping.stored_album().codes)
 
 // The link that this tent came from, until you change its drawing or color. That adopts it, along
 // with the steps that you had already taken on it.
@@ -54,7 +54,7 @@ pub live panels = panels_of(@sketch)
 pub live tightest = @tent.tightest_cord()?.id
 
 fn own_tent() -> Opened {
-  tent_from(keeping.saved_code()) else Opened { tent: Tent(Sample.whale.sketch()) }
+  tent_from(keeping.latest_tent()) else Opened { tent: Tent(Sample.whale.sketch()) }
 }
 
 // It has no limit, or enough snips would push the drawings out of it.
@@ -105,7 +105,7 @@ fn adopt() {
 // For a change of drawing or color, after which the tent is your own.
 fn save() {
   @friends_link = none
-  keeping.save(tent_code_of(@tent))
+  keeping.save_drawing(tent_code_of(@tent))
   address.set_link(none)
 }
 
@@ -140,7 +140,6 @@ task follow_return {
 
 // This saves nothing, so a tent from a link doesn't replace your own until you change it.
 fn open_address() {
-  keeping.read_again()
   link = router.fragment()
   friends = tent_from(link)
   if friends is none and not link.is_empty() {
