@@ -3,12 +3,12 @@ import browser
 import router
 import extra/undo
 import widgets/toasts
-import ./address
 import ./code { code_of }
 import ./dye { Dye }
 import ./fabric { panels_of }
 import ./keeping
 import ./motion { Hand, tick }
+import ./ownership { Owner }
 import ./samples { Sample }
 import ./sketch { Sketch }
 import ./sound
@@ -26,17 +26,12 @@ const longest_frame = 0.05
 pub data Memory {
   code: Text,
   stance: Stance? = none,
-  friends_link: Text? = none,
+  owner: Owner = :you,
   follows_color: Bool = false,
 }
 
 pub var tent = own_tent().tent
 pub var history = history_of(keeping.stored_album().codes)
-
-// The link that this tent came from, until you change its drawing or color. That adopts it, along
-// with the steps that you had already taken on it.
-var friends_link: Text? = none
-var adopted = Set<Text>()
 
 // Whether the step that led to this tent was a change of color, or a sweep that's still going.
 var follows_color = false
@@ -68,7 +63,7 @@ fn present() -> Memory {
   Memory {
     code: code_of(@sketch),
     stance: @tent.stance(),
-    friends_link: @friends_link,
+    owner: ownership.owner,
     follows_color: @follows_color,
   }
 }
@@ -82,38 +77,19 @@ fn begin_step() {
 pub fn draw(stroke: [Vector]) {
   var larger = copy @sketch
   larger.add_stroke(stroke)
-  adopt()
-  pitch(larger)
+  switch_to(larger)
+  ownership.keep(@tent, :edited)
 }
 
 pub fn rub_out(pole: Int) {
-  adopt()
   begin_step()
   @tent.rub_out(pole)
-  save()
+  ownership.keep(@tent, :edited)
 }
 
 pub fn pitch(take new_sketch: Sketch) {
   switch_to(new_sketch)
-  save()
-}
-
-fn adopt() {
-  if @friends_link is some(link) { @adopted.add(link) }
-}
-
-// For a change of drawing or color, after which the tent is your own.
-fn save() {
-  @friends_link = none
-  keeping.save_drawing(tent_code_of(@tent))
-  address.set_link(none)
-}
-
-// For any other change.
-fn save_play() {
-  if @friends_link is not none { return }
-  keeping.save_play(tent_code_of(@tent))
-  address.set_link(none)
+  ownership.keep(@tent, :replaced)
 }
 
 // A new drawing puts every cord back in the bag, since the old ones may not be needed.
@@ -150,8 +126,7 @@ fn open_address() {
   is_showing = tent_code_of(wanted.tent) == tent_code_of(@tent)
   if not is_showing { begin_step() }
   if not is_showing or wanted.flaw is not none { show(wanted) }
-  @friends_link = if friends is none { none } else { link }
-  _ = @adopted.swap_remove(link)
+  ownership.arrive_at(if friends is none { :you } else { :friend(link) })
 }
 
 fn show(take opened: Opened) {
@@ -171,8 +146,7 @@ pub fn choose_dye(dye: Dye) {
 
 fn recolor(dye: Dye) {
   @tent.set_dye(dye)
-  adopt()
-  save()
+  ownership.keep(@tent, :edited)
 }
 
 pub fn go_back() {
@@ -208,28 +182,11 @@ fn restore(memory: Memory, is_color_step: Bool) {
     return
   }
 
-  restored = copy opened.tent.sketch
-  is_play = restored == @sketch and @friends_link is none
-  if is_color_step {
-    recolor(restored.dye)
-    return
-  }
-
+  if is_color_step { return recolor(opened.tent.sketch.dye) }
   if memory.stance is some(stance) { opened.tent.bring_back(stance) }
+  is_same_sketch = opened.tent.sketch == @sketch
   show(opened)
-  @friends_link = if memory.friends_link is some(link) and not @adopted.has(link) {
-    link
-  } else {
-    none
-  }
-
-  if @friends_link is not none {
-    address.set_link(@friends_link)
-  } else if is_play {
-    save_play()
-  } else {
-    save()
-  }
+  ownership.return_to(@tent, memory.owner, is_same_sketch)
 }
 
 pub fn snip(id: Int) {
@@ -255,7 +212,7 @@ fn cut(id: Int) {
   (from, to) = (@tent.poles.places[cord.joint], cord.anchor.place(@tent.poles.places))
   @snips += 1
   ring(Twang { id: @snips, from, to, stretch: @tent.stretch_of(cord) })
-  save_play()
+  ownership.keep(@tent, :played)
 }
 
 action ring(twang: Twang) {
@@ -276,18 +233,18 @@ pub fn rig_again() {
   let_go()
   begin_step()
   @tent.rig_again()
-  save_play()
+  ownership.keep(@tent, :played)
 }
 
 pub fn pitch_afresh() {
   is_step = @tent.is_played_with
   switch_to(@sketch)
-  if is_step { save_play() }
+  if is_step { ownership.keep(@tent, :played) }
 }
 
 pub fn grab(joint: Int, place: Vector) {
   @tent.set_hand(Hand { joint, place })
-  save_play()
+  ownership.keep(@tent, :played)
 }
 
 pub fn tug_toward(place: Vector) {
@@ -300,7 +257,7 @@ pub fn let_go() {
 
 pub fn blow() {
   @tent.blow()
-  save_play()
+  ownership.keep(@tent, :played)
 }
 
 task simulate {
@@ -316,9 +273,6 @@ task simulate {
       seconds_owed -= tick
     }
 
-    // This leaves the address alone, since it may have a link that's waiting to be copied.
-    if @tent.is_at_rest() and @tent.is_played_with and @friends_link is none {
-      keeping.save_play(tent_code_of(@tent))
-    }
+    if @tent.is_at_rest() and @tent.is_played_with { ownership.keep(@tent, :settled) }
   }
 }
