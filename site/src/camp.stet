@@ -1,18 +1,16 @@
 // The page's state: the tent, which holds the sketch that it's pitched from.
 import browser
 import router
-import extra/undo
 import widgets/toasts
-import ./code { code_of }
 import ./dye { Dye }
 import ./fabric { panels_of }
+import ./history { History, Memory, Step }
 import ./keeping
 import ./motion { Hand, tick }
-import ./ownership { Owner }
+import ./ownership
 import ./samples { Sample }
 import ./sketch { Sketch }
 import ./sound
-import ./stance { Stance }
 import ./tent { Tent }
 import ./tent_code { Opened, tent_code_of, tent_from }
 import ./twang { Twang }
@@ -21,21 +19,8 @@ import ./vector { Vector }
 // A hidden tab gets no frames, and a slow device can't catch up, so a longer gap counts as this.
 const longest_frame = 0.05
 
-// A tent that Undo or Redo can bring back. The drawing is a code, since finding the clips of a
-// hundred sketches would hold up the page. One from the album has no stance beside its code.
-pub data Memory {
-  code: Text,
-  stance: Stance? = none,
-  owner: Owner = :you,
-  follows_color: Bool = false,
-}
-
 pub var tent = own_tent().tent
-pub var history = history_of(keeping.stored_album().codes)
-
-// Whether the step that led to this tent was a change of color, or a sweep that's still going.
-var follows_color = false
-var is_sweeping = false
+pub var history = History(keeping.stored_album().codes)
 
 // The snips that are still ringing.
 pub var twangs: List<Twang> = []
@@ -52,27 +37,7 @@ fn own_tent() -> Opened {
   tent_from(keeping.latest_tent()) else Opened { tent: Tent(Sample.whale.sketch()) }
 }
 
-// It has no limit, or enough snips would push the drawings out of it.
-fn history_of(codes: [Text]) -> undo.History<Memory> {
-  var steps = undo.History<Memory>.new(max_steps: Size.largest())
-  for code in codes { steps.record(Memory { code }) }
-  steps
-}
-
-fn present() -> Memory {
-  Memory {
-    code: code_of(@sketch),
-    stance: @tent.stance(),
-    owner: ownership.owner,
-    follows_color: @follows_color,
-  }
-}
-
-fn begin_step() {
-  @history.record(present())
-  @follows_color = false
-  @is_sweeping = false
-}
+fn begin_step() { @history.begin_step(@tent, ownership.owner) }
 
 pub fn draw(stroke: [Vector]) {
   var larger = copy @sketch
@@ -139,8 +104,7 @@ fn show(take opened: Opened) {
 
 pub fn choose_dye(dye: Dye) {
   if dye == @sketch.dye { return }
-  begin_step()
-  @follows_color = true
+  @history.begin_color(@tent)
   recolor(dye)
 }
 
@@ -150,39 +114,26 @@ fn recolor(dye: Dye) {
 }
 
 pub fn go_back() {
-  var memory = present()
-  if not @history.undo(edit memory) { return }
-  is_color_step = @follows_color or differs_only_in_color(memory)
-
-  // Redo has to know that too, so the step is undone again with that noted.
-  @history.redo(edit memory)
-  memory.follows_color = is_color_step
-  @history.undo(edit memory)
-  restore(memory, is_color_step)
-}
-
-// The album doesn't say which of its steps were colors.
-fn differs_only_in_color(memory: Memory) -> Bool {
-  if memory.stance is not none { return false }
-  var recolored = copy @tent
-  recolored.set_dye(tent_from(memory.code)?.tent.sketch.dye else return false)
-  tent_code_of(recolored) == memory.code
+  if @history.undo(@tent, ownership.owner) is some(step) { cross(step) }
 }
 
 pub fn go_forward() {
-  var memory = present()
-  if @history.redo(edit memory) { restore(memory, is_color_step: memory.follows_color) }
+  if @history.redo(@tent, ownership.owner) is some(step) { cross(step) }
 }
 
-fn restore(memory: Memory, is_color_step: Bool) {
-  @follows_color = memory.follows_color
-  @is_sweeping = false
+fn cross(step: Step) {
+  match step {
+    :color(dye) => recolor(dye)
+    :tent(memory) => restore(memory)
+  }
+}
+
+fn restore(memory: Memory) {
   var opened = tent_from(memory.code) else {
     toasts.show("That drawing is damaged, so it can't be brought back.", kind: :warning)
     return
   }
 
-  if is_color_step { return recolor(opened.tent.sketch.dye) }
   if memory.stance is some(stance) { opened.tent.bring_back(stance) }
   is_same_sketch = opened.tent.sketch == @sketch
   show(opened)
@@ -195,13 +146,11 @@ pub fn snip(id: Int) {
   cut(id)
 }
 
-pub fn begin_sweep() { @is_sweeping = false }
+pub fn begin_sweep() { @history.end_sweep() }
 
-// All that a sweep cuts is one step, unless another step or an Undo comes in the middle of it.
 pub fn sweep_through(id: Int) {
   if not is_tied(id) { return }
-  if not @is_sweeping { begin_step() }
-  @is_sweeping = true
+  @history.go_on_sweeping(@tent, ownership.owner)
   cut(id)
 }
 
