@@ -3,12 +3,15 @@ import widgets/toasts
 import widgets/tooltips
 import ./address { BrowserCopier, Copier }
 import ./bag_view { Bag }
-import ./camp
 import ./commands
 import ./pickers { Samples, Swatches }
 import ./picture { Picture }
 import ./report { Figures, Status }
 import ./toolbar { Options, Toolbar }
+
+// Importing these starts their tasks.
+import ./clock
+import ./navigation
 
 const config = site.Config { base: "./", wasm: ["site/src/motion"] }
 

@@ -1,30 +1,20 @@
-// The page's state: the tent, which holds the sketch that it's pitched from.
-import browser
-import router
+// The tent that's showing, and everything that can be done to it.
 import widgets/toasts
 import ./dye { Dye }
 import ./fabric { panels_of }
 import ./history { History, Memory, Step }
 import ./keeping
-import ./motion { Hand, tick }
-import ./ownership
+import ./motion { Hand }
+import ./ownership { Owner }
+import ./ringing
 import ./samples { Sample }
 import ./sketch { Sketch }
-import ./sound
 import ./tent { Tent }
 import ./tent_code { Opened, tent_code_of, tent_from }
-import ./twang { Twang }
 import ./vector { Vector }
-
-// A hidden tab gets no frames, and a slow device can't catch up, so a longer gap counts as this.
-const longest_frame = 0.05
 
 pub var tent = own_tent().tent
 pub var history = History(keeping.stored_album().codes)
-
-// The snips that are still ringing.
-pub var twangs: List<Twang> = []
-var snips = 0
 
 pub live sketch = @tent.sketch
 pub live drawn = @sketch.places()
@@ -33,7 +23,7 @@ pub live panels = panels_of(@sketch)
 // The id of the cord that's marked, which is the one that Snip tightest cuts.
 pub live tightest = @tent.tightest_cord()?.id
 
-fn own_tent() -> Opened {
+pub fn own_tent() -> Opened {
   tent_from(keeping.latest_tent()) else Opened { tent: Tent(Sample.whale.sketch()) }
 }
 
@@ -61,45 +51,6 @@ pub fn pitch(take new_sketch: Sketch) {
 fn switch_to(take new_sketch: Sketch) {
   if new_sketch != @sketch or @tent.is_played_with { begin_step() }
   @tent = Tent(new_sketch)
-}
-
-// This hears each Back, Forward or pasted link, even if the address is the same as before. It
-// doesn't hear an address that the page writes itself, which is only there to be copied.
-task follow_address {
-  loop {
-    open_address()
-    await Window.wait_for(["popstate"])
-  }
-}
-
-// Back from another site may wake the page just as it was left, without loading it. A page that's
-// loaded is also shown, and by then its tent may have swung away from the one in the address.
-task follow_return {
-  window.on_pageshow(event => if event.persisted { open_address() })
-  await until false
-}
-
-// This saves nothing, so a tent from a link doesn't replace your own until you change it.
-fn open_address() {
-  link = router.fragment()
-  friends = tent_from(link)
-  if friends is none and not link.is_empty() {
-    toasts.show("That link is damaged, so its tent can't be pitched.", kind: :warning)
-  }
-
-  wanted = friends else own_tent()
-  is_showing = tent_code_of(wanted.tent) == tent_code_of(@tent)
-  if not is_showing { begin_step() }
-  if not is_showing or wanted.flaw is not none { show(wanted) }
-  ownership.arrive_at(if friends is none { :you } else { :friend(link) })
-}
-
-fn show(take opened: Opened) {
-  if opened.flaw is some(flaw) {
-    toasts.show("That tent is pitched afresh, since {flaw.reason}.", kind: :warning)
-  }
-
-  @tent = opened.tent
 }
 
 pub fn choose_dye(dye: Dye) {
@@ -140,6 +91,22 @@ fn restore(memory: Memory) {
   ownership.return_to(@tent, memory.owner, is_same_sketch)
 }
 
+// This saves nothing, so a tent from a link doesn't replace your own until you change it.
+pub fn visit(take wanted: Opened, owner: Owner) {
+  is_showing = tent_code_of(wanted.tent) == tent_code_of(@tent)
+  if not is_showing { begin_step() }
+  if not is_showing or wanted.flaw is not none { show(wanted) }
+  ownership.arrive_at(owner)
+}
+
+fn show(take opened: Opened) {
+  if opened.flaw is some(flaw) {
+    toasts.show("That tent is pitched afresh, since {flaw.reason}.", kind: :warning)
+  }
+
+  @tent = opened.tent
+}
+
 pub fn snip(id: Int) {
   if not is_tied(id) { return }
   begin_step()
@@ -158,19 +125,8 @@ fn is_tied(id: Int) -> Bool { @tent.cords.tied.any(cord => cord.id == id) }
 
 fn cut(id: Int) {
   cord = @tent.snip(id) else panic("the cord isn't on the tent")
-  (from, to) = (@tent.poles.places[cord.joint], cord.anchor.place(@tent.poles.places))
-  @snips += 1
-  ring(Twang { id: @snips, from, to, stretch: @tent.stretch_of(cord) })
+  ringing.start(cord, @tent)
   ownership.keep(@tent, :played)
-}
-
-action ring(twang: Twang) {
-  overlap if running
-
-  @twangs.push(twang)
-  sound.play(twang)
-  await sleep(2s)
-  @twangs.retain(other => other.id != twang.id)
 }
 
 pub fn snip_tightest() {
@@ -209,19 +165,7 @@ pub fn blow() {
   ownership.keep(@tent, :played)
 }
 
-task simulate {
-  run while not @tent.is_at_rest()
-
-  var last_frame = await Window.next_frame(), seconds_owed = 0.0
-  loop {
-    now = await Window.next_frame()
-    seconds_owed += min((now - last_frame) / 1000.0, longest_frame)
-    last_frame = now
-    while seconds_owed >= tick and not @tent.is_at_rest() {
-      @tent.advance()
-      seconds_owed -= tick
-    }
-
-    if @tent.is_at_rest() and @tent.is_played_with { ownership.keep(@tent, :settled) }
-  }
+pub fn advance() {
+  @tent.advance()
+  if @tent.is_at_rest() and @tent.is_played_with { ownership.keep(@tent, :settled) }
 }

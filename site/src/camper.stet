@@ -1,10 +1,11 @@
 // The camper watches from under the tree. A big twang knocks their hat off.
 import ./camp
 import ./campsite { ground }
+import ./ringing
 
 type Mood = watching | proud | startled
 
-live mood: Mood = if camp.twangs.any(twang => twang.noise() is :twang | :spectacular) {
+live mood: Mood = if ringing.twangs.any(twang => twang.noise() is :twang | :spectacular) {
   :startled
 } else if camp.tent.is_at_rest() and camp.tent.is_in_shape() and not camp.panels.is_empty() {
   :proud

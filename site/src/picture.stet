@@ -8,6 +8,7 @@ import ./frame_view { Bolt, CordLine, Frame, Outline }
 import ./motion { Hand }
 import ./paths { pairs }
 import ./pointer
+import ./ringing
 import ./scenery { Scenery }
 import ./twang_view { Burst }
 import ./vector { Vector }
@@ -37,7 +38,7 @@ pub view Picture() {
     }
     if camp.tent.hand is some(hand) { <Tug hand={hand}/> }
     if camp.tent.is_in_gust() { <Wind/> }
-    for twang in camp.twangs { <Burst twang={twang}/> }
+    for twang in ringing.twangs { <Burst twang={twang}/> }
   </svg>
 }
 
