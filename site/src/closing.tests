@@ -10,7 +10,6 @@ import ./tent_code { tent_code_of }
 import ./tent_helpers {
   brought_back, expect_to_read_back, opened, rub_out_and_compare, settle, worst_gap,
 }
-import ./vector { Vector }
 
 // When this clip snapped shut, the poles were flung apart and never came to rest.
 test "a touch that gets its clip when a pole is rubbed out is drawn shut, however far it has fallen" {
@@ -25,7 +24,7 @@ test "a touch that gets its clip when a pole is rubbed out is drawn shut, howeve
 
   // It closes just as well after a Redo or a reload.
   if each(true, false) { tent = brought_back(tent) }
-  expect tent.closing_clips() == [70]
+  expect tent.stance().closing_clips == [70]
   for i in 0..240 {
     before = copy tent
     tent.advance()
@@ -33,7 +32,7 @@ test "a touch that gets its clip when a pole is rubbed out is drawn shut, howeve
     if i % 8 == 0 { expect_to_read_back(tent) }
   }
 
-  expect tent.closing_clips() == []
+  expect tent.stance().closing_clips == []
   settle(edit tent)
   expect_to_read_back(tent)
 }
@@ -42,18 +41,19 @@ test "a touch's clip may be open if it's said to be closing, but not in a tent t
   tent = Tent(sketch_of([[(700, 520), (700, 300)], bracket_stroke(10)]))
   expect tent.sketch.clips.map(clip => clip.is_touch) == [true]
   places = tent.sketch.joints.map(joint => joint.drawn + Vector(100.0 * F64(joint.pole), 0.0))
-  stance = Stance { ..tent.stance(), places }
-  moving = Stance { ..stance, phase: each(Phase.swinging, Phase.rigging) }
-  check_stance(moving, tent, closing: [0])
-  expect check_stance(moving, tent) fails Flaw.open_clip
-  expect check_stance(moving, tent, closing: [1]) fails Flaw.open_clip
-  expect check_stance(Stance { ..stance, phase: :resting }, tent, closing: [0]) fails Flaw.open_clip
+  phase = each(Phase.swinging, Phase.rigging)
+  stance = Stance { ..tent.stance(), phase, places, closing_clips: [0] }
+  check_stance(stance, tent)
+  expect check_stance(Stance { ..stance, closing_clips: [] }, tent) fails Flaw.open_clip
+  expect check_stance(Stance { ..stance, closing_clips: [1] }, tent) fails Flaw.open_clip
+  expect check_stance(Stance { ..stance, phase: :resting }, tent) fails Flaw.open_clip
 }
 
 test "a crossing's clip is never let off" {
   tent = Tent(sketch_of([[(400, 300), (600, 300)], [(510, 200), (510, 400)]]))
   places = tent.sketch.joints.map(joint => joint.drawn + Vector(21.0 * F64(joint.pole), 0.0))
-  expect check_stance(Stance { ..tent.stance(), places }, tent, closing: [0]) fails Flaw.open_clip
+  stance = Stance { ..tent.stance(), places, closing_clips: [0] }
+  expect check_stance(stance, tent) fails Flaw.open_clip
 }
 
 fn flaw_with_bracket_adrift(phase: Str) -> Flaw? { opened(adrift_bracket_code(phase)).flaw }

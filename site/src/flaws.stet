@@ -26,8 +26,7 @@ const most_clip_opening = 20.0
 const most_stretch = 150.0
 
 // Fails unless a tent of this drawing could stand so. Every cord has to be on joints that it has.
-// `closing` has the numbers of the clips that are said to be still being drawn shut.
-pub fn check_stance(stance: Stance, tent: Tent, closing: [Int] = []) fails Flaw {
+pub fn check_stance(stance: Stance, tent: Tent) fails Flaw {
   require stance.places.size == tent.sketch.joints.size
   claim if succeeds {
     every cord in stance.cords.tied { not is_in_doorway(cord.anchor, tent.door) }
@@ -37,13 +36,13 @@ pub fn check_stance(stance: Stance, tent: Tent, closing: [Int] = []) fails Flaw 
   claim if succeeds {
     every i, clip in tent.sketch.clips {
       not (clip.opening(stance.places) > most_clip_opening)
-        or (clip.is_touch and closing.has(i) and stance.phase != :resting)
+        or (clip.is_touch and stance.closing_clips.has(i) and stance.phase != :resting)
     }
   }
 
   check_shape(stance.places, tent)
   for i, clip in tent.sketch.clips {
-    if clip.is_touch and closing.has(i) and stance.phase != :resting { continue }
+    if clip.is_touch and stance.closing_clips.has(i) and stance.phase != :resting { continue }
     if clip.opening(stance.places) > most_clip_opening { fail Flaw.open_clip }
   }
 

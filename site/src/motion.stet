@@ -3,6 +3,7 @@
 // are measured by how fast they would accelerate an ordinary bead, in centimeters and seconds.
 import ./campsite
 import ./clips { Clip, Spot }
+import ./closing { Fastening }
 import ./cord { Cord, pull }
 import ./poles { Joint }
 import ./run { Run }
@@ -30,10 +31,6 @@ const ground_friction = 25.0
 // friction. Both numbers were found by trial.
 const touch_stiffness = 8e7
 const touch_friction = 1500.0
-
-// A touch's clip that starts over this many centimeters out is drawn shut, at this many a second.
-const snug_fit = 1.0
-const closing_speed = 200.0
 
 // A link leaves about this share of its stretch for the next step. Without that, one between two
 // pegs could have any tension at all.
@@ -89,8 +86,7 @@ pub data Motion {
   velocities: List<Vector>,
   forces: List<Vector>,
   beads: List<Bead>,
-  clips: List<Clip>,
-  openings: List<F64>,  // How much each clip has still to be drawn shut by.
+  fastenings: List<Fastening>,
 }
 
 pub fn Motion.new(sketch: Sketch) -> Motion {
@@ -100,8 +96,7 @@ pub fn Motion.new(sketch: Sketch) -> Motion {
     velocities: zeros,
     forces: zeros,
     beads: beads_of(sketch),
-    clips: sketch.clips,
-    openings: List.filled(sketch.clips.size, 0.0),
+    fastenings: sketch.clips.map(clip => Fastening { clip }),
   }
 }
 
@@ -123,13 +118,8 @@ pub fn Motion.still_at(sketch: Sketch, places: [Vector]) -> Motion {
   Motion { ..motion, places }
 }
 
-// A touch that had no clip may get one when a pole is rubbed out, though its sides have swung far
-// apart. Snapping that shut would wreck the tent, so it starts as wide as it is, and is drawn shut.
 pub fn Motion.ease_clips(edit self) {
-  @openings = @clips.map(clip => {
-    opening = clip.opening(@places)
-    if clip.is_touch and opening.abs() > snug_fit { opening } else { 0.0 }
-  })
+  @fastenings = @fastenings.map(fastening => Fastening.eased(fastening.clip, @places))
 }
 
 fn beads_of(sketch: Sketch) -> List<Bead> {
@@ -186,9 +176,9 @@ fn Motion.advance(edit self, cords: [Cord], around: Surroundings) {
   var strains = List.filled(@beads.size, Strain {})
   for _ in 0..steps_per_tick {
     @add_pole_forces(edit strains)
-    for i in 0..@clips.size {
-      @openings[i] -= @openings[i].clamp(-closing_speed * step, closing_speed * step)
-      @add_clip_force(@clips[i], @clips[i].gap + @openings[i])
+    for i in 0..@fastenings.size {
+      @fastenings[i].tighten(step)
+      @add_clip_force(@fastenings[i].clip, @fastenings[i].gap())
     }
 
     for cord in cords { cord.add_forces(@places, edit @forces) }
@@ -224,7 +214,7 @@ fn Motion.is_on_one_tip(self, pole: Run) -> Bool {
 // A slack cord doesn't hold a pole, and nor does a clip or a cord that only joins it to itself.
 fn Motion.is_held(self, pole: Run, cords: [Cord]) -> Bool {
   @beads[pole.start..pole.end].any(bead => bead.mobility == 0.0)
-    or @clips.any(clip => pole.has(clip.first.joint) != pole.has(clip.second.joint))
+    or @fastenings.any(held => pole.has(held.clip.first.joint) != pole.has(held.clip.second.joint))
     or cords.any(cord => {
       pole.has(cord.joint) != (cord.anchor is :joint(far) and pole.has(far))
         and cord.stretch(@places) > -hairs_breadth

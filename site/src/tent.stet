@@ -2,6 +2,7 @@
 // at last it stands.
 import math { pi }
 import ./anchors { best_anchor, is_in_doorway }
+import ./closing { closing_among }
 import ./cord { Cord }
 import ./cords { Cords }
 import ./dye { Dye }
@@ -81,7 +82,13 @@ pub fn Tent.stance(self) -> Stance {
   claim (result.phase is :pitching | :rigging) == @is_rigging
   claim (result.phase == :resting) == @is_at_rest()
 
-  Stance { phase: @phase(), cords: @cords, places: @motion.places, is_played_with: @is_played_with }
+  Stance {
+    phase: @phase(),
+    cords: @cords,
+    places: @motion.places,
+    closing_clips: closing_among(@motion.fastenings),
+    is_played_with: @is_played_with,
+  }
 }
 
 fn Tent.phase(self) -> Phase {
@@ -93,8 +100,13 @@ fn Tent.phase(self) -> Phase {
 }
 
 // Stands the tent as it once stood, with its poles still, and no hand or wind on them.
+//
+// Which clips are closing is measured from the places, and not taken from the stance's list. That
+// doesn't say how far each has to go, and it leaves out some that would jolt: one that's a little
+// out in mid-swing, any in an older link, and one that a rubbed-out pole has just made spare.
 pub fn Tent.bring_back(edit self, stance: Stance) {
-  claim identical(@stance(), stance) and identical(@cords, stance.cords)
+  claim identical(Stance { ..@stance(), closing_clips: stance.closing_clips }, stance)
+    and identical(@cords, stance.cords)
   claim if @is_at_rest() { @has_fabric }
   claim @hand is none and not @is_in_gust()
   claim identical(@sketch, old @sketch) and identical(@door, old @door)
@@ -115,11 +127,6 @@ pub fn Tent.bring_back(edit self, stance: Stance) {
 
   // In a tent at rest, a clip is only out by as much as it takes to bear its load.
   if stance.phase != :resting { @motion.ease_clips() }
-}
-
-// The numbers of the clips that are still being drawn shut.
-pub fn Tent.closing_clips(self) -> List<Int> {
-  List.filled_by(@motion.openings.size, i => i).filter(i => @motion.openings[i] > 0.0)
 }
 
 // Whether some pole stands on one tip, with nothing to hold it up.
@@ -262,7 +269,14 @@ pub fn Tent.rub_out(edit self, pole: Int) {
   var rest = Tent(@sketch.without_line(pole))
   cords = @cords.without_pole(gone, rest.door)
   places = gone.cut_from(@motion.places)
-  rest.bring_back(Stance { phase: :swinging, cords, places, is_played_with: true })
+  rest.bring_back(Stance {
+    phase: :swinging,
+    cords,
+    places,
+    closing_clips: [],
+    is_played_with: true,
+  })
+
   rest.motion.velocities = gone.cut_from(@motion.velocities)
   rest.ticks_of_wind = @ticks_of_wind
   self = rest

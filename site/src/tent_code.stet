@@ -24,7 +24,7 @@ pub fn tent_code_of(tent: Tent) -> Text {
   stance = tent.stance()
   cords = stance.cords.tied.map(cord_code).join(".")
   shape = stance.places.map(place => measure_code(place.x) + measure_code(place.y)).join("")
-  closing = tent.closing_clips().map(clip => ".{clip}").join("")
+  closing = stance.closing_clips.map(clip => ".{clip}").join("")
   "{code_of(tent.sketch)}-{stance.phase.name}{closing}-{cords}-{shape}"
 }
 
@@ -92,13 +92,14 @@ fn stance_from(code: Str, tent: Tent) -> Stance fails Flaw {
   [phase_code, cord_codes, shape] = code.split('-').list() else fail Flaw.garbled
   words = phase_code.split('.').list()
   phase = Phase.from_name(words[0]) else fail Flaw.garbled
-  closing = words[1..].map(word => clip_from(word, tent))
+  closing_clips = words[1..].map(word => clip_from(word, tent))
   drawn = tent.sketch.places()
   if shape.size != 8 * drawn.size { fail Flaw.garbled }
   places =
     shape.bytes.chunks(8).map(place => Vector(measure_from(place[..4]), measure_from(place[4..])))
-  stance = Stance { phase, cords: cords_from(cord_codes, drawn), places, is_played_with: true }
-  check_stance(stance, tent, closing: closing)
+  cords = cords_from(cord_codes, drawn)
+  stance = Stance { phase, cords, places, closing_clips, is_played_with: true }
+  check_stance(stance, tent)
   stance
 }
 

@@ -50,7 +50,7 @@ fn stood(length: Int, foot: F64, lean: F64) -> Tent {
     Vector(foot, 520.0) + top * ((drawn.x - 100.0) / F64(length))
   })
 
-  tent.bring_back(Stance { phase: :resting, cords: Cords(), places, is_played_with: true })
+  tent.bring_back(Stance { ..tent.stance(), phase: :resting, places, is_played_with: true })
   read = opened(tent_code_of(tent))
   expect read.flaw is none and worst_gap(read.tent, tent) < 0.1
   read.tent
