@@ -6,8 +6,8 @@ import ./clips { Clip, Spot }
 import ./closing { Fastening }
 import ./cord { Cord, pull }
 import ./poles { Joint }
-import ./run { Run }
 import ./sketch { Sketch }
+import ./toppling { topple }
 import ./vector { Vector }
 
 pub const tick = 1.0 / 120.0
@@ -45,14 +45,6 @@ const beads_per_ferrule = 5
 // links then pull so hard that an ordinary bead would be flung from side to side forever.
 const wedged_links = 3
 const wedged_mass = 20.0
-
-// A pole on its tip is slow to start falling, and one that's exactly upright never would. So this
-// force tips its top, until that's moving at this speed. A kick would keep it rocking forever.
-const tipping_force = 30.0
-const tipped_speed = 10.0
-
-// A bead or a cord that's within this many centimeters of bearing a load is taken to bear it.
-const hairs_breadth = 0.1
 
 pub data Bead {
   drawn: Vector,
@@ -188,52 +180,7 @@ fn Motion.advance(edit self, cords: [Cord], around: Surroundings) {
     @move_beads()
   }
 
-  for pole in @teetering_poles(cords) { @tip_over(pole) }
-}
-
-// The poles that stand on one tip, and that nothing holds up.
-pub fn Motion.teetering_poles(self, cords: [Cord]) -> List<Run> {
-  var poles = List<Run>(), start = 0
-  for i, bead in @beads {
-    if bead.link > 0.0 { continue }
-    pole = Run { start, end: i + 1 }
-    if @is_on_one_tip(pole) and not @is_held(pole, cords) { poles.push(pole) }
-    start = pole.end
-  }
-
-  poles
-}
-
-// Whether one tip is on the ground, and the rest is clear of the ground and the trees.
-fn Motion.is_on_one_tip(self, pole: Run) -> Bool {
-  places = @places[pole.start..pole.end]
-  places.count(place => campsite.room_around(place) < hairs_breadth) == 1
-    and [places[0], places[places.size - 1]].any(tip => campsite.height_of(tip) < hairs_breadth)
-}
-
-// A slack cord doesn't hold a pole, and nor does a clip or a cord that only joins it to itself.
-fn Motion.is_held(self, pole: Run, cords: [Cord]) -> Bool {
-  @beads[pole.start..pole.end].any(bead => bead.mobility == 0.0)
-    or @fastenings.any(held => pole.has(held.clip.first.joint) != pole.has(held.clip.second.joint))
-    or cords.any(cord => {
-      pole.has(cord.joint) != (cord.anchor is :joint(far) and pole.has(far))
-        and cord.stretch(@places) > -hairs_breadth
-    })
-}
-
-// Turns a pole about its foot, the way that it leans, or to the right if it's exactly upright.
-fn Motion.tip_over(edit self, pole: Run) {
-  if @velocities[pole.start..pole.end].any(velocity => velocity.length() > tipped_speed) { return }
-  (first, last) = (@places[pole.start], @places[pole.end - 1])
-  foot = if first.y > last.y { first } else { last }
-  var lean = 0.0, reach = 0.0
-  for i in pole.start..pole.end {
-    lean += (@places[i].x - foot.x) / @beads[i].mobility
-    reach = max(reach, @places[i].distance_to(foot))
-  }
-
-  spin = (if lean < 0.0 { tipping_force } else { -tipping_force }) * tick / reach
-  for i in pole.start..pole.end { @velocities[i] += (@places[i] - foot).turned_left() * spin }
+  topple(edit self, cords)
 }
 
 // Adds the forces that straighten the poles, and measures each link on the way.

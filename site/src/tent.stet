@@ -11,6 +11,7 @@ import ./motion { Hand, Motion, Surroundings, advanced, tick }
 import ./poles { Poles }
 import ./sketch { Sketch }
 import ./stance { Phase, Stance }
+import ./toppling { teetering_poles }
 import ./vector { Vector }
 
 // A joint that's within this many centimeters of the drawing needs no cord.
@@ -130,7 +131,7 @@ pub fn Tent.bring_back(edit self, stance: Stance) {
 }
 
 // Whether some pole stands on one tip, with nothing to hold it up.
-pub fn Tent.is_teetering(self) -> Bool { not @motion.teetering_poles(@cords.tied).is_empty() }
+pub fn Tent.is_teetering(self) -> Bool { not teetering_poles(@motion, @cords.tied).is_empty() }
 
 pub fn Tent.is_in_balance(self) -> Bool {
   var later = copy self

@@ -8,7 +8,6 @@ import ./stance { Stance }
 import ./tent { Tent }
 import ./tent_code { tent_code_of }
 import ./tent_helpers { expect_to_read_back, opened, pitched, settle, worst_gap }
-import ./vector { Vector }
 
 // It hangs straight down from its last cord, and so lands on its end.
 fn dropped(sketch: Sketch, is_oldest_first: Bool) -> Tent {
