@@ -1,6 +1,5 @@
 // Finds where the poles of a drawing have to be clipped: at their crossings, and at their ends.
-import ./poles { Joint }
-import ./segment { Segment }
+import ./joints { Joint, Link, links_of, runs_of }
 import ./vector { Vector }
 
 // This keeps the simulation quick enough to watch.
@@ -35,21 +34,6 @@ pub fn Clip.opening(self, places: [Vector]) -> F64 {
 fn Clip.joins(self, a: Spot, b: Spot, within: F64) -> Bool {
   max(@first.links_from(a), @second.links_from(b)) <= within
     or max(@first.links_from(b), @second.links_from(a)) <= within
-}
-
-// A link is numbered by the joint that it starts at.
-pub data Link { joint: Int, pole: Int, segment: Segment }
-
-pub fn links_of(joints: [Joint]) -> List<Link> {
-  var links = List<Link>()
-  for i in 1..joints.size {
-    (from, to) = (joints[i - 1], joints[i])
-    if from.pole != to.pole { continue }
-    segment = Segment { from: from.drawn, to: to.drawn }
-    links.push(Link { joint: i - 1, pole: from.pole, segment })
-  }
-
-  links
 }
 
 // Each new clip is compared with all that have been found, so the search stops at one too many.
@@ -100,13 +84,9 @@ fn crossings(links: [Link]) -> List<Clip> {
 }
 
 fn loose_ends(joints: [Joint]) -> List<Int> {
-  var ends = List<Int>()
-  for i, joint in joints {
-    is_inner = 0 < i < joints.size - 1 and joints[i - 1].pole == joints[i + 1].pole
-    if not is_inner and not joint.is_pegged() { ends.push(i) }
-  }
-
-  ends
+  runs_of(joints)
+    .flat_map(run => [run.start, run.end - 1])
+    .filter(end => not joints[end].is_pegged())
 }
 
 fn near_misses(end: Int, joint: Joint, links: [Link]) -> List<Clip> {

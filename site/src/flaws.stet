@@ -1,6 +1,7 @@
 // What's impossible in a tent that comes from a link, or from the browser's storage.
 import ./anchors { can_tie, is_in_doorway }
 import ./campsite
+import ./joints { links_of }
 import ./poles { Poles }
 import ./stance { Stance }
 import ./tent { Tent }
@@ -61,11 +62,10 @@ fn check_shape(places: [Vector], tent: Tent) fails Flaw {
   // Small errors in the links mustn't add up, since the pole that's shown has none.
   var shown = Poles(joints)
   shown.bend_toward(places)
-  for i, joint in joints {
-    if i == 0 or joints[i - 1].pole != joint.pole { continue }
-    error = places[i - 1].distance_to(places[i]) - joints[i - 1].drawn.distance_to(joint.drawn)
-    if error.abs() > most_link_error or shown.places[i].distance_to(places[i]) > most_pole_error {
-      fail Flaw.wrong_length
-    }
+  for link in links_of(joints) {
+    (from, to) = (places[link.joint], places[link.joint + 1])
+    link_error = from.distance_to(to) - link.segment.from.distance_to(link.segment.to)
+    pole_error = shown.places[link.joint + 1].distance_to(to)
+    if link_error.abs() > most_link_error or pole_error > most_pole_error { fail Flaw.wrong_length }
   }
 }

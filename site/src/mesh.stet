@@ -1,5 +1,6 @@
 // The drawing as a graph, whose edges meet only at its corners.
-import ./clips { Spot, links_of }
+import ./clips { Spot }
+import ./joints { links_of }
 import ./segment { Segment }
 import ./sketch { Sketch }
 import ./vector { Vector }

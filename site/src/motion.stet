@@ -5,7 +5,8 @@ import ./campsite
 import ./clips { Clip, Spot }
 import ./closing { Fastening }
 import ./cord { Cord, pull }
-import ./poles { Joint }
+import ./joints { Joint, runs_of }
+import ./run { Run }
 import ./sketch { Sketch }
 import ./toppling { topple }
 import ./vector { Vector }
@@ -78,16 +79,19 @@ pub data Motion {
   velocities: List<Vector>,
   forces: List<Vector>,
   beads: List<Bead>,
+  poles: List<Run>,
   fastenings: List<Fastening>,
 }
 
 pub fn Motion.new(sketch: Sketch) -> Motion {
   zeros = List.filled(sketch.joints.size, Vector {})
+  poles = runs_of(sketch.joints)
   Motion {
     places: sketch.places(),
     velocities: zeros,
     forces: zeros,
-    beads: beads_of(sketch),
+    beads: poles.flat_map(pole => beads_of(pole, sketch)),
+    poles,
     fastenings: sketch.clips.map(clip => Fastening { clip }),
   }
 }
@@ -114,17 +118,18 @@ pub fn Motion.ease_clips(edit self) {
   @fastenings = @fastenings.map(fastening => Fastening.eased(fastening.clip, @places))
 }
 
-fn beads_of(sketch: Sketch) -> List<Bead> {
+fn beads_of(pole: Run, sketch: Sketch) -> List<Bead> {
   joints = sketch.joints
-  List.filled_by(joints.size, i => {
+  List.filled_by(pole.end - pole.start, along => {
+    i = pole.start + along
     joint = joints[i]
-    neighbors = [i - 1, i + 1].filter(j => joints.get(j)?.pole == joint.pole)
+    neighbors = [i - 1, i + 1].filter(j => pole.has(j))
     links = neighbors.map(j => joint.drawn.distance_to(joints[j].drawn))
     grip = sketch.clips.sum(clip => {
       stiffness_of(clip) * F64([clip.first, clip.second].count(spot => 0 <= i - spot.joint <= 1))
     })
 
-    mass = max(steady_mass(links, grip), if is_wedged(joints, i) { wedged_mass } else { 1.0 })
+    mass = max(steady_mass(links, grip), if is_wedged(joints, pole, i) { wedged_mass } else { 1.0 })
     has_ferrule = i % beads_per_ferrule == 0 and not joint.is_pegged()
     Bead {
       drawn: joint.drawn,
@@ -148,10 +153,10 @@ fn steady_mass(links: [F64], grip: F64) -> F64 {
 }
 
 // Whether a joint's own pole is pegged close by on both sides of it.
-fn is_wedged(joints: [Joint], i: Int) -> Bool {
-  behind = joints[max(i - wedged_links, 0)..i]
-  ahead = joints[i + 1..min(i + 1 + wedged_links, joints.size)]
-  [behind, ahead].all(side => side.any(other => other.pole == joints[i].pole and other.is_pegged()))
+fn is_wedged(joints: [Joint], pole: Run, i: Int) -> Bool {
+  behind = joints[max(i - wedged_links, pole.start)..i]
+  ahead = joints[i + 1..min(i + 1 + wedged_links, pole.end)]
+  [behind, ahead].all(side => side.any(other => other.is_pegged()))
 }
 
 pub fn Motion.top_speed(self) -> F64 {

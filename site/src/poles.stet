@@ -1,16 +1,11 @@
 // The poles as they stand. Each is a chain of short, stiff links, and bends at the joints between
-// them. The joints of all the poles are numbered in one list, a pole at a time.
-import ./campsite
+// them.
+import ./joints { Joint, is_linked, runs_of }
 import ./segment { Segment }
 import ./vector { Vector }
 
 // Poles are shown to a millimeter, so one that's no more than this much farther looks just as near.
 const as_near = 0.1
-
-// `pole` is the number of the pole that the joint is part of.
-pub data Joint { pole: Int, drawn: Vector } where drawn.is_in_range()
-
-pub fn Joint.is_pegged(self) -> Bool { @drawn.y == campsite.ground }
 
 pub type Poles { pub readonly joints: List<Joint>, pub readonly places: List<Vector> }
   claim @places.size == @joints.size
@@ -43,7 +38,7 @@ pub fn Poles.bend_toward(edit self, targets: [Vector]) {
     invariant places.size == i
     invariant every link in 1..i { keeps_length(@joints, places, link) }
 
-    if i > 0 and @joints[i - 1].pole == joint.pole {
+    if is_linked(@joints, i) {
       length = @joints[i - 1].drawn.distance_to(joint.drawn)
       places.push(places[i - 1].step_toward(targets[i], length))
     } else {
@@ -64,10 +59,11 @@ pub fn Poles.joint_near(self, point: Vector, reach: F64) -> Int? {
 // The nearest pole that's within reach, or the newest of them if there's a tie.
 pub fn Poles.pole_near(self, point: Vector, reach: F64) -> Int? {
   var in_reach = List<(Int, F64)>()
-  for i in 1..@joints.size {
-    if @joints[i - 1].pole != @joints[i].pole { continue }
-    distance = Segment { from: @places[i - 1], to: @places[i] }.distance_to(point)
-    if distance <= reach { in_reach.push((@joints[i].pole, distance)) }
+  for pole, run in runs_of(@joints) {
+    for i in run.start + 1..run.end {
+      distance = Segment { from: @places[i - 1], to: @places[i] }.distance_to(point)
+      if distance <= reach { in_reach.push((pole, distance)) }
+    }
   }
 
   nearest = try in_reach.map(((_, distance)) => distance).min()

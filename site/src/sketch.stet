@@ -1,7 +1,7 @@
 // The drawing: what the camper wants, before the poles have their say.
 import ./clips { Clip, clips_of, max_clips }
 import ./dye { Dye }
-import ./poles { Joint }
+import ./joints { Joint, are_runs_up_to, is_linked, runs_of }
 import ./run { Run }
 import ./stroke { Line, line_along, link_lengths }
 import ./touches { touches_of }
@@ -27,6 +27,14 @@ pub type Sketch {
   claim identical(@joints.map(joint => joint.drawn), @lines.flat_map(line => line))
   // No joint has the number of the next pole, so a new line can't run on from an old one.
   claim every joint in @joints { 0 <= joint.pole < @lines.size }
+  // Each line's joints have its number.
+  claim every pole in 0..@lines.size {
+    every i in joints_before(pole, @lines)..joints_before(pole + 1, @lines) {
+      i < @joints.size and @joints[i].pole == pole
+    }
+  }
+
+spec fn joints_before(pole: Int, lines: [Line]) -> Int { lines[..pole].flat_map(line => line).size }
 
 pub fn Sketch.new() -> Sketch { Sketch {} }
 
@@ -62,6 +70,15 @@ pub fn Sketch.add_line(edit self, line: Line) fails Refusal {
   @lines.push(line)
   @joints = joints
   @clips = clips + touches
+
+  // The earlier lines start and end where they did, and the new one follows them.
+  prove every earlier in 0..=pole { identical(@lines[..earlier], (old @lines)[..earlier]) }
+  prove every earlier in 0..=pole {
+    joints_before(earlier, @lines) == joints_before(earlier, old @lines)
+  }
+
+  prove joints_before(pole, @lines) == (old @joints).size
+  prove joints_before(pole + 1, @lines) == @joints.size
 }
 
 // The other lines are drawn again by themselves, since a touch may get a clip that's now spare.
@@ -83,8 +100,30 @@ pub fn Sketch.run_of(self, pole: Int) -> Run {
   require 0 <= pole < @lines.size
   claim result.end <= @joints.size and identical(@places()[result.start..result.end], @lines[pole])
 
-  start = @lines[..pole].flat_map(line => line).size
-  Run { start, end: start + @lines[pole].size }
+  runs = runs_of(@joints)
+  proof run_matches_line(self, runs, pole)
+  runs[pole]
+}
+
+// Dividing the joints by their poles' numbers gives the same runs as counting along the lines.
+proof fn run_matches_line(sketch: Sketch, runs: [Run], pole: Int) {
+  require 0 <= pole < sketch.lines.size, are_runs_up_to(sketch.joints.size, runs, sketch.joints)
+
+  spec start = joints_before(pole, sketch.lines)
+  spec end = joints_before(pole + 1, sketch.lines)
+  claim pole < runs.size and runs[pole].start == start and runs[pole].end == end
+
+  if pole > 0 { run_matches_line(sketch, runs, pole - 1) }
+  prove start < end <= sketch.joints.size
+  prove pole < runs.size and runs[pole].start == start
+  prove if pole + 1 < sketch.lines.size {
+    end < joints_before(pole + 2, sketch.lines)
+  } else {
+    end == sketch.joints.size
+  }
+
+  prove not is_linked(sketch.joints, end)
+  prove every i in start + 1..end { is_linked(sketch.joints, i) }
 }
 
 pub fn Sketch.places(self) -> List<Vector> { @joints.map(joint => joint.drawn) }

@@ -19,18 +19,9 @@ pub fn topple(edit motion: Motion, cords: [Cord]) {
 
 // The poles that stand on one tip, and that nothing holds up.
 pub fn teetering_poles(motion: Motion, cords: [Cord]) -> List<Run> {
-  var poles = List<Run>(), start = 0
-  for i, bead in motion.beads {
-    if bead.link > 0.0 { continue }
-    pole = Run { start, end: i + 1 }
-    if is_on_one_tip(motion.places[pole.start..pole.end]) and not is_held(motion, pole, cords) {
-      poles.push(pole)
-    }
-
-    start = pole.end
-  }
-
-  poles
+  motion.poles.filter(pole => {
+    is_on_one_tip(motion.places[pole.start..pole.end]) and not is_held(motion, pole, cords)
+  })
 }
 
 // Whether one tip is on the ground, and the rest is clear of the ground and the trees.

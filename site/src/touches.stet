@@ -1,7 +1,7 @@
 // Finds where poles touch without crossing, so that they can be clipped there too.
 import ./bounds { Bounds }
-import ./clips { Clip, Link, Spot, links_of, reach }
-import ./poles { Joint }
+import ./clips { Clip, Spot, reach }
+import ./joints { Joint, Link, links_of }
 
 // Poles that are exactly as far apart as the reach can be measured as this much nearer.
 const rounding = 1e-9
