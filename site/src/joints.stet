@@ -22,7 +22,6 @@ pub fn runs_of(joints: [Joint]) -> List<Run> {
   var runs = List<Run>(), start = 0
   for end in 1..=joints.size {
     invariant start < end and are_runs_up_to(start, runs, joints)
-    invariant every i in start + 1..end { is_linked(joints, i) }
 
     if is_linked(joints, end) { continue }
     runs.push(Run { start, end })

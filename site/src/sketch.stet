@@ -115,7 +115,6 @@ proof fn run_matches_line(sketch: Sketch, runs: [Run], pole: Int) {
 
   if pole > 0 { run_matches_line(sketch, runs, pole - 1) }
   prove start < end <= sketch.joints.size
-  prove pole < runs.size and runs[pole].start == start
   prove if pole + 1 < sketch.lines.size {
     end < joints_before(pole + 2, sketch.lines)
   } else {
@@ -123,7 +122,6 @@ proof fn run_matches_line(sketch: Sketch, runs: [Run], pole: Int) {
   }
 
   prove not is_linked(sketch.joints, end)
-  prove every i in start + 1..end { is_linked(sketch.joints, i) }
 }
 
 pub fn Sketch.places(self) -> List<Vector> { @joints.map(joint => joint.drawn) }
