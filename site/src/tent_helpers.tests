@@ -1,5 +1,5 @@
-// Runs a tent without a page, and checks it on the way. The checks are slow models of the rules, so
-// they share none of the code that keeps those rules.
+// Runs a tent without a page, and checks it on the way. The checks work out each rule in their own
+// way, so don't merge them with the code that they check.
 import ./cord { Cord }
 import ./fabric { door_in, panels_of }
 import ./sketch { Sketch }

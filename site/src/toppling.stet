@@ -33,9 +33,9 @@ fn is_on_one_tip(places: [Vector]) -> Bool {
 // A slack cord doesn't hold a pole, and nor does a clip or a cord that only joins it to itself.
 fn is_held(motion: Motion, pole: Run, cords: [Cord]) -> Bool {
   motion.beads[pole.start..pole.end].any(bead => bead.mobility == 0.0)
-    or motion.fastenings.any(
-      held => pole.has(held.clip.first.joint) != pole.has(held.clip.second.joint)
-    )
+    or motion.fastenings.any(fastening => {
+      pole.has(fastening.clip.first.joint) != pole.has(fastening.clip.second.joint)
+    })
     or cords.any(cord => {
       pole.has(cord.joint) != (cord.anchor is :joint(far) and pole.has(far))
         and cord.stretch(motion.places) > -hairs_breadth
