@@ -1,9 +1,31 @@
 import test_tabs { BrowserTab, css, open_blank_tab, open_tab, wait }
-import ./page_helpers { cords_add_up, cords_in, joints_of_pole, line_of_cord, points_in, quiet_tab }
+import ./page_helpers {
+  come_to_rest, cords_add_up, cords_in, drag, expect_to_show, joints_of_pole, line_of_cord,
+  points_in, quiet_tab, sight_of,
+}
 import ./stroke { link_lengths }
 import ./vector { Vector }
 
 with test_tabs
+
+test "the example in README.md runs as it's shown" {
+  set_time_limit(2m)
+  tab = open_tab("/")
+  tab.set_frame_rate(20)
+  come_to_rest(tab)
+  whale = sight_of(tab)
+  expect whale.panels > 0 and tab.texts(css(".tally")) == ["10 in use + 14 in the bag"]
+  tab.click("Snip tightest")
+  expect tab.texts(css(".burst text")) == ["TWANNNG!"]
+  come_to_rest(tab)
+  expect tab.texts(css(".tally")) == ["9 in use + 15 in the bag"]
+  tab.click("Undo")
+  expect_to_show(tab, whale)
+  tab.click("New tent")
+  drag(tab, [(300, 520), (480, 240), (660, 520)])
+  come_to_rest(tab)
+  expect [".peg", ".cord", ".cloth"].map(part => tab.count(css(part))) == [2, 2, 1]
+}
 
 test "a pole on the screen bends, and keeps its length" {
   tab = open_tab("/")

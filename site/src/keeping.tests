@@ -1,6 +1,6 @@
 // When a tent is saved, and what a reload shows. full_storage.tests has the saves that find no
 // room.
-import test_tabs { css, open_tab, wait }
+import test_tabs { css, open_blank_tab, open_tab, wait }
 import ./code { code_of }
 import ./helpers { short_mast_code }
 import ./page_helpers {
@@ -86,6 +86,14 @@ test "a tent that only goes up saves nothing over another tab's snips" {
   come_to_rest(idle)
   play(idle, ["Pitch afresh"])
   expect stored[0] is not none and stored_in(idle) == stored
+}
+
+test "play doesn't save over a drawing that can't be read" {
+  tab = open_blank_tab()
+  tab.store(:local, "tent", `"tartan.a0g8a0fk"`)
+  tab.visit("/")
+  tab.click("Gust")
+  expect tab.count(css(".wind")) > 0 and tab.stored(:local, "tent") == `"tartan.a0g8a0fk"`
 }
 
 test "a drawing that was saved while the page slept is saved over like any other" {
